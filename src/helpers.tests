@@ -1,0 +1,26 @@
+// Skeletons that several modules' tests share.
+import ./geometry { Spot, spot }
+import ./skeleton { Bone, Joint, Limits, Skeleton, usual_limits }
+
+pub fn bone(start: Joint, tip: Spot, limits: Limits = usual_limits) -> Bone {
+  Bone { name: "", start, tip, limits }
+}
+
+// Two bones of length 30, which point right from (0, 0).
+pub fn arm(limits: Limits = usual_limits) -> Skeleton {
+  var skeleton = Skeleton.new()
+  skeleton.add(bone(:root, spot(30, 0), limits))
+  skeleton.add(bone(:tip(0), spot(60, 0), limits))
+  skeleton
+}
+
+// A trunk, bone 0, that forks into two arms: bones 1 and 3, and bones 2 and 4.
+pub fn fork() -> Skeleton {
+  var skeleton = Skeleton.new()
+  skeleton.add(bone(:root, spot(0, -30)))
+  skeleton.add(bone(:tip(0), spot(-20, -30)))
+  skeleton.add(bone(:tip(0), spot(20, -30)))
+  skeleton.add(bone(:tip(1), spot(-40, -30)))
+  skeleton.add(bone(:tip(2), spot(40, -30)))
+  skeleton
+}

@@ -1,0 +1,29 @@
+// A pose says only how far each bone has turned and where the root has gone, so it has no way to
+// stretch a bone.
+import ./geometry { Spot, spot }
+import ./skeleton { Angle, Skeleton }
+
+pub data Pose { angles: List<Angle>, shift: Spot }
+
+pub fn Pose.rest(bone_count: Size) -> Pose {
+  Pose { angles: List.filled(bone_count, 0), shift: spot(0, 0) }
+}
+
+pub fn Pose.is_rest(self) -> Bool { @shift == spot(0, 0) and @angles.all(angle => angle == 0) }
+
+// Returns whether there's an angle for each bone, within that bone's limits.
+pub fn Pose.fits(self, skeleton: Skeleton) -> Bool {
+  @angles.size == skeleton.bones.size and every i in 0..@angles.size {
+    skeleton.bones[i].limits.least <= @angles[i] <= skeleton.bones[i].limits.most
+  }
+}
+
+// Stops each joint at its limits.
+pub fn Pose.restrained(self, skeleton: Skeleton) -> Pose {
+  require @angles.size == skeleton.bones.size
+  claim result.fits(skeleton)
+  claim if @fits(skeleton) { result == self }
+
+  angles = List.filled_by(@angles.size, i => skeleton.bones[i].limits.restrain(@angles[i]))
+  Pose { angles, shift: @shift }
+}
