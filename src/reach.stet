@@ -1,0 +1,149 @@
+// Pulling a joint toward a target: inverse kinematics, by cyclic coordinate descent. The search
+// only proposes angles, and `Pose.restrained` has the last word on the limits.
+import random
+import ./geometry { Point, Spot, point }
+import ./placement { joint_point, place }
+import ./pose { Pose }
+import ./rotation { radians }
+import ./skeleton { Joint, Skeleton, degree }
+
+// A joint this near to its target has reached it.
+pub const near_enough = 0.5
+
+const max_sweeps = 300
+const fresh_starts = 16
+
+// Pulling the root carries the whole puppet. Pulling any other joint turns the bones that lead
+// to it.
+pub fn reach(skeleton: Skeleton, from: Pose, joint: Joint, target: Point) -> Pose {
+  require from.fits(skeleton), joint.is_among(skeleton.bones.size)
+  claim result.fits(skeleton)
+
+  if joint is :root {
+    return Pose { ..from, shift: Spot.near(target - skeleton.root.point()) else from.shift }
+  }
+
+  proposed = propose(skeleton, from, joint, target).restrained(skeleton)
+  is_nearer = miss(skeleton, proposed, joint, target) < miss(skeleton, from, joint, target)
+  if is_nearer { proposed } else { from }
+}
+
+// How far the joint is from the target in this pose.
+pub fn miss(skeleton: Skeleton, pose: Pose, joint: Joint, target: Point) -> F64 {
+  (joint_point(place(skeleton, pose), joint) - target).length()
+}
+
+// A bone as it lies at rest, with its limits in radians.
+data Link { offset: Point, least: F64, most: F64 }
+
+// The bones from the root to the joint. `target` is measured from the root, and the links before
+// `first_free` are held still.
+data Chain { links: List<Link>, target: Point, first_free: Size }
+
+data Attempt { turns: List<F64>, miss: F64 }
+
+fn propose(skeleton: Skeleton, from: Pose, joint: Joint, target: Point) -> Pose {
+  bones = skeleton.chain_to(joint).reversed()
+  links = bones.map(index => {
+    bone = skeleton.bones[index]
+    Link {
+      offset: bone.tip.point() - skeleton.spot_of(bone.start).point(),
+      least: radians(bone.limits.least),
+      most: radians(bone.limits.most),
+    }
+  })
+
+  root = skeleton.root.point() + from.shift.point()
+  var chain = Chain { links, target: target - root, first_free: 0 }
+  var turns = bones.map(bone => radians(from.angles[bone]))
+  for first_free in limb_starts(skeleton, bones) {
+    chain.first_free = first_free
+    best = chain.solve(turns)
+    turns = best.turns
+    if best.miss < near_enough { break }
+  }
+
+  var proposed = copy from
+  for link, bone in bones {
+    angle = (turns[link].to_degrees() * F64(degree)).round().to_int(-180 * degree, 180 * degree)
+    proposed.angles[bone] = angle else panic("the search keeps within the limits")
+  }
+
+  proposed
+}
+
+// A limb tries by itself before the body leans in to help. Returns where in `bones` each try
+// begins: at the last fork, at earlier forks that at least double the limb, and then at the root.
+fn limb_starts(skeleton: Skeleton, bones: [Size]) -> List<Size> {
+  var starts = List<Size>(), limb_size = 0
+  for link in reverse 1..bones.size {
+    is_fork = skeleton.branch_count(skeleton.bones[bones[link]].start) > 1
+    if is_fork and bones.size - link >= 2 * limb_size {
+      starts.push(link)
+      limb_size = bones.size - link
+    }
+  }
+
+  starts.push(0)
+  starts
+}
+
+// A descent can get stuck, against a limit or when a straight limb is pushed along its length. So
+// it's tried again from other bends, but the limb jumps to one only for a clear gain.
+fn Chain.solve(self, turns: [F64]) -> Attempt {
+  var best = @descend(copy turns), rng = random.new(1)
+  for _ in 0..fresh_starts {
+    if best.miss < near_enough { break }
+    var bent = copy turns
+    for index in @first_free..@links.size {
+      link = @links[index]
+      bent[index] = link.least + (link.most - link.least) * rng.float()
+    }
+
+    attempt = @descend(bent)
+    if attempt.miss < best.miss - near_enough / 2.0 { best = attempt }
+  }
+
+  best
+}
+
+// Turns each bone toward the target, from the last to the first, over and over. At first a bone
+// takes only part of its turn, and less the nearer it is to the end. That spreads the bend along
+// the limb, where whole turns would curl up its tip.
+fn Chain.descend(self, take start: List<F64>) -> Attempt {
+  var turns = start, eagerness = 0.3, miss = F64.infinity()
+  for _ in 0..max_sweeps {
+    joints = @joints(turns)
+    var end = joints[@links.size]
+    longest_lever = max((end - joints[@first_free]).length(), 1.0)
+    for index in reverse @first_free..@links.size {
+      (lever, wanted) = (end - joints[index], @target - joints[index])
+      part = min(eagerness * lever.length() / longest_lever, 1.0)
+      turn = turns[index] + part * lever.cross(wanted).atan2(lever.dot(wanted))
+      allowed = turn.clamp(@links[index].least, @links[index].most)
+      end = joints[index] + turned(lever, allowed - turns[index])
+      turns[index] = allowed
+    }
+
+    previous = replace(edit miss, (end - @target).length())
+    if miss < 0.02 or previous - miss < 1e-5 { break }
+    eagerness *= 1.05
+  }
+
+  Attempt { turns, miss }
+}
+
+// The root and then each link's tip.
+fn Chain.joints(self, turns: [F64]) -> List<Point> {
+  var at = point(0.0, 0.0), heading = 0.0
+  var joints: List<Point> = [at]
+  for index, link in @links {
+    heading += turns[index]
+    at += turned(link.offset, heading)
+    joints.push(at)
+  }
+
+  joints
+}
+
+fn turned(offset: Point, turn: F64) -> Point { offset.rotate(point(turn.cos(), turn.sin())) }

@@ -1,0 +1,60 @@
+import ./geometry { spot }
+import ./helpers { arm, fork }
+import ./skeleton { Angle, Limits }
+
+fn pulled(skeleton: Skeleton, joint: Joint, target: Point) -> Pose {
+  reach(skeleton, Pose.rest(skeleton.bones.size), joint, target)
+}
+
+fn miss_from_rest(skeleton: Skeleton, joint: Joint, target: Point) -> F64 {
+  miss(skeleton, pulled(skeleton, joint, target), joint, target)
+}
+
+test "a straight arm bends when it's pushed along its length" {
+  expect miss_from_rest(arm(), :tip(1), point(50.0, 0.0)) < near_enough
+}
+
+test "an arm points at a target that's too far" {
+  pose = pulled(arm(), :tip(1), point(300.0, 300.0))
+  expect (pose.angles[0] - 450).abs() <= 5 and pose.angles[1].abs() <= 5
+}
+
+test "an arm stops at its limits when the target is behind it" {
+  expect pulled(arm(), :tip(1), point(-100.0, 40.0)).angles == [750, 750]
+}
+
+test "a locked arm stays still" {
+  expect pulled(arm(Limits { least: 0, most: 0 }), :tip(1), point(0.0, 40.0)).is_rest()
+}
+
+test "pulling the root carries the puppet" {
+  expect pulled(arm(), :root, point(7.0, -9.0)) == Pose { angles: [0, 0], shift: spot(7, -9) }
+}
+
+test "the trunk leans only when the limb can't reach by itself" {
+  expect pulled(fork(), :tip(4), point(30.0, -50.0)).angles[..2] == [0, 0]
+  far = pulled(fork(), :tip(4), point(60.0, -20.0))
+  expect far.angles[0] > 0 and (far.angles[1], far.angles[3]) == (0, 0)
+  expect miss(fork(), far, :tip(4), point(60.0, -20.0)) < near_enough
+}
+
+test "whatever some pose reaches is reached" (start: [Angle; 5], goal: [Angle; 5]) {
+  from = Pose { angles: copy start[..], shift: spot(3, 4) }.restrained(fork())
+  known = Pose { angles: copy goal[..], shift: spot(3, 4) }.restrained(fork())
+  target = joint_point(place(fork(), known), :tip(4))
+  expect miss(fork(), reach(fork(), from, :tip(4), target), :tip(4), target) < near_enough + 0.1
+}
+
+test "an arm gets as near as trying every third degree does" (limits: Limits, x: i8, y: i8) {
+  (skeleton, target) = (arm(limits), point(F64(x), F64(y)))
+  var nearest = F64.infinity()
+  for shoulder in limits.least..=limits.most by 30 {
+    for elbow in limits.least..=limits.most by 30 {
+      (upper, lower) = (radians(shoulder), radians(shoulder + elbow))
+      hand = point(upper.cos() + lower.cos(), upper.sin() + lower.sin()) * 30.0
+      nearest = min(nearest, (hand - target).length())
+    }
+  }
+
+  expect miss_from_rest(skeleton, :tip(1), target) < nearest + near_enough
+}
