@@ -24,3 +24,57 @@ pub fn Spot.near(at: Point) -> Spot? {
 
 expect Spot.near(point(1.6, -2.4)) == spot(2, -2)
 expect Spot.near(point(0.0, 1000.6)) is none
+
+pub data Segment { from: Point, to: Point }
+
+pub fn Segment.nearest_to(self, at: Point) -> Point {
+  along = @to - @from
+  if along.length_squared() == 0.0 { return @from }
+  @from + along * ((at - @from).dot(along) / along.length_squared()).clamp(0.0, 1.0)
+}
+
+pub fn Segment.distance_to(self, at: Point) -> F64 { (@nearest_to(at) - at).length() }
+
+// Returns whether each has an end on either side of the other. Touching isn't crossing.
+pub fn Segment.crosses(self, other: Segment) -> Bool { @separates(other) and other.separates(self) }
+
+fn Segment.separates(self, other: Segment) -> Bool {
+  along = @to - @from
+  along.cross(other.from - @from) * along.cross(other.to - @from) < 0.0
+}
+
+// The x at which the segment passes height `y`. Its upper end counts and its lower end doesn't, so
+// a polygon always passes a height an even number of times.
+pub fn Segment.x_at(self, y: F64) -> F64? {
+  if (@from.y > y) == (@to.y > y) { return none }
+  @from.x + (y - @from.y) / (@to.y - @from.y) * (@to.x - @from.x)
+}
+
+pub type Polygon { pub readonly edges: List<Segment> }
+
+pub fn Polygon.new(points: [Point]) -> Polygon {
+  edges =
+    List.filled_by(points.size, i => Segment { from: points[i], to: points[(i + 1) % points.size] })
+  Polygon { edges }
+}
+
+pub fn Polygon.contains(self, at: Point) -> Bool {
+  @edges.count(edge => edge.x_at(at.y) is some(x) and x > at.x) % 2 == 1
+}
+
+pub fn Polygon.encloses(self, segment: Segment) -> Bool {
+  @contains(segment.from.mix(segment.to, 0.5)) and not @edges.any(edge => edge.crosses(segment))
+}
+
+test "a line across a notch isn't inside the shape" {
+  notched = Polygon.new([
+    point(0.0, 0.0),
+    point(5.0, 8.0),
+    point(10.0, 0.0),
+    point(10.0, 10.0),
+    point(0.0, 10.0),
+  ])
+  expect notched.encloses(Segment { from: point(1.0, 9.0), to: point(9.0, 9.0) })
+  expect not notched.encloses(Segment { from: point(1.0, 5.0), to: point(9.0, 5.0) })
+  expect not notched.encloses(Segment { from: point(4.0, 1.0), to: point(6.0, 1.0) })
+}

@@ -45,9 +45,9 @@ data Attempt { turns: List<F64>, miss: F64 }
 fn propose(skeleton: Skeleton, from: Pose, joint: Joint, target: Point) -> Pose {
   bones = skeleton.chain_to(joint).reversed()
   links = bones.map(index => {
-    bone = skeleton.bones[index]
+    (bone, segment) = (skeleton.bones[index], skeleton.segment(index))
     Link {
-      offset: bone.tip.point() - skeleton.spot_of(bone.start).point(),
+      offset: segment.to - segment.from,
       least: radians(bone.limits.least),
       most: radians(bone.limits.most),
     }

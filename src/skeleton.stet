@@ -1,5 +1,5 @@
 // A tree of bones, as they lie in the rest pose.
-import ./geometry { Spot, spot }
+import ./geometry { Segment, Spot, spot }
 
 // A clockwise turn from the rest pose, in tenths of a degree.
 pub type Angle = Int where -180 * degree <= it <= 180 * degree
@@ -50,6 +50,10 @@ pub fn Skeleton.spot_of(self, joint: Joint) -> Spot {
     :root => @root
     :tip(bone) => @bones[bone].tip
   }
+}
+
+pub fn Skeleton.segment(self, bone: Size) -> Segment {
+  Segment { from: @spot_of(@bones[bone].start).point(), to: @bones[bone].tip.point() }
 }
 
 // The bones that lead from the root to `joint`, starting with the one nearest to the joint.

@@ -1,0 +1,46 @@
+import ./geometry { spot }
+import ./helpers { arm, bone }
+import ./skin { trace_outline }
+import ./weights { Percent }
+
+fn percents_at(at: Spot, corners: [Spot], skeleton: Skeleton) -> List<Percent> {
+  spots = trace_outline(corners)
+  tie(spots, corners, skeleton)[spots.find(at) else panic("it's on the outline")].percents
+}
+
+test "a point follows the bone beside it, and is shared at a joint" {
+  sleeve = [spot(-30, -6), spot(90, -6), spot(90, 6), spot(-30, 6)]
+  expect percents_at(spot(-30, -6), sleeve, arm()) == [100, 0]
+  expect percents_at(spot(30, -6), sleeve, arm()) == [50, 50]
+  expect percents_at(spot(90, 6), sleeve, arm()) == [0, 100]
+}
+
+test "a bone that's nearer across a gap doesn't pull" {
+  // A thick leg and a thin one, side by side.
+  legs = [
+    spot(0, 0),
+    spot(120, 0),
+    spot(120, 300),
+    spot(105, 300),
+    spot(105, 60),
+    spot(100, 60),
+    spot(100, 300),
+    spot(0, 300),
+  ]
+  var skeleton = Skeleton.new()
+  skeleton.move_joint(:root, spot(50, 30))
+  skeleton.add(bone(:root, spot(50, 290)))
+  skeleton.add(bone(:root, spot(112, 30)))
+  skeleton.add(bone(:tip(1), spot(112, 290)))
+  expect percents_at(spot(100, 180), legs, skeleton) == [100, 0, 0]
+  expect percents_at(spot(105, 180), legs, skeleton) == [0, 0, 100]
+}
+
+test "an outline that has no bone inside it is tied to the nearest" {
+  expect percents_at(spot(200, 0), [spot(200, 0), spot(210, 0), spot(200, 9)], arm())[1] > 50
+}
+
+test "any outline can be tied, however tangled" (corners: List<(i8, i8)>) {
+  drawn = corners.map(((x, y)) => spot(x, y))
+  for weights in tie(trace_outline(drawn), drawn, arm()) { expect weights.percents.sum() == 100 }
+}
