@@ -1,5 +1,6 @@
-// Skeletons that several modules' tests share.
+// Skeletons and puppets that several modules' tests share.
 import ./geometry { Spot, spot }
+import ./puppet { Puppet }
 import ./skeleton { Bone, Joint, Limits, Skeleton, usual_limits }
 
 pub fn bone(start: Joint, tip: Spot, limits: Limits = usual_limits) -> Bone {
@@ -23,4 +24,13 @@ pub fn fork() -> Skeleton {
   skeleton.add(bone(:tip(1), spot(-40, -30)))
   skeleton.add(bone(:tip(2), spot(40, -30)))
   skeleton
+}
+
+// A rectangle around two bones, which meet at (120, 0).
+pub fn sleeve() -> Puppet {
+  var puppet = Puppet.blank()
+  puppet.set_corners([spot(-12, -24), spot(252, -24), spot(252, 24), spot(-12, 24)])
+  puppet.add_bone("upper", :root, spot(120, 0))
+  puppet.add_bone("lower", :tip(0), spot(240, 0))
+  puppet
 }

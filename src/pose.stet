@@ -27,3 +27,9 @@ pub fn Pose.restrained(self, skeleton: Skeleton) -> Pose {
   angles = List.filled_by(@angles.size, i => skeleton.bones[i].limits.restrain(@angles[i]))
   Pose { angles, shift: @shift }
 }
+
+pub fn Pose.without_bone(self, bone: Size) -> Pose {
+  var shorter = copy self
+  _ = shorter.angles.remove(bone)
+  shorter
+}

@@ -20,7 +20,7 @@ pub fn reach(skeleton: Skeleton, from: Pose, joint: Joint, target: Point) -> Pos
   claim result.fits(skeleton)
 
   if joint is :root {
-    return Pose { ..from, shift: Spot.near(target - skeleton.root.point()) else from.shift }
+    return Pose { ..copy from, shift: Spot.near(target - skeleton.root.point()) else from.shift }
   }
 
   proposed = propose(skeleton, from, joint, target).restrained(skeleton)

@@ -1,0 +1,138 @@
+// A puppet, and every way to change one. Its claims hold after each of them.
+import ./geometry { Point, Spot }
+import ./pose { Pose }
+import ./reach { reach }
+import ./skeleton { Bone, Joint, Limits, Skeleton, usual_limits }
+import ./skin { SkinPoint, trace_outline }
+import ./tying { tie }
+import ./weights { Weights }
+
+pub type Puppet {
+  pub readonly corners: List<Spot>,
+  pub readonly skeleton: Skeleton,
+  pub readonly skin: List<SkinPoint>,
+  pub readonly pose: Pose,
+}
+  // With the claim on Weights, this says that each point's influences add up to 100%.
+  claim is_tied(@skin, @skeleton.bones.size), "each point needs a percent for each bone"
+  claim @pose.fits(@skeleton), "the pose needs an angle for each bone, within its limits"
+
+fn is_tied(skin: [SkinPoint], bone_count: Int) -> Bool {
+  skin.all(point => point.weights.percents.size == bone_count)
+}
+
+pub fn Puppet.blank() -> Puppet {
+  Puppet { corners: [], skeleton: Skeleton.new(), skin: [], pose: Pose.rest(0) }
+}
+
+pub fn Puppet.bone_count(self) -> Size { @skeleton.bones.size }
+
+pub fn Puppet.rest_pose(self) -> Pose { Pose.rest(@bone_count()) }
+
+// Paint stays on the points that the new outline still has.
+pub fn Puppet.set_corners(edit self, take corners: List<Spot>) {
+  painted = Map.of(@skin.filter(point => point.is_painted), point => (point.at, point.weights))
+  traced = trace_outline(corners).map(at => {
+    SkinPoint { at, weights: painted.get(at) else Weights.untied(), is_painted: painted.has(at) }
+  })
+
+  @skin = retied(traced, corners, @skeleton)
+  @corners = corners
+}
+
+// Ties every point that hasn't been painted.
+fn retied(skin: [SkinPoint], corners: [Spot], skeleton: Skeleton) -> List<SkinPoint> {
+  require every point in skin {
+    if point.is_painted { point.weights.percents.size == skeleton.bones.size }
+  }
+
+  claim is_tied(result, skeleton.bones.size)
+
+  tied = tie(skin.map(point => point.at), corners, skeleton)
+  List.filled_by(skin.size, i => {
+    if skin[i].is_painted { skin[i] } else { SkinPoint { at: skin[i].at, weights: tied[i] } }
+  })
+}
+
+pub fn Puppet.add_bone(
+  edit self,
+  name: Str,
+  start: Joint,
+  tip: Spot,
+  limits: Limits = usual_limits,
+) {
+  require start.is_among(@skeleton.bones.size)
+
+  @skeleton.add(Bone { name, start, tip, limits })
+  for edit point in @skin { point.weights = point.weights.with_new_bone() }
+  @skin = retied(@skin, @corners, @skeleton)
+  @pose.angles.push(0)
+}
+
+// Removes a bone and all that it carries. Paint that named them passes to the bone's parent.
+pub fn Puppet.remove_branch(edit self, bone: Size) {
+  for index in reverse bone..@bone_count() {
+    if @skeleton.chain_to(:tip(index)).has(bone) { @remove_leaf(index) }
+  }
+
+  @skin = retied(@skin, @corners, @skeleton)
+}
+
+fn Puppet.remove_leaf(edit self, leaf: Size) {
+  heir = @skeleton.bones[leaf].parent()
+  @skin = @skin.map(point => without_leaf(point, leaf, heir))
+  @skeleton.remove_leaf(leaf)
+  @pose = @pose.without_bone(leaf)
+}
+
+fn without_leaf(point: SkinPoint, leaf: Size, heir: Size?) -> SkinPoint {
+  claim result.weights.percents.size == point.weights.percents.size - 1
+  require leaf < point.weights.percents.size
+
+  if heir is some(parent) {
+    return SkinPoint { ..point, weights: point.weights.without_bone(leaf, parent) }
+  }
+
+  if point.weights.percents.size == 1 {
+    return SkinPoint { at: point.at, weights: Weights.untied() }
+  }
+
+  // With no parent to pass it to, another bone holds the share until the point is tied afresh.
+  SkinPoint {
+    at: point.at,
+    weights: point.weights.without_bone(leaf, if leaf == 0 { 1 } else { 0 }),
+    is_painted: point.is_painted and point.weights.percents[leaf] == 0,
+  }
+}
+
+pub fn Puppet.move_joint(edit self, joint: Joint, to: Spot) {
+  @skeleton.move_joint(joint, to)
+  @skin = retied(@skin, @corners, @skeleton)
+}
+
+// A joint that's beyond its new limits is brought back to them.
+pub fn Puppet.set_limits(edit self, bone: Size, limits: Limits) {
+  @skeleton.set_limits(bone, limits)
+  @pose = @pose.restrained(@skeleton)
+}
+
+pub fn Puppet.rename_bone(edit self, bone: Size, name: Str) { @skeleton.rename(bone, name) }
+
+pub fn Puppet.pull(edit self, joint: Joint, target: Point) {
+  claim identical(self, Puppet { ..old self, pose: @pose })
+
+  @pose = reach(@skeleton, @pose, joint, target)
+}
+
+pub fn Puppet.turn(edit self, bone: Size, change: Int) {
+  claim identical(self, Puppet { ..old self, pose: @pose })
+
+  @pose.angles[bone] = @skeleton.bones[bone].limits.restrain(@pose.angles[bone] + change)
+}
+
+pub fn Puppet.return_to_rest(edit self) {
+  claim identical(self, Puppet { ..old self, pose: @pose })
+  claim @pose.is_rest()
+
+  @pose = @rest_pose()
+}
