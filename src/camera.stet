@@ -7,18 +7,29 @@ const height_per_width = 0.75
 // The cursor takes this many steps to cross that rectangle.
 const steps_across = 60.0
 
-// At the closest zoom, a step is one unit of the page. The farthest shows all of the page.
+// At the closest zoom, a step is one unit of the page. The farthest shows the page with room to
+// spare.
 const closest = 60.0
-const farthest = 3000.0
+const farthest = 6000.0
 
-pub data Camera { center: Point = point(0.0, 0.0), width: F64 = 180.0 }
+pub data Camera { center: Point = point(0.0, 0.0), width: F64 = 720.0 }
+
+// A camera that shows all of these points. It doesn't go close up on a drawing that's just begun.
+pub fn Camera.around(points: [Point]) -> Camera {
+  var low = points.first() else return Camera {}
+  var high = low
+  for at in points { (low, high) = (low.min(at), high.max(at)) }
+  size = high - low
+  width = max(size.x, size.y / height_per_width) * 1.12
+  Camera { center: low.mix(high, 0.5), width: max(width, Camera {}.width / 2.0) }
+}
 
 // How far one key moves the cursor.
 pub fn Camera.step(self) -> F64 { (@width / steps_across).round() }
 
 // Zooms in by a factor above 1, or out by one below it. `anchor` keeps its place on the screen.
 pub fn Camera.zoom(edit self, factor: F64, anchor: Point) {
-  width = (@width / factor).clamp(closest, farthest)
+  width = (@width / factor).clamp(closest, max(farthest, @width))
   @center = anchor + (@center - anchor) * (width / @width)
   @width = width
 }

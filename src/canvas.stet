@@ -9,6 +9,19 @@ pub fn rgb(red: u8, green: u8, blue: u8) -> Rgb { Rgb { red, green, blue } }
 
 pub fn Rgb.color(self) -> Color { :rgb(@red, @green, @blue) }
 
+// The color that's `part` of the way to `other`.
+pub fn Rgb.mix(self, other: Rgb, part: F64) -> Rgb {
+  rgb(
+    mixed(@red, other.red, part),
+    mixed(@green, other.green, part),
+    mixed(@blue, other.blue, part),
+  )
+}
+
+fn mixed(from: u8, to: u8, part: F64) -> u8 {
+  u8((F64(from) + (F64(to) - F64(from)) * part).round().to_int_clamped(0, 255))
+}
+
 pub const paper = rgb(18, 20, 26)
 
 // A cell shows its `mark` if it has one, and otherwise its dots.
@@ -37,6 +50,11 @@ fn Canvas.dot_at(self, at: Point) -> Dot? {
   if not (0 <= x < 2 * @columns and 0 <= y < 4 * @rows) { return none }
   Dot { cell: y / 4 * @columns + x / 2, bit: dot_bits[y % 4][x % 2] }
 }
+
+// Cells are numbered along each row in turn.
+pub fn Canvas.cell_at(self, at: Point) -> Size? { @dot_at(at)?.cell }
+
+pub fn Canvas.set_background(edit self, cell: Size, color: Rgb) { @cells[cell].background = color }
 
 pub fn Canvas.mark(edit self, at: Point, mark: Char, ink: Rgb) {
   dot = @dot_at(at) else return

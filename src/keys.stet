@@ -16,5 +16,6 @@ table common_action(key: Key, mods: Mods) -> Action? {
   :down or :char('J')      | _      => :leap(:down)
   :char('+') or :char('=') | :plain => :zoom_in
   :char('-')               | :plain => :zoom_out
+  :char('f')               | :plain => :fit_view
   _                        | _      => none
 }

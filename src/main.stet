@@ -6,6 +6,7 @@ import io
 import screen_io { ScreenIo }
 import terminal
 import extra/term_ui as ui
+import ./sample { gecko }
 import ./studio { Studio }
 import ./view
 
@@ -30,7 +31,7 @@ fn run_on_screen(edit studio: Studio) -> ui.Ending {
 
 fn main() -> u8 {
   _ = cli.read<Options>("bones") catch e { return cli.report(e) }
-  var studio = Studio.new()
+  var studio = Studio.new(gecko())
   ending = run_on_screen(edit studio) catch e {
     return io.report(1, "bones: can't use the terminal: {e}")
   }

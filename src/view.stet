@@ -13,7 +13,7 @@ pub fn show(edit studio: Studio) {
     canvas.put_on(edit frame)
   })
 
-  ui.label("Arrows move  + - zoom  q quit")
+  ui.label("Arrows move  + - zoom  f fit  q quit")
 
   if ui.is_pressed(:char('q')) { ui.quit() }
   ui.on_event(event => {
