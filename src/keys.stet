@@ -1,8 +1,12 @@
 // Which key does what.
 import extra/tui { Key, Mods }
-import ./studio { Action }
+import ./studio { Action, Tool }
 
-pub fn action_for(key: Key, mods: Mods) -> Action? { common_action(key, mods) }
+pub fn action_for(tool: Tool, key: Key, mods: Mods) -> Action? {
+  common_action(key, mods) else if mods is :plain { tool_action(tool, key) } else { none }
+}
+
+pub const common_legend = "Arrows move (Shift: far)  +/- zoom  f fit  u/U undo/redo  q quit"
 
 // The keys that work in every tool.
 table common_action(key: Key, mods: Mods) -> Action? {
@@ -17,5 +21,21 @@ table common_action(key: Key, mods: Mods) -> Action? {
   :char('+') or :char('=') | :plain => :zoom_in
   :char('-')               | :plain => :zoom_out
   :char('f')               | :plain => :fit_view
+  :char('u')               | :plain => :undo
+  :char('U')               | :plain => :redo
+  :tab                     | :plain => :next
+  :tab                     | :shift => :previous
   _                        | _      => none
+}
+
+table tool_action(tool: Tool, key: Key) -> Action? {
+  :pose | :enter or :char(' ') => :grab
+  :pose | :char(',')           => :pose(:turn(:counterclockwise))
+  :pose | :char('.')           => :pose(:turn(:clockwise))
+  :pose | :char('[')           => :pose(:move_limit(:counterclockwise, :counterclockwise))
+  :pose | :char(']')           => :pose(:move_limit(:counterclockwise, :clockwise))
+  :pose | :char('{')           => :pose(:move_limit(:clockwise, :counterclockwise))
+  :pose | :char('}')           => :pose(:move_limit(:clockwise, :clockwise))
+  :pose | :char('r')           => :pose(:rest)
+  _     | _                    => none
 }

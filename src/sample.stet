@@ -69,8 +69,8 @@ pub fn gecko() -> Puppet {
   }
 
   for (side, sign) in [("left", 1), ("right", -1)] {
-    add_leg(edit puppet, side, ["shoulder", "upper arm", "forearm", "finger"], chest, 1, sign)
     add_leg(edit puppet, side, ["hip", "thigh", "shin", "toe"], hips, -1, sign)
+    add_leg(edit puppet, side, ["shoulder", "upper arm", "forearm", "finger"], chest, 1, sign)
   }
 
   puppet.set_corners(outline())

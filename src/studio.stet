@@ -1,8 +1,18 @@
 // The editor's state, and what each action does to it. It knows nothing of keys or the screen.
+// What's particular to one tool is in that tool's part.
+part tools/posing
+
 import ./camera { Camera }
 import ./figure { Figure }
 import ./geometry { Point, point }
+import ./history { History }
 import ./puppet { Puppet }
+import ./reach { miss }
+import ./skeleton { Joint, Limits, degree }
+
+pub table Tool | title: Str {
+  pose         | "Pose"
+}
 
 pub type Direction = left | right | up | down
 
@@ -13,44 +23,133 @@ table heading(direction: Direction) -> Point {
   :down  => point(0.0, 1.0)
 }
 
-pub type Action = step(Direction) | leap(Direction) | zoom_in | zoom_out | fit_view
+pub type Action =
+  | step(Direction)
+  | leap(Direction)
+  | zoom_in
+  | zoom_out
+  | fit_view
+  | undo
+  | redo
+  // Selects the next or the previous of the tool's handles.
+  | next
+  | previous
+  // Picks up the handle that's nearest to the cursor, or lets it go.
+  | grab
+  | pose(PoseAction)
 
 const steps_per_leap = 5.0
 const zoom_factor = 1.25
 
 pub type Studio {
-  current: Puppet,
+  history: History,
+  pub readonly tool: Tool = :pose,
   pub readonly camera: Camera = Camera {},
   pub readonly cursor: Point = point(0.0, 0.0),
+  // While this is true, the selected handle goes with the cursor.
+  pub readonly is_holding: Bool = false,
+  // The selected joint. It's the root while there are no bones.
+  pub readonly joint: Joint = :root,
+  // What the last action has to say, if anything.
+  pub readonly message: Text = "",
 }
 
 pub fn Studio.new(take puppet: Puppet) -> Studio {
-  var studio = Studio { current: puppet }
+  joint = puppet.skeleton.joints().last() else :root
+  var studio = Studio { history: History.new(puppet), joint }
+  studio.use(:pose)
   studio.fit_view()
   studio
 }
 
-pub fn Studio.puppet(self) -> read Puppet { @current }
+pub fn Studio.puppet(self) -> read Puppet { @history.present.value }
 
 pub fn Studio.figure(self) -> Figure { Figure.of(@puppet(), @puppet().pose) }
 
+// The selected bone is the one that ends at the selected joint.
+pub fn Studio.bone(self) -> Size? {
+  if @joint is :tip(bone) { bone } else { none }
+}
+
+pub fn Studio.say(edit self, message: Str) { @message = message }
+
 pub fn Studio.act(edit self, action: Action) {
+  @message.clear()
+  if action is not :step(_) | :leap(_) { @history.end_step() }
   match action {
     :step(direction) => @move(direction, 1.0)
     :leap(direction) => @move(direction, steps_per_leap)
     :zoom_in => @camera.zoom(zoom_factor, @cursor)
     :zoom_out => @camera.zoom(1.0 / zoom_factor, @cursor)
     :fit_view => @fit_view()
+    :undo => if @history.undo() { @settle() } else { @say("There's nothing to undo.") }
+    :redo => if @history.redo() { @settle() } else { @say("There's nothing to redo.") }
+    :next => @cycle(1)
+    :previous => @cycle(-1)
+    :grab => if @is_holding { @is_holding = false } else { @grab() }
+    :pose(posing) => @act_on_pose(posing)
   }
 }
 
-fn Studio.move(edit self, direction: Direction, steps: F64) {
-  @cursor += heading(direction) * (steps * @camera.step())
-  @camera.follow(@cursor)
+fn Studio.use(edit self, tool: Tool) {
+  @tool = tool
+  @is_holding = tool == :pose
+  @settle()
+}
+
+// Brings the selection and the cursor into line with a puppet that has changed under them.
+fn Studio.settle(edit self) {
+  if not @joint.is_among(@puppet().bone_count()) { @joint = :root }
+  if @handles().is_empty() { @is_holding = false }
+  if @is_holding { @select(@selected_handle()) }
 }
 
 fn Studio.fit_view(edit self) {
   figure = @figure()
   joints = @puppet().skeleton.joints().map(joint => figure.joint(joint))
   @camera = Camera.around(figure.outline() + joints + [@cursor])
+}
+
+fn Studio.move(edit self, direction: Direction, steps: F64) {
+  @move_to(@cursor + heading(direction) * (steps * @camera.step()))
+  @camera.follow(@cursor)
+}
+
+fn Studio.move_to(edit self, at: Point) {
+  @cursor = at
+  if not @is_holding { return }
+  match @tool {
+    :pose => @pull()
+  }
+}
+
+// The things that the tool can select.
+fn Studio.handles(self) -> List<Point> {
+  figure = @figure()
+  @puppet().skeleton.joints().map(joint => figure.joint(joint))
+}
+
+fn Studio.selected_handle(self) -> Size {
+  if @bone() is some(bone) { bone + 1 } else { 0 }
+}
+
+// Selects a handle, and puts the cursor on it.
+fn Studio.select(edit self, handle: Size) {
+  @joint = @puppet().skeleton.joints()[handle]
+  @cursor = @handles()[handle]
+  @camera.follow(@cursor)
+}
+
+fn Studio.cycle(edit self, by: Int) {
+  count = @handles().size
+  if count == 0 { return }
+  @is_holding = @tool == :pose
+  @select((@selected_handle() + by).floor_mod(count))
+}
+
+fn Studio.nearest_handle(self) -> Size? { @handles().find_min_by(at => (at - @cursor).length()) }
+
+fn Studio.grab(edit self) {
+  @select(@nearest_handle() else return @say("There's nothing to pick up yet."))
+  @is_holding = true
 }

@@ -1,5 +1,6 @@
 // What the screen shows, and where each key goes.
 import extra/term_ui as ui
+import extra/tui { Style }
 import ./canvas { Canvas }
 import ./keys
 import ./stage
@@ -13,12 +14,13 @@ pub fn show(edit studio: Studio) {
     canvas.put_on(edit frame)
   })
 
-  ui.label("Arrows move  + - zoom  f fit  q quit")
+  ui.label(studio.message, style: Style { color: :yellow })
+  ui.label(keys.common_legend, style: Style { dim: true })
 
   if ui.is_pressed(:char('q')) { ui.quit() }
   ui.on_event(event => {
     :key(key, mods) = event else return false
-    studio.act(keys.action_for(key, mods) else return false)
+    studio.act(keys.action_for(studio.tool, key, mods) else return false)
     true
   })
 }

@@ -12,8 +12,8 @@ fn screen_after(typed: Str) -> Text {
 fn cursor_row(screen: Str) -> Size? { screen.lines().find_where(line => line.contains("┼")) }
 
 test "the cursor moves, and the page scrolls to keep it in sight" {
-  expect cursor_row(screen_after("")) == 11
-  expect cursor_row(screen_after("jj\x1b[B\x1b[B")) == 13
+  expect cursor_row(screen_after("\t ")) == 11
+  expect cursor_row(screen_after("\t jj\x1b[B\x1b[B")) == 12
   expect cursor_row(screen_after("K".repeat(30))) == 0
 }
 

@@ -1,0 +1,58 @@
+// These tests type keys at a studio, with no screen.
+import extra/tui { Key }
+import ./helpers { sleeve }
+import ./keys
+
+table key_of(char: Char) -> Key {
+  '\t' => :tab
+  '\r' => :enter
+  else => :char(char)
+}
+
+fn Studio.press(edit self, typed: Str) {
+  for char in typed.chars {
+    if keys.action_for(@tool, key_of(char), :plain) is some(action) { @act(action) }
+  }
+}
+
+fn after(typed: Str, take puppet: Puppet = sleeve()) -> Studio {
+  var studio = Studio.new(puppet)
+  studio.press(typed)
+  studio
+}
+
+test "the held joint follows the cursor" {
+  studio = after("hhhhhjjj")
+  expect (studio.figure().joint(:tip(1)) - studio.cursor).length() < 1.0
+  expect studio.cursor == point(210.0, 18.0) and studio.message == ""
+}
+
+test "a target that's too far is reported" { expect after("L").message == "Out of reach, by 30." }
+
+test "a joint that's let go stays, and the nearest one is grabbed" {
+  expect after(" JJ").puppet() == sleeve()
+  expect after(" HHHj ").joint == :tip(0)
+  expect after(" HHHj ").cursor == point(120.0, 0.0)
+}
+
+test "Tab goes round the joints" {
+  expect after("\t").joint == :root and after("\t\t\t").joint == :tip(1)
+}
+
+test "a bone turns as far as its limit, which can be moved" {
+  expect after("..,").puppet().pose.angles == [0, 50]
+  expect after(".".repeat(16)).message == "The joint is at its limit."
+  expect after("}" + ".".repeat(20)).puppet().pose.angles == [0, 800]
+  expect after("]".repeat(20) + ",").puppet().pose.angles == [0, 0]
+}
+
+test "r returns to rest, and takes the cursor along" {
+  studio = after("HHJJr")
+  expect studio.puppet() == sleeve() and studio.cursor == point(240.0, 0.0)
+}
+
+test "a whole drag is one step to undo" {
+  expect after("HHJJu").puppet() == sleeve()
+  expect after("HHJJuU").puppet() == after("HHJJ").puppet()
+  expect after("u").message == "There's nothing to undo."
+}

@@ -1,0 +1,55 @@
+// The Pose tool: pulling joints, turning bones and setting their limits.
+part of studio
+
+// A sense of turning, as it looks on the screen.
+pub table Sense    | sign: Int {
+  counterclockwise | -1
+  clockwise        | 1
+}
+
+pub type PoseAction =
+  | turn(Sense)
+  // Moves the limit on the first side, in the second sense.
+  | move_limit(Sense, Sense)
+  | rest
+
+const turn_step = 5 * degree
+
+fn Studio.act_on_pose(edit self, action: PoseAction) {
+  match action {
+    :turn(sense) => @turn(sense)
+    :move_limit(side, sense) => @move_limit(side, sense)
+    :rest => @history.change(puppet => puppet.return_to_rest())
+  }
+
+  @settle()
+}
+
+fn Studio.pull(edit self) {
+  (joint, target) = (@joint, @cursor)
+  @history.change(puppet => puppet.pull(joint, target))
+  distance = miss(@puppet().skeleton, @puppet().pose, joint, target)
+  if distance >= 1.0 { @say("Out of reach, by {distance.to_fixed(0)}.") }
+}
+
+fn Studio.turn(edit self, sense: Sense) {
+  bone = @bone() else return @say("Select a bone first, with Tab.")
+  before = @puppet().pose.angles[bone]
+  @history.change(puppet => puppet.turn(bone, sense.sign * turn_step))
+  if @puppet().pose.angles[bone] == before { @say("The joint is at its limit.") }
+}
+
+fn Studio.move_limit(edit self, side: Sense, sense: Sense) {
+  bone = @bone() else return @say("Select a bone first, with Tab.")
+  (had, change) = (@puppet().skeleton.bones[bone].limits, sense.sign * turn_step)
+  limits = match side {
+    :counterclockwise => Limits { ..had, least: (had.least + change).clamp(-180 * degree, 0) }
+    :clockwise => Limits { ..had, most: (had.most + change).clamp(0, 180 * degree) }
+  }
+
+  if limits == had {
+    return @say("A limit lies between the rest pose and half a turn from it.")
+  }
+
+  @history.change(puppet => puppet.set_limits(bone, limits))
+}
