@@ -5,6 +5,9 @@ pub type Point = Vec2<F64>
 
 pub fn point(x: F64, y: F64) -> Point { Vec2 { x, y } }
 
+// `turn` is in radians.
+pub fn turned(offset: Point, turn: F64) -> Point { offset.rotate(point(turn.cos(), turn.sin())) }
+
 // What's drawn has whole coordinates, so that it's saved and restored exactly.
 pub const page_edge = 1000
 

@@ -1,9 +1,22 @@
 // Which key does what.
-import extra/tui { Key, Mods }
+import extra/tui { Key, Mods, MouseAction }
+import ./geometry { Point }
 import ./studio { Action, Tool }
 
 pub fn action_for(tool: Tool, key: Key, mods: Mods) -> Action? {
   common_action(key, mods) else if mods is :plain { tool_action(tool, key) } else { none }
+}
+
+// The mouse is optional, since there's a key for all that it does.
+pub fn mouse_action(act: MouseAction, at: Point) -> Action? {
+  match act {
+    :press(:left) => :press(at)
+    :drag(:left) => :drag(at)
+    :release(_) => :release
+    :scroll_up => :zoom_in
+    :scroll_down => :zoom_out
+    else => none
+  }
 }
 
 pub const common_legend = "Arrows move (Shift: far)  +/- zoom  f fit  u/U undo/redo  q quit"
@@ -38,4 +51,16 @@ table tool_action(tool: Tool, key: Key) -> Action? {
   :pose | :char('}')           => :pose(:move_limit(:clockwise, :clockwise))
   :pose | :char('r')           => :pose(:rest)
   _     | _                    => none
+}
+
+// A tool's own keys, and what each does.
+pub table legend(tool: Tool) -> List<(Str, Str)> {
+  :pose => [
+    ("Space", "grab or let go"),
+    ("Tab", "next joint"),
+    (", .", "turn the bone"),
+    ("[ ]", "lower limit"),
+    (`{ }`, "upper limit"),
+    ("r", "rest pose"),
+  ]
 }

@@ -1,7 +1,7 @@
 // Pulling a joint toward a target: inverse kinematics, by cyclic coordinate descent. The search
 // only proposes angles, and `Pose.restrained` has the last word on the limits.
 import random
-import ./geometry { Point, Spot, point }
+import ./geometry { Point, Spot, point, turned }
 import ./placement { joint_point, place }
 import ./pose { Pose }
 import ./rotation { radians }
@@ -145,5 +145,3 @@ fn Chain.joints(self, turns: [F64]) -> List<Point> {
 
   joints
 }
-
-fn turned(offset: Point, turn: F64) -> Point { offset.rotate(point(turn.cos(), turn.sin())) }

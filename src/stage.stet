@@ -1,40 +1,89 @@
 // Draws the puppet, and what the tool shows over it.
 import ./camera { Lens }
-import ./canvas { Canvas, rgb }
+import ./canvas { Canvas, Rgb, rgb }
 import ./figure { Figure }
+import ./geometry { Point, turned }
+import ./rotation { radians }
 import ./shading
+import ./skeleton { degree }
 import ./studio { Studio }
 
 const skin_color = rgb(30, 84, 62)
 const outline_ink = rgb(126, 231, 170)
 const bone_ink = rgb(222, 214, 190)
+const selected_ink = rgb(255, 200, 40)
+const guide_ink = rgb(110, 150, 230)
+const trouble_ink = rgb(255, 90, 90)
 const cursor_ink = rgb(255, 255, 255)
 
-pub fn draw(edit canvas: Canvas, studio: Studio) {
-  (lens, figure) = (studio.camera.lens(canvas.size()), studio.figure())
-  draw_skin(edit canvas, lens, figure)
-  draw_bones(edit canvas, lens, figure, studio)
-  canvas.mark(lens.to_picture(studio.cursor), '┼', cursor_ink)
+// A canvas that's drawn on in the page's coordinates.
+type Stage { canvas: Canvas, lens: Lens }
+
+fn Stage.line(edit self, from: Point, to: Point, ink: Rgb, spacing: F64 = 1.0) {
+  @canvas.line(@lens.to_picture(from), @lens.to_picture(to), ink, spacing)
 }
 
-fn draw_skin(edit canvas: Canvas, lens: Lens, figure: Figure) {
-  outline = figure.outline().map(at => lens.to_picture(at))
-  shading.fill(edit canvas, outline, List.filled(outline.size, 0.0), _ => skin_color)
+fn Stage.mark(edit self, at: Point, mark: Char, ink: Rgb) {
+  @canvas.mark(@lens.to_picture(at), mark, ink)
+}
+
+pub fn draw(studio: Studio, take canvas: Canvas) -> Canvas {
+  figure = studio.figure()
+  var stage = Stage { lens: studio.camera.lens(canvas.size()), canvas }
+  stage.skin(figure)
+  match studio.tool {
+    :pose => {
+      stage.limits(studio, figure)
+      if studio.is_holding {
+        stage.line(figure.joint(studio.joint), studio.cursor, trouble_ink, 3.0)
+      }
+
+      stage.bones(studio, figure)
+      stage.pinches(studio, figure)
+    }
+  }
+
+  stage.mark(studio.cursor, if studio.is_holding { '╋' } else { '┼' }, cursor_ink)
+  stage.canvas
+}
+
+fn Stage.skin(edit self, figure: Figure) {
+  outline = figure.outline().map(at => @lens.to_picture(at))
+  shading.fill(edit @canvas, outline, List.filled(outline.size, 0.0), _ => skin_color)
   for index, at in outline {
-    canvas.line(at, outline[(index + 1) % outline.size], outline_ink)
+    @canvas.line(at, outline[(index + 1) % outline.size], outline_ink)
   }
 }
 
-fn draw_bones(edit canvas: Canvas, lens: Lens, figure: Figure, studio: Studio) {
-  for bone in figure.bones {
-    canvas.line(lens.to_picture(bone.start.point()), lens.to_picture(bone.tip.point()), bone_ink)
+fn Stage.bones(edit self, studio: Studio, figure: Figure) {
+  for index, bone in figure.bones {
+    ink = if studio.bone() == index { selected_ink } else { bone_ink }
+    @line(bone.start.point(), bone.tip.point(), ink)
   }
 
   for joint in studio.puppet().skeleton.joints() {
-    canvas.mark(
-      lens.to_picture(figure.joint(joint)),
-      if joint is :root { '◆' } else { '•' },
-      bone_ink,
-    )
+    ink = if joint == studio.joint { selected_ink } else { bone_ink }
+    @mark(figure.joint(joint), if joint is :root { '◆' } else { 'o' }, ink)
+  }
+}
+
+// The fan that the selected bone can sweep.
+fn Stage.limits(edit self, studio: Studio, figure: Figure) {
+  index = studio.bone() else return
+  (limits, placed) = (studio.puppet().skeleton.bones[index].limits, figure.bones[index])
+  (start, along) = (placed.start.point(), placed.tip.point() - placed.start.point())
+  now = studio.puppet().pose.angles[index]
+  for limit in [limits.least, limits.most] {
+    @line(start, start + turned(along, radians(limit - now)), guide_ink, 2.0)
+  }
+
+  for angle in limits.least..limits.most by degree {
+    @canvas.plot(@lens.to_picture(start + turned(along, radians(angle - now))), guide_ink)
+  }
+}
+
+fn Stage.pinches(edit self, studio: Studio, figure: Figure) {
+  for index in figure.pinches(studio.puppet()) {
+    @mark(figure.skin[index].point(), '×', trouble_ink)
   }
 }

@@ -36,6 +36,10 @@ pub type Action =
   | previous
   // Picks up the handle that's nearest to the cursor, or lets it go.
   | grab
+  // The mouse's button.
+  | press(Point)
+  | drag(Point)
+  | release
   | pose(PoseAction)
 
 const steps_per_leap = 5.0
@@ -75,7 +79,7 @@ pub fn Studio.say(edit self, message: Str) { @message = message }
 
 pub fn Studio.act(edit self, action: Action) {
   @message.clear()
-  if action is not :step(_) | :leap(_) { @history.end_step() }
+  if action is not :step(_) | :leap(_) | :drag(_) { @history.end_step() }
   match action {
     :step(direction) => @move(direction, 1.0)
     :leap(direction) => @move(direction, steps_per_leap)
@@ -87,8 +91,14 @@ pub fn Studio.act(edit self, action: Action) {
     :next => @cycle(1)
     :previous => @cycle(-1)
     :grab => if @is_holding { @is_holding = false } else { @grab() }
+    :press(at) => @press(at)
+    :drag(at) => @move_to(at)
+    :release => @is_holding = false
     :pose(posing) => @act_on_pose(posing)
   }
+
+  // The page holds still under the mouse, or a drag would run away with it.
+  if action is not :press(_) | :drag(_) | :release { @camera.follow(@cursor) }
 }
 
 fn Studio.use(edit self, tool: Tool) {
@@ -112,7 +122,6 @@ fn Studio.fit_view(edit self) {
 
 fn Studio.move(edit self, direction: Direction, steps: F64) {
   @move_to(@cursor + heading(direction) * (steps * @camera.step()))
-  @camera.follow(@cursor)
 }
 
 fn Studio.move_to(edit self, at: Point) {
@@ -137,7 +146,6 @@ fn Studio.selected_handle(self) -> Size {
 fn Studio.select(edit self, handle: Size) {
   @joint = @puppet().skeleton.joints()[handle]
   @cursor = @handles()[handle]
-  @camera.follow(@cursor)
 }
 
 fn Studio.cycle(edit self, by: Int) {
@@ -152,4 +160,11 @@ fn Studio.nearest_handle(self) -> Size? { @handles().find_min_by(at => (at - @cu
 fn Studio.grab(edit self) {
   @select(@nearest_handle() else return @say("There's nothing to pick up yet."))
   @is_holding = true
+}
+
+fn Studio.press(edit self, at: Point) {
+  (@cursor, @is_holding) = (at, false)
+  match @tool {
+    :pose => @grab()
+  }
 }

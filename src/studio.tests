@@ -9,7 +9,7 @@ table key_of(char: Char) -> Key {
   else => :char(char)
 }
 
-fn Studio.press(edit self, typed: Str) {
+fn Studio.type_keys(edit self, typed: Str) {
   for char in typed.chars {
     if keys.action_for(@tool, key_of(char), :plain) is some(action) { @act(action) }
   }
@@ -17,7 +17,7 @@ fn Studio.press(edit self, typed: Str) {
 
 fn after(typed: Str, take puppet: Puppet = sleeve()) -> Studio {
   var studio = Studio.new(puppet)
-  studio.press(typed)
+  studio.type_keys(typed)
   studio
 }
 

@@ -1,17 +1,17 @@
 // What the screen shows, and where each key goes.
 import extra/term_ui as ui
 import extra/tui { Style }
-import ./canvas { Canvas }
+import ./canvas { Canvas, size_in_dots }
 import ./keys
+import ./panel
 import ./stage
 import ./studio { Studio }
 
 // This runs again after every event, so the state changes only inside a handler.
 pub fn show(edit studio: Studio) {
-  ui.canvas((edit frame) => {
-    var canvas = Canvas.new(frame.columns, frame.rows)
-    stage.draw(edit canvas, studio)
-    canvas.put_on(edit frame)
+  ui.row(height: :fill, () => {
+    show_stage(edit studio)
+    panel.show(studio)
   })
 
   ui.label(studio.message, style: Style { color: :yellow })
@@ -22,5 +22,21 @@ pub fn show(edit studio: Studio) {
     :key(key, mods) = event else return false
     studio.act(keys.action_for(studio.tool, key, mods) else return false)
     true
+  })
+}
+
+fn show_stage(edit studio: Studio) {
+  ui.with_size((columns, rows) => {
+    ui.canvas((edit frame) => {
+      stage.draw(studio, Canvas.new(frame.columns, frame.rows)).put_on(edit frame)
+    })
+
+    ui.on_event(event => {
+      :mouse(mouse) = event else return false
+      lens = studio.camera.lens(size_in_dots(columns, rows))
+      middle_of_cell = size_in_dots(mouse.column, mouse.row) + size_in_dots(1, 1) / 2.0
+      studio.act(keys.mouse_action(mouse.act, lens.to_page(middle_of_cell)) else return false)
+      true
+    })
   })
 }

@@ -1,15 +1,31 @@
 // A Session runs the view with no terminal.
 import ./sample { gecko }
 
-// Returns the text on the screen after these keys are typed.
-fn screen_after(typed: Str) -> Text {
-  var studio = Studio.new(gecko()), session = ui.Session.new((80, 24))
-  session.send_keys(typed)
-  frame = session.render((edit provider) => with ui.View = edit provider { show(edit studio) })
-  frame.text()
+type Tester { studio: Studio, session: ui.Session }
+
+fn Tester.new(size: (Int, Int) = (80, 24)) -> Tester {
+  Tester { studio: Studio.new(gecko()), session: ui.Session.new(size) }
 }
 
-fn cursor_row(screen: Str) -> Size? { screen.lines().find_where(line => line.contains("┼")) }
+// Returns the text on the screen after these keys are typed.
+fn Tester.type_keys(edit self, typed: Str) -> Text {
+  @session.send_keys(typed)
+  @session.render((edit provider) => with ui.View = edit provider { show(edit @studio) }).text()
+}
+
+fn screen_after(typed: Str) -> Text {
+  var tester = Tester.new()
+  tester.type_keys(typed)
+}
+
+// What a terminal sends when the left button is dragged between two cells, counted from 1.
+fn drag(from: (Int, Int), to: (Int, Int)) -> Text {
+  "\x1b[<0;{from.0};{from.1}M\x1b[<32;{to.0};{to.1}M\x1b[<0;{to.0};{to.1}m"
+}
+
+fn cursor_row(screen: Str) -> Size? {
+  screen.lines().find_where(line => line.contains("┼") or line.contains("╋"))
+}
 
 test "the cursor moves, and the page scrolls to keep it in sight" {
   expect cursor_row(screen_after("\t ")) == 11
@@ -21,4 +37,22 @@ test "f brings the puppet back into sight" {
   expect screen_after("").contains("◆")
   expect not screen_after("L".repeat(20)).contains("◆")
   expect screen_after("L".repeat(20) + "f").contains("◆")
+}
+
+test "the panel has the selected bone's numbers" {
+  screen = screen_after("..")
+  for text in ["right finger", "67.1", "-60° to 60°", " 10°", "rest pose"] {
+    expect screen.contains(text)
+  }
+}
+
+test "the mouse drags the tail, and the cursor ends under it" {
+  var tester = Tester.new()
+  screen = tester.type_keys(drag((5, 12), (12, 5)))
+  expect screen.contains("tail 4") and screen.lines()[4].char_list()[11] == '┼'
+  expect (tester.studio.figure().joint(:tip(7)) - tester.studio.cursor).length() < 1.0
+}
+
+test "a pinch is marked" {
+  expect not screen_after("").contains("×") and screen_after("KKK").contains("×")
 }

@@ -1,0 +1,58 @@
+// The column beside the stage: the numbers for what's selected, and the tool's keys.
+import extra/term_ui as ui
+import extra/tui { Style }
+import ./keys
+import ./skeleton { degree }
+import ./studio { Studio }
+
+const width = 24
+const heading = Style { bold: true }
+const warning = Style { color: :red }
+
+pub fn show(studio: Studio) {
+  ui.column(width: :fixed(width), padding: (1, 0), () => {
+    ui.column(height: :fill, () => match studio.tool {
+      :pose => {
+        bone_details(studio)
+        pinch_count(studio)
+      }
+    })
+
+    for (key, help) in keys.legend(studio.tool) {
+      ui.row(() => {
+        ui.label(key, style: Style { color: :cyan }, width: :fixed(6))
+        ui.label(help)
+      })
+    }
+  })
+}
+
+fn detail(name: Str, value: Str, style: Style = Style {}) {
+  ui.row(style: style, () => {
+    ui.label(name, width: :fill)
+    ui.label(" {value}")
+  })
+}
+
+fn degrees(angle: Int) -> Text { "{F64(angle) / F64(degree)}°" }
+
+fn bone_details(studio: Studio) {
+  if studio.puppet().bone_count() == 0 { return ui.text("There are no bones yet.") }
+  index = studio.bone() else return ui.label("the root", style: heading)
+  (bone, figure) = (studio.puppet().skeleton.bones[index], studio.figure())
+  angle = studio.puppet().pose.angles[index]
+  is_at_limit = angle == bone.limits.least or angle == bone.limits.most
+
+  // This is measured in the pose, so that a student can watch it stay the same.
+  length = (figure.joint(:tip(index)) - figure.joint(bone.start)).length()
+
+  ui.label(bone.name, style: heading)
+  detail("Length", length.to_fixed(1))
+  detail("Limits", "{degrees(bone.limits.least)} to {degrees(bone.limits.most)}")
+  detail("Angle", degrees(angle), if is_at_limit { warning } else { Style {} })
+}
+
+fn pinch_count(studio: Studio) {
+  count = studio.figure().pinches(studio.puppet()).size
+  detail("Pinched points", "{count}", if count > 0 { warning } else { Style {} })
+}
