@@ -19,7 +19,7 @@ pub fn mouse_action(act: MouseAction, at: Point) -> Action? {
   }
 }
 
-pub const common_legend = "Arrows move (Shift: far)  +/- zoom  f fit  u/U undo/redo  q quit"
+pub const common_legend = "Arrows move (Shift: far)  +/- zoom  f fit  u/U undo/redo  N new  q quit"
 
 // The keys that work in every tool.
 table common_action(key: Key, mods: Mods) -> Action? {
@@ -34,6 +34,9 @@ table common_action(key: Key, mods: Mods) -> Action? {
   :char('+') or :char('=') | :plain => :zoom_in
   :char('-')               | :plain => :zoom_out
   :char('f')               | :plain => :fit_view
+  :char('1')               | :plain => :use(:outline)
+  :char('2')               | :plain => :use(:pose)
+  :char('N')               | :plain => :clear_page
   :char('u')               | :plain => :undo
   :char('U')               | :plain => :redo
   :tab                     | :plain => :next
@@ -42,20 +45,29 @@ table common_action(key: Key, mods: Mods) -> Action? {
 }
 
 table tool_action(tool: Tool, key: Key) -> Action? {
-  :pose | :enter or :char(' ') => :grab
-  :pose | :char(',')           => :pose(:turn(:counterclockwise))
-  :pose | :char('.')           => :pose(:turn(:clockwise))
-  :pose | :char('[')           => :pose(:move_limit(:counterclockwise, :counterclockwise))
-  :pose | :char(']')           => :pose(:move_limit(:counterclockwise, :clockwise))
-  :pose | :char('{')           => :pose(:move_limit(:clockwise, :counterclockwise))
-  :pose | :char('}')           => :pose(:move_limit(:clockwise, :clockwise))
-  :pose | :char('r')           => :pose(:rest)
-  _     | _                    => none
+  :outline | :char(' ')                          => :outline(:add)
+  :outline | :char('x') or :backspace or :delete => :outline(:remove)
+  :outline | :enter                              => :grab
+  :pose    | :enter or :char(' ')                => :grab
+  :pose    | :char(',')                          => :pose(:turn(:counterclockwise))
+  :pose    | :char('.')                          => :pose(:turn(:clockwise))
+  :pose    | :char('[')                          => :pose(:move_limit(:counterclockwise, :counterclockwise))
+  :pose    | :char(']')                          => :pose(:move_limit(:counterclockwise, :clockwise))
+  :pose    | :char('{')                          => :pose(:move_limit(:clockwise, :counterclockwise))
+  :pose    | :char('}')                          => :pose(:move_limit(:clockwise, :clockwise))
+  :pose    | :char('r')                          => :pose(:rest)
+  _        | _                                   => none
 }
 
 // A tool's own keys, and what each does.
 pub table legend(tool: Tool) -> List<(Str, Str)> {
-  :pose => [
+  :outline => [
+    ("Space", "add a corner"),
+    ("Enter", "move one, drop"),
+    ("Tab", "next corner"),
+    ("x", "remove it"),
+  ]
+  :pose    => [
     ("Space", "grab or let go"),
     ("Tab", "next joint"),
     (", .", "turn the bone"),

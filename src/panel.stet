@@ -7,11 +7,13 @@ import ./studio { Studio }
 
 const width = 24
 const heading = Style { bold: true }
+const hint = Style { dim: true }
 const warning = Style { color: :red }
 
 pub fn show(studio: Studio) {
   ui.column(width: :fixed(width), padding: (1, 0), () => {
     ui.column(height: :fill, () => match studio.tool {
+      :outline => outline_details(studio)
       :pose => {
         bone_details(studio)
         pinch_count(studio)
@@ -36,11 +38,18 @@ fn detail(name: Str, value: Str, style: Style = Style {}) {
 
 fn degrees(angle: Int) -> Text { "{F64(angle) / F64(degree)}°" }
 
+fn outline_details(studio: Studio) {
+  detail("Corners", "{studio.puppet().corners.size}")
+  detail("Skin points", "{studio.puppet().skin.size}")
+  ui.label("")
+  ui.text("Each new corner goes after the yellow one. Space on a corner selects it.", style: hint)
+}
+
 fn bone_details(studio: Studio) {
   if studio.puppet().bone_count() == 0 { return ui.text("There are no bones yet.") }
   index = studio.bone() else return ui.label("the root", style: heading)
   (bone, figure) = (studio.puppet().skeleton.bones[index], studio.figure())
-  angle = studio.puppet().pose.angles[index]
+  angle = studio.shown_pose().angles[index]
   is_at_limit = angle == bone.limits.least or angle == bone.limits.most
 
   // This is measured in the pose, so that a student can watch it stay the same.

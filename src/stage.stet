@@ -2,7 +2,7 @@
 import ./camera { Lens }
 import ./canvas { Canvas, Rgb, rgb }
 import ./figure { Figure }
-import ./geometry { Point, turned }
+import ./geometry { Point, Polygon, page_edge, point, turned }
 import ./rotation { radians }
 import ./shading
 import ./skeleton { degree }
@@ -30,8 +30,10 @@ fn Stage.mark(edit self, at: Point, mark: Char, ink: Rgb) {
 pub fn draw(studio: Studio, take canvas: Canvas) -> Canvas {
   figure = studio.figure()
   var stage = Stage { lens: studio.camera.lens(canvas.size()), canvas }
+  stage.page_edges()
   stage.skin(figure)
   match studio.tool {
+    :outline => stage.corners(studio)
     :pose => {
       stage.limits(studio, figure)
       if studio.is_holding {
@@ -47,12 +49,32 @@ pub fn draw(studio: Studio, take canvas: Canvas) -> Canvas {
   stage.canvas
 }
 
+fn Stage.page_edges(edit self) {
+  corners = [point(-1.0, -1.0), point(1.0, -1.0), point(1.0, 1.0), point(-1.0, 1.0)]
+  for edge in Polygon.new(corners.map(corner => corner * F64(page_edge))).edges {
+    @line(edge.from, edge.to, guide_ink, 3.0)
+  }
+}
+
 fn Stage.skin(edit self, figure: Figure) {
   outline = figure.outline().map(at => @lens.to_picture(at))
   shading.fill(edit @canvas, outline, List.filled(outline.size, 0.0), _ => skin_color)
   for index, at in outline {
     @canvas.line(at, outline[(index + 1) % outline.size], outline_ink)
   }
+}
+
+// Dotted lines show the two sides that a corner at the cursor would make.
+fn Stage.corners(edit self, studio: Studio) {
+  corners = studio.puppet().corners
+  selected = corners.get(studio.corner) else return
+  if not studio.is_holding {
+    @line(selected.point(), studio.cursor, guide_ink, 2.0)
+    @line(corners[(studio.corner + 1) % corners.size].point(), studio.cursor, guide_ink, 4.0)
+  }
+
+  for corner in corners { @mark(corner.point(), '•', outline_ink) }
+  @mark(selected.point(), '●', selected_ink)
 }
 
 fn Stage.bones(edit self, studio: Studio, figure: Figure) {
@@ -72,7 +94,7 @@ fn Stage.limits(edit self, studio: Studio, figure: Figure) {
   index = studio.bone() else return
   (limits, placed) = (studio.puppet().skeleton.bones[index].limits, figure.bones[index])
   (start, along) = (placed.start.point(), placed.tip.point() - placed.start.point())
-  now = studio.puppet().pose.angles[index]
+  now = studio.shown_pose().angles[index]
   for limit in [limits.least, limits.most] {
     @line(start, start + turned(along, radians(limit - now)), guide_ink, 2.0)
   }

@@ -1,17 +1,20 @@
 // The editor's state, and what each action does to it. It knows nothing of keys or the screen.
 // What's particular to one tool is in that tool's part.
-part tools/posing
+part tools/outlining, tools/posing
 
 import ./camera { Camera }
 import ./figure { Figure }
-import ./geometry { Point, point }
+import ./geometry { Point, Spot, point }
 import ./history { History }
+import ./pose { Pose }
 import ./puppet { Puppet }
 import ./reach { miss }
 import ./skeleton { Joint, Limits, degree }
 
-pub table Tool | title: Str {
-  pose         | "Pose"
+// A tool that builds the puppet shows it at rest, and the others show it in its pose.
+pub table Tool | title: Str | is_for_building: Bool {
+  outline      | "Outline"  | true
+  pose         | "Pose"     | false
 }
 
 pub type Direction = left | right | up | down
@@ -29,6 +32,8 @@ pub type Action =
   | zoom_in
   | zoom_out
   | fit_view
+  | use(Tool)
+  | clear_page
   | undo
   | redo
   // Selects the next or the previous of the tool's handles.
@@ -40,10 +45,14 @@ pub type Action =
   | press(Point)
   | drag(Point)
   | release
+  | outline(OutlineAction)
   | pose(PoseAction)
 
 const steps_per_leap = 5.0
 const zoom_factor = 1.25
+
+// The cursor is on a handle if it's within this many steps of it.
+const handle_radius = 1.5
 
 pub type Studio {
   history: History,
@@ -52,6 +61,8 @@ pub type Studio {
   pub readonly cursor: Point = point(0.0, 0.0),
   // While this is true, the selected handle goes with the cursor.
   pub readonly is_holding: Bool = false,
+  // The selected corner. It's 0 while there are none.
+  pub readonly corner: Size = 0,
   // The selected joint. It's the root while there are no bones.
   pub readonly joint: Joint = :root,
   // What the last action has to say, if anything.
@@ -61,14 +72,18 @@ pub type Studio {
 pub fn Studio.new(take puppet: Puppet) -> Studio {
   joint = puppet.skeleton.joints().last() else :root
   var studio = Studio { history: History.new(puppet), joint }
-  studio.use(:pose)
+  studio.use(if joint is :root { :outline } else { :pose })
   studio.fit_view()
   studio
 }
 
 pub fn Studio.puppet(self) -> read Puppet { @history.present.value }
 
-pub fn Studio.figure(self) -> Figure { Figure.of(@puppet(), @puppet().pose) }
+pub fn Studio.shown_pose(self) -> Pose {
+  if @tool.is_for_building { @puppet().rest_pose() } else { @puppet().pose }
+}
+
+pub fn Studio.figure(self) -> Figure { Figure.of(@puppet(), @shown_pose()) }
 
 // The selected bone is the one that ends at the selected joint.
 pub fn Studio.bone(self) -> Size? {
@@ -86,14 +101,17 @@ pub fn Studio.act(edit self, action: Action) {
     :zoom_in => @camera.zoom(zoom_factor, @cursor)
     :zoom_out => @camera.zoom(1.0 / zoom_factor, @cursor)
     :fit_view => @fit_view()
+    :use(tool) => @use(tool)
+    :clear_page => @clear_page()
     :undo => if @history.undo() { @settle() } else { @say("There's nothing to undo.") }
     :redo => if @history.redo() { @settle() } else { @say("There's nothing to redo.") }
     :next => @cycle(1)
     :previous => @cycle(-1)
     :grab => if @is_holding { @is_holding = false } else { @grab() }
     :press(at) => @press(at)
-    :drag(at) => @move_to(at)
+    :drag(at) => @drag(at)
     :release => @is_holding = false
+    :outline(outlining) => @act_on_outline(outlining)
     :pose(posing) => @act_on_pose(posing)
   }
 
@@ -107,9 +125,17 @@ fn Studio.use(edit self, tool: Tool) {
   @settle()
 }
 
+fn Studio.clear_page(edit self) {
+  @history.change(puppet => puppet = Puppet.blank())
+  (@camera, @cursor) = (Camera {}, point(0.0, 0.0))
+  @use(:outline)
+  @say("Here's a blank page. Press u to get the puppet back.")
+}
+
 // Brings the selection and the cursor into line with a puppet that has changed under them.
 fn Studio.settle(edit self) {
   if not @joint.is_among(@puppet().bone_count()) { @joint = :root }
+  @corner = min(@corner, max(@puppet().corners.size - 1, 0))
   if @handles().is_empty() { @is_holding = false }
   if @is_holding { @select(@selected_handle()) }
 }
@@ -128,23 +154,25 @@ fn Studio.move_to(edit self, at: Point) {
   @cursor = at
   if not @is_holding { return }
   match @tool {
+    :outline => @move_corner()
     :pose => @pull()
   }
 }
 
-// The things that the tool can select.
+// The things that the tool can select, which are corners or joints.
 fn Studio.handles(self) -> List<Point> {
+  if @tool is :outline { return @puppet().corners.map(corner => corner.point()) }
   figure = @figure()
   @puppet().skeleton.joints().map(joint => figure.joint(joint))
 }
 
 fn Studio.selected_handle(self) -> Size {
-  if @bone() is some(bone) { bone + 1 } else { 0 }
+  if @tool is :outline { @corner } else if @bone() is some(bone) { bone + 1 } else { 0 }
 }
 
 // Selects a handle, and puts the cursor on it.
 fn Studio.select(edit self, handle: Size) {
-  @joint = @puppet().skeleton.joints()[handle]
+  if @tool is :outline { @corner = handle } else { @joint = @puppet().skeleton.joints()[handle] }
   @cursor = @handles()[handle]
 }
 
@@ -157,6 +185,19 @@ fn Studio.cycle(edit self, by: Int) {
 
 fn Studio.nearest_handle(self) -> Size? { @handles().find_min_by(at => (at - @cursor).length()) }
 
+fn Studio.handle_at_cursor(self) -> Size? {
+  nearest = try @nearest_handle()
+  is_on_it = (@handles()[nearest] - @cursor).length() <= handle_radius * @camera.step()
+  if is_on_it { nearest } else { none }
+}
+
+// Says so if the cursor is off the page.
+fn Studio.spot_at_cursor(edit self) -> Spot? {
+  at = Spot.near(@cursor)
+  if at is none { @say("That's off the page.") }
+  at
+}
+
 fn Studio.grab(edit self) {
   @select(@nearest_handle() else return @say("There's nothing to pick up yet."))
   @is_holding = true
@@ -165,6 +206,12 @@ fn Studio.grab(edit self) {
 fn Studio.press(edit self, at: Point) {
   (@cursor, @is_holding) = (at, false)
   match @tool {
+    :outline => if @handle_at_cursor() is none { @add_corner() } else { @grab() }
     :pose => @grab()
   }
+}
+
+fn Studio.drag(edit self, at: Point) {
+  @move_to(at)
+  if @tool is :outline and not @is_holding { @extend_stroke() }
 }

@@ -1,5 +1,6 @@
 // These tests type keys at a studio, with no screen.
 import extra/tui { Key }
+import ./geometry { spot }
 import ./helpers { sleeve }
 import ./keys
 
@@ -55,4 +56,40 @@ test "a whole drag is one step to undo" {
   expect after("HHJJu").puppet() == sleeve()
   expect after("HHJJuU").puppet() == after("HHJJ").puppet()
   expect after("u").message == "There's nothing to undo."
+}
+
+test "corners are drawn in order on a blank page" {
+  studio = after("N L J H ")
+  expect studio.puppet().corners == [spot(0, 0), spot(60, 0), spot(60, 60), spot(0, 60)]
+  expect after("N L J H xx").puppet().corners == [spot(0, 0), spot(60, 0)]
+  expect after("N xx").message == "There's no corner to remove."
+}
+
+test "Space on a corner selects it, and the next corner goes after it" {
+  expect after("N LL JJ KKHH KL ").puppet().corners
+    == [spot(0, 0), spot(60, -60), spot(120, 0), spot(120, 120)]
+}
+
+test "a corner can be picked up and moved" {
+  expect after("N L J l\rjj\rJ").puppet().corners == [spot(0, 0), spot(60, 0), spot(60, 84)]
+}
+
+test "nothing is drawn off the page" {
+  studio = after("N" + "L".repeat(17) + " ")
+  expect studio.puppet().corners.is_empty() and studio.message == "That's off the page."
+}
+
+test "a drag draws freehand, as one step" {
+  var studio = after("N")
+  studio.act(:press(point(0.0, 0.0)))
+  for x in 1..=10 { studio.act(:drag(point(F64(10 * x), 0.0))) }
+  expect studio.puppet().corners.map(corner => corner.x) == [0, 20, 40, 60, 80, 100]
+  studio.type_keys("u")
+  expect studio.puppet() == Puppet.blank()
+}
+
+test "a cleared page can be brought back" { expect after("Nu").puppet() == sleeve() }
+
+test "the outline is edited at rest, and the pose is kept" {
+  expect after("HJ1").shown_pose().is_rest() and not after("HJ1").puppet().pose.is_rest()
 }

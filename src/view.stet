@@ -5,10 +5,11 @@ import ./canvas { Canvas, size_in_dots }
 import ./keys
 import ./panel
 import ./stage
-import ./studio { Studio }
+import ./studio { Studio, Tool }
 
 // This runs again after every event, so the state changes only inside a handler.
 pub fn show(edit studio: Studio) {
+  show_tools(edit studio)
   ui.row(height: :fill, () => {
     show_stage(edit studio)
     panel.show(studio)
@@ -22,6 +23,17 @@ pub fn show(edit studio: Studio) {
     :key(key, mods) = event else return false
     studio.act(keys.action_for(studio.tool, key, mods) else return false)
     true
+  })
+}
+
+fn show_tools(edit studio: Studio) {
+  ui.row(() => {
+    for index, tool in Tool.all {
+      ui.row(() => {
+        ui.label(" {index + 1} {tool.title} ", style: Style { reverse: tool == studio.tool })
+        if ui.is_clicked() { studio.act(:use(tool)) }
+      })
+    }
   })
 }
 

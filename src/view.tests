@@ -29,8 +29,8 @@ fn cursor_row(screen: Str) -> Size? {
 
 test "the cursor moves, and the page scrolls to keep it in sight" {
   expect cursor_row(screen_after("\t ")) == 11
-  expect cursor_row(screen_after("\t jj\x1b[B\x1b[B")) == 12
-  expect cursor_row(screen_after("K".repeat(30))) == 0
+  expect cursor_row(screen_after("\t jj\x1b[B\x1b[B")) == 13
+  expect cursor_row(screen_after("K".repeat(30))) == 1
 }
 
 test "f brings the puppet back into sight" {
