@@ -35,7 +35,8 @@ table common_action(key: Key, mods: Mods) -> Action? {
   :char('-')               | :plain => :zoom_out
   :char('f')               | :plain => :fit_view
   :char('1')               | :plain => :use(:outline)
-  :char('2')               | :plain => :use(:pose)
+  :char('2')               | :plain => :use(:bones)
+  :char('3')               | :plain => :use(:pose)
   :char('N')               | :plain => :clear_page
   :char('u')               | :plain => :undo
   :char('U')               | :plain => :redo
@@ -45,18 +46,20 @@ table common_action(key: Key, mods: Mods) -> Action? {
 }
 
 table tool_action(tool: Tool, key: Key) -> Action? {
-  :outline | :char(' ')                          => :outline(:add)
-  :outline | :char('x') or :backspace or :delete => :outline(:remove)
-  :outline | :enter                              => :grab
-  :pose    | :enter or :char(' ')                => :grab
-  :pose    | :char(',')                          => :pose(:turn(:counterclockwise))
-  :pose    | :char('.')                          => :pose(:turn(:clockwise))
-  :pose    | :char('[')                          => :pose(:move_limit(:counterclockwise, :counterclockwise))
-  :pose    | :char(']')                          => :pose(:move_limit(:counterclockwise, :clockwise))
-  :pose    | :char('{')                          => :pose(:move_limit(:clockwise, :counterclockwise))
-  :pose    | :char('}')                          => :pose(:move_limit(:clockwise, :clockwise))
-  :pose    | :char('r')                          => :pose(:rest)
-  _        | _                                   => none
+  :outline           | :char(' ')                          => :outline(:add)
+  :outline           | :char('x') or :backspace or :delete => :outline(:remove)
+  :bones             | :char(' ')                          => :bones(:add)
+  :bones             | :char('x') or :backspace or :delete => :bones(:remove)
+  :outline or :bones | :enter                              => :grab
+  :pose              | :enter or :char(' ')                => :grab
+  :pose              | :char(',')                          => :pose(:turn(:counterclockwise))
+  :pose              | :char('.')                          => :pose(:turn(:clockwise))
+  :bones or :pose    | :char('[')                          => :pose(:move_limit(:counterclockwise, :counterclockwise))
+  :bones or :pose    | :char(']')                          => :pose(:move_limit(:counterclockwise, :clockwise))
+  :bones or :pose    | :char('{')                          => :pose(:move_limit(:clockwise, :counterclockwise))
+  :bones or :pose    | :char('}')                          => :pose(:move_limit(:clockwise, :clockwise))
+  :pose              | :char('r')                          => :pose(:rest)
+  _                  | _                                   => none
 }
 
 // A tool's own keys, and what each does.
@@ -66,6 +69,14 @@ pub table legend(tool: Tool) -> List<(Str, Str)> {
     ("Enter", "move one, drop"),
     ("Tab", "next corner"),
     ("x", "remove it"),
+  ]
+  :bones   => [
+    ("Space", "lay a bone"),
+    ("Enter", "move joint, drop"),
+    ("Tab", "next joint"),
+    ("x", "remove branch"),
+    ("[ ]", "lower limit"),
+    (`{ }`, "upper limit"),
   ]
   :pose    => [
     ("Space", "grab or let go"),

@@ -7,16 +7,20 @@ import ./studio { Studio }
 
 const width = 24
 const heading = Style { bold: true }
-const hint = Style { dim: true }
 const warning = Style { color: :red }
 
 pub fn show(studio: Studio) {
   ui.column(width: :fixed(width), padding: (1, 0), () => {
     ui.column(height: :fill, () => match studio.tool {
       :outline => outline_details(studio)
+      :bones => {
+        bone_details(studio)
+        count("Bones outside", studio.puppet().stray_bones().size)
+        advice("A new bone starts at the yellow joint. To branch, press Space on another.")
+      }
       :pose => {
         bone_details(studio)
-        pinch_count(studio)
+        count("Pinched points", studio.figure().pinches(studio.puppet()).size)
       }
     })
 
@@ -36,13 +40,22 @@ fn detail(name: Str, value: Str, style: Style = Style {}) {
   })
 }
 
+// A count that should be 0.
+fn count(name: Str, amount: Size) {
+  detail(name, "{amount}", if amount > 0 { warning } else { Style {} })
+}
+
+fn advice(text: Str) {
+  ui.label("")
+  ui.text(text, style: Style { dim: true })
+}
+
 fn degrees(angle: Int) -> Text { "{F64(angle) / F64(degree)}°" }
 
 fn outline_details(studio: Studio) {
   detail("Corners", "{studio.puppet().corners.size}")
   detail("Skin points", "{studio.puppet().skin.size}")
-  ui.label("")
-  ui.text("Each new corner goes after the yellow one. Space on a corner selects it.", style: hint)
+  advice("Each new corner goes after the yellow one. Space on a corner selects it.")
 }
 
 fn bone_details(studio: Studio) {
@@ -59,9 +72,4 @@ fn bone_details(studio: Studio) {
   detail("Length", length.to_fixed(1))
   detail("Limits", "{degrees(bone.limits.least)} to {degrees(bone.limits.most)}")
   detail("Angle", degrees(angle), if is_at_limit { warning } else { Style {} })
-}
-
-fn pinch_count(studio: Studio) {
-  count = studio.figure().pinches(studio.puppet()).size
-  detail("Pinched points", "{count}", if count > 0 { warning } else { Style {} })
 }

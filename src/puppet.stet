@@ -1,5 +1,5 @@
 // A puppet, and every way to change one. Its claims hold after each of them.
-import ./geometry { Point, Spot }
+import ./geometry { Point, Polygon, Spot }
 import ./pose { Pose }
 import ./reach { reach }
 import ./skeleton { Bone, Joint, Limits, Skeleton, usual_limits }
@@ -28,6 +28,14 @@ pub fn Puppet.blank() -> Puppet {
 pub fn Puppet.bone_count(self) -> Size { @skeleton.bones.size }
 
 pub fn Puppet.rest_pose(self) -> Pose { Pose.rest(@bone_count()) }
+
+// The bones that aren't wholly inside the outline.
+pub fn Puppet.stray_bones(self) -> List<Size> {
+  body = Polygon.new(@corners.map(corner => corner.point()))
+  List
+    .filled_by(@bone_count(), bone => Size(bone))
+    .filter(bone => not body.encloses(@skeleton.segment(bone)))
+}
 
 // Paint stays on the points that the new outline still has.
 pub fn Puppet.set_corners(edit self, take corners: List<Spot>) {

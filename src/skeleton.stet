@@ -71,6 +71,12 @@ pub fn Skeleton.branch_count(self, joint: Joint) -> Size {
   @bones.count(bone => bone.start == joint)
 }
 
+// Returns whether one of the bones at `joint` has its other end at this spot.
+pub fn Skeleton.is_next_to(self, joint: Joint, at: Spot) -> Bool {
+  if joint is :tip(bone) and @spot_of(@bones[bone].start) == at { return true }
+  @bones.any(bone => bone.start == joint and bone.tip == at)
+}
+
 pub fn Skeleton.add(edit self, take bone: Bone) {
   require bone.start.is_among(@bones.size)
 

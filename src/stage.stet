@@ -34,6 +34,11 @@ pub fn draw(studio: Studio, take canvas: Canvas) -> Canvas {
   stage.skin(figure)
   match studio.tool {
     :outline => stage.corners(studio)
+    :bones => {
+      stage.limits(studio, figure)
+      stage.next_bone(studio, figure)
+      stage.bones(studio, figure)
+    }
     :pose => {
       stage.limits(studio, figure)
       if studio.is_holding {
@@ -78,14 +83,26 @@ fn Stage.corners(edit self, studio: Studio) {
 }
 
 fn Stage.bones(edit self, studio: Studio, figure: Figure) {
+  strays: List<Size> = if studio.tool is :bones { studio.puppet().stray_bones() } else { [] }
   for index, bone in figure.bones {
-    ink = if studio.bone() == index { selected_ink } else { bone_ink }
+    usual_ink = if studio.bone() == index { selected_ink } else { bone_ink }
+    ink = if strays.has(index) { trouble_ink } else { usual_ink }
     @line(bone.start.point(), bone.tip.point(), ink)
   }
 
   for joint in studio.puppet().skeleton.joints() {
     ink = if joint == studio.joint { selected_ink } else { bone_ink }
     @mark(figure.joint(joint), if joint is :root { '◆' } else { 'o' }, ink)
+  }
+}
+
+// A dotted line shows the bone that would be laid to the cursor.
+fn Stage.next_bone(edit self, studio: Studio, figure: Figure) {
+  if studio.new_root is some(root) {
+    @line(root.point(), studio.cursor, selected_ink, 3.0)
+    @mark(root.point(), '◆', selected_ink)
+  } else if not figure.bones.is_empty() {
+    @line(figure.joint(studio.joint), studio.cursor, selected_ink, 3.0)
   }
 }
 

@@ -1,6 +1,6 @@
 // The editor's state, and what each action does to it. It knows nothing of keys or the screen.
 // What's particular to one tool is in that tool's part.
-part tools/outlining, tools/posing
+part tools/outlining, tools/boning, tools/posing
 
 import ./camera { Camera }
 import ./figure { Figure }
@@ -14,6 +14,7 @@ import ./skeleton { Joint, Limits, degree }
 // A tool that builds the puppet shows it at rest, and the others show it in its pose.
 pub table Tool | title: Str | is_for_building: Bool {
   outline      | "Outline"  | true
+  bones        | "Bones"    | true
   pose         | "Pose"     | false
 }
 
@@ -46,6 +47,7 @@ pub type Action =
   | drag(Point)
   | release
   | outline(OutlineAction)
+  | bones(BoneAction)
   | pose(PoseAction)
 
 const steps_per_leap = 5.0
@@ -65,6 +67,8 @@ pub type Studio {
   pub readonly corner: Size = 0,
   // The selected joint. It's the root while there are no bones.
   pub readonly joint: Joint = :root,
+  // Where the first bone will start, once that's been placed.
+  pub readonly new_root: Spot? = none,
   // What the last action has to say, if anything.
   pub readonly message: Text = "",
 }
@@ -112,6 +116,7 @@ pub fn Studio.act(edit self, action: Action) {
     :drag(at) => @drag(at)
     :release => @is_holding = false
     :outline(outlining) => @act_on_outline(outlining)
+    :bones(boning) => @act_on_bones(boning)
     :pose(posing) => @act_on_pose(posing)
   }
 
@@ -134,6 +139,7 @@ fn Studio.clear_page(edit self) {
 
 // Brings the selection and the cursor into line with a puppet that has changed under them.
 fn Studio.settle(edit self) {
+  @new_root = none
   if not @joint.is_among(@puppet().bone_count()) { @joint = :root }
   @corner = min(@corner, max(@puppet().corners.size - 1, 0))
   if @handles().is_empty() { @is_holding = false }
@@ -155,6 +161,7 @@ fn Studio.move_to(edit self, at: Point) {
   if not @is_holding { return }
   match @tool {
     :outline => @move_corner()
+    :bones => @move_joint()
     :pose => @pull()
   }
 }
@@ -207,6 +214,7 @@ fn Studio.press(edit self, at: Point) {
   (@cursor, @is_holding) = (at, false)
   match @tool {
     :outline => if @handle_at_cursor() is none { @add_corner() } else { @grab() }
+    :bones => if @handle_at_cursor() is none { @add_bone() } else { @grab() }
     :pose => @grab()
   }
 }
@@ -214,4 +222,10 @@ fn Studio.press(edit self, at: Point) {
 fn Studio.drag(edit self, at: Point) {
   @move_to(at)
   if @tool is :outline and not @is_holding { @extend_stroke() }
+}
+
+fn unused_name(kind: Str, taken: [Text]) -> Text {
+  var number = taken.size + 1
+  while taken.has("{kind} {number}") { number += 1 }
+  "{kind} {number}"
 }

@@ -3,6 +3,7 @@ import extra/tui { Key }
 import ./geometry { spot }
 import ./helpers { sleeve }
 import ./keys
+import ./sample
 
 table key_of(char: Char) -> Key {
   '\t' => :tab
@@ -92,4 +93,30 @@ test "a cleared page can be brought back" { expect after("Nu").puppet() == sleev
 
 test "the outline is edited at rest, and the pose is kept" {
   expect after("HJ1").shown_pose().is_rest() and not after("HJ1").puppet().pose.is_rest()
+}
+
+fn Studio.bone_ends(self) -> List<(Spot, Spot)> {
+  @puppet().skeleton.bones.map(bone => (@puppet().skeleton.spot_of(bone.start), bone.tip))
+}
+
+test "bones are laid in a chain, and branch from a selected joint" {
+  expect after("N2L L L H J ").bone_ends()
+    == [(spot(60, 0), spot(120, 0)), (spot(120, 0), spot(180, 0)), (spot(120, 0), spot(120, 60))]
+}
+
+test "x removes a branch, and new bones get names of their own" {
+  studio = after("N2 L L H J \t\t\tx\t\tJ ")
+  expect studio.puppet().skeleton.bones.map(bone => bone.name) == ["bone 1", "bone 3", "bone 4"]
+  expect after("2\t\tx").message == "Removed 2 bones."
+}
+
+test "no bone is left without length" {
+  expect after("N2  ").puppet().bone_count() == 0
+  expect after("N2 L \rH").bone_ends() == [(spot(0, 0), spot(60, 0))]
+  expect after("N2 L \rHH").bone_ends() == [(spot(0, 0), spot(-60, 0))]
+}
+
+test "a bone that leaves the outline is allowed, and pointed out" {
+  expect after("2JJ ").puppet().stray_bones() == [2]
+  expect sample.gecko().stray_bones().is_empty()
 }
