@@ -2,6 +2,7 @@
 import ./geometry { Spot, spot }
 import ./puppet { Puppet }
 import ./skeleton { Bone, Joint, Limits, Skeleton, usual_limits }
+import ./weights { Percent }
 
 pub fn bone(start: Joint, tip: Spot, limits: Limits = usual_limits) -> Bone {
   Bone { name: "", start, tip, limits }
@@ -33,4 +34,9 @@ pub fn sleeve() -> Puppet {
   puppet.add_bone("upper", :root, spot(120, 0))
   puppet.add_bone("lower", :tip(0), spot(240, 0))
   puppet
+}
+
+pub fn percents_at(puppet: Puppet, at: Spot) -> List<Percent> {
+  (puppet.skin.first_where(point => point.at == at)
+    else panic("it's on the outline")).weights.percents
 }

@@ -126,6 +126,18 @@ pub fn Puppet.set_limits(edit self, bone: Size, limits: Limits) {
 
 pub fn Puppet.rename_bone(edit self, bone: Size, name: Str) { @skeleton.rename(bone, name) }
 
+pub fn Puppet.paint(edit self, index: Size, take weights: Weights) {
+  require weights.percents.size == @skeleton.bones.size
+
+  if weights == @skin[index].weights { return }
+  @skin[index] = SkinPoint { at: @skin[index].at, weights, is_painted: true }
+}
+
+pub fn Puppet.tie_afresh(edit self) {
+  bare = @skin.map(point => SkinPoint { at: point.at, weights: Weights.untied() })
+  @skin = retied(bare, @corners, @skeleton)
+}
+
 pub fn Puppet.pull(edit self, joint: Joint, target: Point) {
   claim identical(self, Puppet { ..old self, pose: @pose })
 

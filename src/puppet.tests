@@ -1,5 +1,5 @@
 import ./geometry { point, spot }
-import ./helpers { sleeve }
+import ./helpers { percents_at, sleeve }
 
 test "the skin is tied whether the outline or the bones come first" {
   var bones_first = sleeve()
@@ -11,9 +11,9 @@ test "the skin is tied whether the outline or the bones come first" {
 
 test "moving a joint ties the skin again" {
   var puppet = sleeve()
-  expect puppet.percents_at(spot(120, -24)) == [50, 50]
+  expect percents_at(puppet, spot(120, -24)) == [50, 50]
   puppet.move_joint(:tip(0), spot(200, 0))
-  expect puppet.percents_at(spot(120, -24)) == [100, 0]
+  expect percents_at(puppet, spot(120, -24)) == [100, 0]
 }
 
 test "removing a bone removes what it carries, and leaves the other bones' angles" {
@@ -41,8 +41,4 @@ test "posing and returning to rest changes nothing" {
   expect puppet != sleeve()
   puppet.return_to_rest()
   expect puppet == sleeve()
-}
-
-fn Puppet.percents_at(self, at: Spot) -> List<weights.Percent> {
-  (@skin.first_where(point => point.at == at) else panic("it's on the outline")).weights.percents
 }
