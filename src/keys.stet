@@ -37,6 +37,7 @@ table common_action(key: Key, mods: Mods) -> Action? {
   :char('1')               | :plain => :use(:outline)
   :char('2')               | :plain => :use(:bones)
   :char('3')               | :plain => :use(:pose)
+  :char('4')               | :plain => :use(:paint)
   :char('N')               | :plain => :clear_page
   :char('u')               | :plain => :undo
   :char('U')               | :plain => :redo
@@ -59,6 +60,15 @@ table tool_action(tool: Tool, key: Key) -> Action? {
   :bones or :pose    | :char('{')                          => :pose(:move_limit(:clockwise, :counterclockwise))
   :bones or :pose    | :char('}')                          => :pose(:move_limit(:clockwise, :clockwise))
   :pose              | :char('r')                          => :pose(:rest)
+  :bones or :pose    | :char('c')                          => :toggle_coloring
+  :paint             | :char(' ')                          => :paint(:dab(:more))
+  :paint             | :char('x')                          => :paint(:dab(:less))
+  :paint             | :char('b')                          => :paint(:dab(:blend))
+  :paint             | :char('[')                          => :paint(:resize_brush(-1))
+  :paint             | :char(']')                          => :paint(:resize_brush(1))
+  :paint             | :enter                              => :paint(:next_bone_here)
+  :paint             | :char('p')                          => :paint(:next_pinch)
+  :paint             | :char('t')                          => :paint(:tie_afresh)
   _                  | _                                   => none
 }
 
@@ -77,6 +87,7 @@ pub table legend(tool: Tool) -> List<(Str, Str)> {
     ("x", "remove branch"),
     ("[ ]", "lower limit"),
     (`{ }`, "upper limit"),
+    ("c", "color by bone"),
   ]
   :pose    => [
     ("Space", "grab or let go"),
@@ -84,6 +95,17 @@ pub table legend(tool: Tool) -> List<(Str, Str)> {
     (", .", "turn the bone"),
     ("[ ]", "lower limit"),
     (`{ }`, "upper limit"),
+    ("c", "color by bone"),
     ("r", "rest pose"),
+  ]
+  :paint   => [
+    ("Space", "more of the bone"),
+    ("x", "less of it"),
+    ("b", "blend"),
+    ("[ ]", "brush size"),
+    ("Tab", "next bone"),
+    ("Enter", "next bone here"),
+    ("p", "next pinch"),
+    ("t", "tie afresh"),
   ]
 }

@@ -2,6 +2,7 @@
 import extra/term_ui as ui
 import extra/tui { Style }
 import ./keys
+import ./shading
 import ./skeleton { degree }
 import ./studio { Studio }
 
@@ -20,8 +21,9 @@ pub fn show(studio: Studio) {
       }
       :pose => {
         bone_details(studio)
-        count("Pinched points", studio.figure().pinches(studio.puppet()).size)
+        pinch_count(studio)
       }
+      :paint => paint_details(studio)
     })
 
     for (key, help) in keys.legend(studio.tool) {
@@ -72,4 +74,45 @@ fn bone_details(studio: Studio) {
   detail("Length", length.to_fixed(1))
   detail("Limits", "{degrees(bone.limits.least)} to {degrees(bone.limits.most)}")
   detail("Angle", degrees(angle), if is_at_limit { warning } else { Style {} })
+}
+
+fn pinch_count(studio: Studio) {
+  count("Pinched points", studio.figure().pinches(studio.puppet()).size)
+}
+
+fn paint_details(studio: Studio) {
+  puppet = studio.puppet()
+  selected = studio.bone() else return ui.text("There are no bones yet.")
+  ui.label(puppet.skeleton.bones[selected].name, style: heading)
+  color_scale()
+  pinch_count(studio)
+  detail("The mouse paints", studio.brush.name)
+
+  point = puppet.skin[studio.nearest_point() else return]
+  percents = point.weights.percents
+  ui.label("")
+  detail(
+    if point.is_painted { "◉ Painted point" } else { "◉ Tied point" },
+    "{percents.sum()}%",
+    heading,
+  )
+  for bone in List.filled_by(percents.size, each => each).sorted_by(each => -percents[each]) {
+    if percents[bone] == 0 { break }
+    style = Style { color: if bone == selected { :yellow } else { :usual } }
+    detail(puppet.skeleton.bones[bone].name, "{percents[bone]}%", style)
+  }
+}
+
+fn color_scale() {
+  ui.row(() => {
+    ui.label("0% ")
+    ui.canvas(
+      height: :fixed(1),
+      (edit frame) => for column in 0..frame.columns {
+        color = shading.heat(F64(column) / F64(max(frame.columns - 1, 1))).color()
+        frame.put(column, 0, " ", Style { background: color })
+      },
+    )
+    ui.label(" 100%")
+  })
 }

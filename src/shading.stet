@@ -1,9 +1,25 @@
 // Fills an outline on a canvas, with colors that spread inward from its points.
-import ./canvas { Canvas, Rgb, paper }
+import ./canvas { Canvas, Rgb, paper, rgb }
 import ./geometry { Point, Polygon }
 
 const dots_per_cell = 8.0
 const blur_passes = 12
+
+// From blue to red, and dark enough for lines to show on them.
+const heat_colors = [
+  rgb(25, 35, 120),
+  rgb(15, 105, 125),
+  rgb(35, 120, 45),
+  rgb(150, 120, 15),
+  rgb(175, 35, 30),
+]
+
+// The color of an influence from 0 to 1.
+pub fn heat(level: F64) -> Rgb {
+  position = level * F64(heat_colors.size - 1)
+  below = position.to_int_clamped(0, heat_colors.size - 2)
+  heat_colors[below].mix(heat_colors[below + 1], position - F64(below))
+}
 
 // `levels` has a number from 0 to 1 for each point of `outline`, and `color` says how a level
 // looks.

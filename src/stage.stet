@@ -3,6 +3,7 @@ import ./camera { Lens }
 import ./canvas { Canvas, Rgb, rgb }
 import ./figure { Figure }
 import ./geometry { Point, Polygon, page_edge, point, turned }
+import ./puppet { Puppet }
 import ./rotation { radians }
 import ./shading
 import ./skeleton { degree }
@@ -14,6 +15,7 @@ const bone_ink = rgb(222, 214, 190)
 const selected_ink = rgb(255, 200, 40)
 const guide_ink = rgb(110, 150, 230)
 const trouble_ink = rgb(255, 90, 90)
+const pinch_ink = rgb(255, 130, 255)
 const cursor_ink = rgb(255, 255, 255)
 
 // A canvas that's drawn on in the page's coordinates.
@@ -31,7 +33,11 @@ pub fn draw(studio: Studio, take canvas: Canvas) -> Canvas {
   figure = studio.figure()
   var stage = Stage { lens: studio.camera.lens(canvas.size()), canvas }
   stage.page_edges()
-  stage.skin(figure)
+  match studio.coloring_bone() {
+    some(bone) => stage.influence(studio.puppet(), figure, bone)
+    none => stage.skin(figure)
+  }
+
   match studio.tool {
     :outline => stage.corners(studio)
     :bones => {
@@ -48,6 +54,11 @@ pub fn draw(studio: Studio, take canvas: Canvas) -> Canvas {
       stage.bones(studio, figure)
       stage.pinches(studio, figure)
     }
+    :paint => {
+      stage.bones(studio, figure)
+      stage.pinches(studio, figure)
+      stage.brush(studio, figure)
+    }
   }
 
   stage.mark(studio.cursor, if studio.is_holding { '╋' } else { '┼' }, cursor_ink)
@@ -62,10 +73,25 @@ fn Stage.page_edges(edit self) {
 }
 
 fn Stage.skin(edit self, figure: Figure) {
+  @colored_skin(figure, List.filled(figure.skin.size, 0.0), _ => skin_color, _ => outline_ink)
+}
+
+fn Stage.influence(edit self, puppet: Puppet, figure: Figure, bone: Size) {
+  levels = puppet.skin.map(each => F64(each.weights.percents[bone]) / 100.0)
+  @colored_skin(figure, levels, shading.heat, level => shading.heat(level).mix(cursor_ink, 0.45))
+}
+
+fn Stage.colored_skin(
+  edit self,
+  figure: Figure,
+  levels: [F64],
+  fill: fn(F64) -> Rgb,
+  ink: fn(F64) -> Rgb,
+) {
   outline = figure.outline().map(at => @lens.to_picture(at))
-  shading.fill(edit @canvas, outline, List.filled(outline.size, 0.0), _ => skin_color)
+  shading.fill(edit @canvas, outline, levels, fill)
   for index, at in outline {
-    @canvas.line(at, outline[(index + 1) % outline.size], outline_ink)
+    @canvas.line(at, outline[(index + 1) % outline.size], ink(levels[index]))
   }
 }
 
@@ -122,7 +148,15 @@ fn Stage.limits(edit self, studio: Studio, figure: Figure) {
 }
 
 fn Stage.pinches(edit self, studio: Studio, figure: Figure) {
-  for index in figure.pinches(studio.puppet()) {
-    @mark(figure.skin[index].point(), '×', trouble_ink)
+  for index in figure.pinches(studio.puppet()) { @mark(figure.skin[index].point(), '×', pinch_ink) }
+}
+
+// The brush's rim, and the point whose weights the panel lists.
+fn Stage.brush(edit self, studio: Studio, figure: Figure) {
+  for angle in 0..360 * degree by 15 * degree {
+    rim = studio.cursor + turned(point(studio.brush_radius(), 0.0), radians(angle))
+    @canvas.plot(@lens.to_picture(rim), cursor_ink)
   }
+
+  if studio.nearest_point() is some(index) { @mark(figure.skin[index].point(), '◉', cursor_ink) }
 }

@@ -1,7 +1,8 @@
 // The editor's state, and what each action does to it. It knows nothing of keys or the screen.
 // What's particular to one tool is in that tool's part.
-part tools/outlining, tools/boning, tools/posing
+part tools/outlining, tools/boning, tools/posing, tools/painting
 
+import ./brush { Brush, Dab }
 import ./camera { Camera }
 import ./figure { Figure }
 import ./geometry { Point, Spot, point }
@@ -16,6 +17,7 @@ pub table Tool | title: Str | is_for_building: Bool {
   outline      | "Outline"  | true
   bones        | "Bones"    | true
   pose         | "Pose"     | false
+  paint        | "Paint"    | false
 }
 
 pub type Direction = left | right | up | down
@@ -33,6 +35,7 @@ pub type Action =
   | zoom_in
   | zoom_out
   | fit_view
+  | toggle_coloring
   | use(Tool)
   | clear_page
   | undo
@@ -49,6 +52,7 @@ pub type Action =
   | outline(OutlineAction)
   | bones(BoneAction)
   | pose(PoseAction)
+  | paint(PaintAction)
 
 const steps_per_leap = 5.0
 const zoom_factor = 1.25
@@ -69,6 +73,11 @@ pub type Studio {
   pub readonly joint: Joint = :root,
   // Where the first bone will start, once that's been placed.
   pub readonly new_root: Spot? = none,
+  // Whether the Bones and Pose tools color the skin by the selected bone, as Paint always does.
+  wants_coloring: Bool = false,
+  // The mouse paints with the brush that a key used last.
+  pub readonly brush: Brush = :more,
+  brush_size: BrushSize = 4,
   // What the last action has to say, if anything.
   pub readonly message: Text = "",
 }
@@ -94,6 +103,15 @@ pub fn Studio.bone(self) -> Size? {
   if @joint is :tip(bone) { bone } else { none }
 }
 
+// The bone whose influence colors the skin.
+pub fn Studio.coloring_bone(self) -> Size? {
+  match @tool {
+    :outline => none
+    :bones | :pose => if @wants_coloring { @bone() } else { none }
+    :paint => @bone()
+  }
+}
+
 pub fn Studio.say(edit self, message: Str) { @message = message }
 
 pub fn Studio.act(edit self, action: Action) {
@@ -105,6 +123,7 @@ pub fn Studio.act(edit self, action: Action) {
     :zoom_in => @camera.zoom(zoom_factor, @cursor)
     :zoom_out => @camera.zoom(1.0 / zoom_factor, @cursor)
     :fit_view => @fit_view()
+    :toggle_coloring => @wants_coloring = not @wants_coloring
     :use(tool) => @use(tool)
     :clear_page => @clear_page()
     :undo => if @history.undo() { @settle() } else { @say("There's nothing to undo.") }
@@ -118,6 +137,7 @@ pub fn Studio.act(edit self, action: Action) {
     :outline(outlining) => @act_on_outline(outlining)
     :bones(boning) => @act_on_bones(boning)
     :pose(posing) => @act_on_pose(posing)
+    :paint(painting) => @act_on_paint(painting)
   }
 
   // The page holds still under the mouse, or a drag would run away with it.
@@ -141,6 +161,7 @@ fn Studio.clear_page(edit self) {
 fn Studio.settle(edit self) {
   @new_root = none
   if not @joint.is_among(@puppet().bone_count()) { @joint = :root }
+  if @tool is :paint and @joint is :root and @puppet().bone_count() > 0 { @joint = :tip(0) }
   @corner = min(@corner, max(@puppet().corners.size - 1, 0))
   if @handles().is_empty() { @is_holding = false }
   if @is_holding { @select(@selected_handle()) }
@@ -163,6 +184,7 @@ fn Studio.move_to(edit self, at: Point) {
     :outline => @move_corner()
     :bones => @move_joint()
     :pose => @pull()
+    :paint => {}
   }
 }
 
@@ -184,6 +206,7 @@ fn Studio.select(edit self, handle: Size) {
 }
 
 fn Studio.cycle(edit self, by: Int) {
+  if @tool is :paint { return @cycle_bone(by) }
   count = @handles().size
   if count == 0 { return }
   @is_holding = @tool == :pose
@@ -216,12 +239,14 @@ fn Studio.press(edit self, at: Point) {
     :outline => if @handle_at_cursor() is none { @add_corner() } else { @grab() }
     :bones => if @handle_at_cursor() is none { @add_bone() } else { @grab() }
     :pose => @grab()
+    :paint => @dab()
   }
 }
 
 fn Studio.drag(edit self, at: Point) {
   @move_to(at)
   if @tool is :outline and not @is_holding { @extend_stroke() }
+  if @tool is :paint { @dab() }
 }
 
 fn unused_name(kind: Str, taken: [Text]) -> Text {

@@ -1,7 +1,7 @@
 // These tests type keys at a studio, with no screen.
 import extra/tui { Key }
 import ./geometry { spot }
-import ./helpers { sleeve }
+import ./helpers { percents_at, sleeve }
 import ./keys
 import ./sample
 
@@ -119,4 +119,32 @@ test "no bone is left without length" {
 test "a bone that leaves the outline is allowed, and pointed out" {
   expect after("2JJ ").puppet().stray_bones() == [2]
   expect sample.gecko().stray_bones().is_empty()
+}
+
+test "keys paint the selected bone, and Tab changes it without moving the brush" {
+  at_elbow = "4HHHHkkkk"
+  expect percents_at(after(at_elbow + " ").puppet(), spot(120, -24)) == [40, 60]
+  expect percents_at(after(at_elbow + "xx").puppet(), spot(120, -24)) == [70, 30]
+  expect percents_at(after(at_elbow + "\t ").puppet(), spot(120, -24)) == [60, 40]
+  expect after(at_elbow + " t").puppet() == sleeve()
+}
+
+test "Enter picks among the bones that pull on the nearest point" {
+  expect after("4\r").bone() == 1 and after("4HHHH\r").bone() == 0
+}
+
+test "p goes to a pinch" {
+  expect after("4p").message == "Nothing pinches in this pose."
+  studio = after(".".repeat(15) + "4p")
+  expect studio.nearest_point() is some(index)
+    and studio.figure().pinches(studio.puppet()).has(index)
+}
+
+test "a brush that can do nothing says why" {
+  expect after("4JJJ ").message.starts_with("Only the outline")
+  expect after("2x4 ").message.starts_with("It takes two bones")
+}
+
+test "c colors the skin by the selected bone" {
+  expect after("").coloring_bone() is none and after("c").coloring_bone() == 1
 }

@@ -56,3 +56,9 @@ test "the mouse drags the tail, and the cursor ends under it" {
 test "a pinch is marked" {
   expect not screen_after("").contains("×") and screen_after("KKK").contains("×")
 }
+
+test "the Paint tool lists the nearest point's weights" {
+  screen = screen_after("4Kh")
+  expect screen.lines().any(line => line.contains("Tied point") and line.contains("100%"))
+  expect screen.contains("right forearm")
+}
