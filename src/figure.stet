@@ -51,6 +51,11 @@ fn blend(skin_point: SkinPoint, bones: [Placement]) -> Fine {
 
 pub fn Figure.outline(self) -> List<Point> { @skin.map(position => position.point()) }
 
+// Everything that a picture of it has to show.
+pub fn Figure.extent(self) -> List<Point> {
+  @outline() + @bones.map(bone => bone.start.point()) + @bones.map(bone => bone.tip.point())
+}
+
 pub fn Figure.joint(self, joint: Joint) -> Point { joint_point(@bones, joint) }
 
 // The points at which the skin pinches on its way to the next.

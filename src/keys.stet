@@ -38,6 +38,7 @@ table common_action(key: Key, mods: Mods) -> Action? {
   :char('2')               | :plain => :use(:bones)
   :char('3')               | :plain => :use(:pose)
   :char('4')               | :plain => :use(:paint)
+  :char('5')               | :plain => :use(:sheet)
   :char('N')               | :plain => :clear_page
   :char('u')               | :plain => :undo
   :char('U')               | :plain => :redo
@@ -69,6 +70,9 @@ table tool_action(tool: Tool, key: Key) -> Action? {
   :paint             | :enter                              => :paint(:next_bone_here)
   :paint             | :char('p')                          => :paint(:next_pinch)
   :paint             | :char('t')                          => :paint(:tie_afresh)
+  :pose or :sheet    | :char('a')                          => :sheet(:keep)
+  :sheet             | :enter or :char(' ')                => :sheet(:take_pose)
+  :sheet             | :char('x') or :backspace or :delete => :sheet(:remove)
   _                  | _                                   => none
 }
 
@@ -97,6 +101,7 @@ pub table legend(tool: Tool) -> List<(Str, Str)> {
     (`{ }`, "upper limit"),
     ("c", "color by bone"),
     ("r", "rest pose"),
+    ("a", "add to the sheet"),
   ]
   :paint   => [
     ("Space", "more of the bone"),
@@ -108,4 +113,5 @@ pub table legend(tool: Tool) -> List<(Str, Str)> {
     ("p", "next pinch"),
     ("t", "tie afresh"),
   ]
+  :sheet   => [("Enter", "take this pose"), ("a", "add current pose"), ("x", "remove it")]
 }

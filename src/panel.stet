@@ -24,6 +24,7 @@ pub fn show(studio: Studio) {
         pinch_count(studio)
       }
       :paint => paint_details(studio)
+      :sheet => sheet_details(studio)
     })
 
     for (key, help) in keys.legend(studio.tool) {
@@ -115,4 +116,10 @@ fn color_scale() {
     )
     ui.label(" 100%")
   })
+}
+
+fn sheet_details(studio: Studio) {
+  slot = studio.selected_slot() else return
+  ui.label(studio.puppet().sheet[slot].name, style: heading)
+  detail("Pose", "{slot + 1} of {studio.puppet().sheet.size}")
 }

@@ -7,22 +7,27 @@ import ./skin { SkinPoint, trace_outline }
 import ./tying { tie }
 import ./weights { Weights }
 
+pub data KeptPose { name: Text, pose: Pose }
+
 pub type Puppet {
   pub readonly corners: List<Spot>,
   pub readonly skeleton: Skeleton,
   pub readonly skin: List<SkinPoint>,
   pub readonly pose: Pose,
+  pub readonly sheet: List<KeptPose>,
 }
   // With the claim on Weights, this says that each point's influences add up to 100%.
   claim is_tied(@skin, @skeleton.bones.size), "each point needs a percent for each bone"
   claim @pose.fits(@skeleton), "the pose needs an angle for each bone, within its limits"
+  claim every kept in @sheet { kept.pose.fits(@skeleton) },
+    "a pose in the sheet doesn't fit the bones"
 
 fn is_tied(skin: [SkinPoint], bone_count: Int) -> Bool {
   skin.all(point => point.weights.percents.size == bone_count)
 }
 
 pub fn Puppet.blank() -> Puppet {
-  Puppet { corners: [], skeleton: Skeleton.new(), skin: [], pose: Pose.rest(0) }
+  Puppet { corners: [], skeleton: Skeleton.new(), skin: [], pose: Pose.rest(0), sheet: [] }
 }
 
 pub fn Puppet.bone_count(self) -> Size { @skeleton.bones.size }
@@ -75,6 +80,7 @@ pub fn Puppet.add_bone(
   for edit point in @skin { point.weights = point.weights.with_new_bone() }
   @skin = retied(@skin, @corners, @skeleton)
   @pose.angles.push(0)
+  for edit kept in @sheet { kept.pose.angles.push(0) }
 }
 
 // Removes a bone and all that it carries. Paint that named them passes to the bone's parent.
@@ -91,6 +97,7 @@ fn Puppet.remove_leaf(edit self, leaf: Size) {
   @skin = @skin.map(point => without_leaf(point, leaf, heir))
   @skeleton.remove_leaf(leaf)
   @pose = @pose.without_bone(leaf)
+  for edit kept in @sheet { kept.pose = kept.pose.without_bone(leaf) }
 }
 
 fn without_leaf(point: SkinPoint, leaf: Size, heir: Size?) -> SkinPoint {
@@ -118,10 +125,11 @@ pub fn Puppet.move_joint(edit self, joint: Joint, to: Spot) {
   @skin = retied(@skin, @corners, @skeleton)
 }
 
-// A joint that's beyond its new limits is brought back to them.
+// A joint that's beyond its new limits is brought back to them, in the sheet's poses too.
 pub fn Puppet.set_limits(edit self, bone: Size, limits: Limits) {
   @skeleton.set_limits(bone, limits)
   @pose = @pose.restrained(@skeleton)
+  for edit kept in @sheet { kept.pose = kept.pose.restrained(@skeleton) }
 }
 
 pub fn Puppet.rename_bone(edit self, bone: Size, name: Str) { @skeleton.rename(bone, name) }
@@ -156,3 +164,13 @@ pub fn Puppet.return_to_rest(edit self) {
 
   @pose = @rest_pose()
 }
+
+pub fn Puppet.keep_pose(edit self, name: Str) { @sheet.push(KeptPose { name, pose: @pose }) }
+
+pub fn Puppet.take_pose(edit self, slot: Size) {
+  claim identical(self, Puppet { ..old self, pose: @sheet[slot].pose })
+
+  @pose = @sheet[slot].pose
+}
+
+pub fn Puppet.remove_pose(edit self, slot: Size) { _ = @sheet.remove(slot) }

@@ -1,8 +1,9 @@
 // Draws the puppet, and what the tool shows over it.
-import ./camera { Lens }
+import ./camera { Camera, Lens }
 import ./canvas { Canvas, Rgb, rgb }
 import ./figure { Figure }
 import ./geometry { Point, Polygon, page_edge, point, turned }
+import ./pose { Pose }
 import ./puppet { Puppet }
 import ./rotation { radians }
 import ./shading
@@ -59,9 +60,21 @@ pub fn draw(studio: Studio, take canvas: Canvas) -> Canvas {
       stage.pinches(studio, figure)
       stage.brush(studio, figure)
     }
+    :sheet => panic("the sheet has a view of its own")
   }
 
   stage.mark(studio.cursor, if studio.is_holding { '╋' } else { '┼' }, cursor_ink)
+  stage.canvas
+}
+
+// A small picture of one pose. It's at the rest pose's scale, unless that would cut it off.
+pub fn thumbnail(puppet: Puppet, pose: Pose, take canvas: Canvas) -> Canvas {
+  figure = Figure.of(puppet, pose)
+  var camera = Camera.around(figure.extent())
+  camera.width =
+    max(camera.width, Camera.around(Figure.of(puppet, puppet.rest_pose()).extent()).width)
+  var stage = Stage { lens: camera.lens(canvas.size()), canvas }
+  stage.skin(figure)
   stage.canvas
 }
 

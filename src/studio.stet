@@ -1,6 +1,6 @@
 // The editor's state, and what each action does to it. It knows nothing of keys or the screen.
 // What's particular to one tool is in that tool's part.
-part tools/outlining, tools/boning, tools/posing, tools/painting
+part tools/outlining, tools/boning, tools/posing, tools/painting, tools/sheet
 
 import ./brush { Brush, Dab }
 import ./camera { Camera }
@@ -18,6 +18,7 @@ pub table Tool | title: Str | is_for_building: Bool {
   bones        | "Bones"    | true
   pose         | "Pose"     | false
   paint        | "Paint"    | false
+  sheet        | "Sheet"    | false
 }
 
 pub type Direction = left | right | up | down
@@ -53,6 +54,7 @@ pub type Action =
   | bones(BoneAction)
   | pose(PoseAction)
   | paint(PaintAction)
+  | sheet(SheetAction)
 
 const steps_per_leap = 5.0
 const zoom_factor = 1.25
@@ -78,6 +80,8 @@ pub type Studio {
   // The mouse paints with the brush that a key used last.
   pub readonly brush: Brush = :more,
   brush_size: BrushSize = 4,
+  // The selected pose of the sheet. It's 0 while there are none.
+  slot: Size = 0,
   // What the last action has to say, if anything.
   pub readonly message: Text = "",
 }
@@ -106,7 +110,7 @@ pub fn Studio.bone(self) -> Size? {
 // The bone whose influence colors the skin.
 pub fn Studio.coloring_bone(self) -> Size? {
   match @tool {
-    :outline => none
+    :outline | :sheet => none
     :bones | :pose => if @wants_coloring { @bone() } else { none }
     :paint => @bone()
   }
@@ -138,6 +142,7 @@ pub fn Studio.act(edit self, action: Action) {
     :bones(boning) => @act_on_bones(boning)
     :pose(posing) => @act_on_pose(posing)
     :paint(painting) => @act_on_paint(painting)
+    :sheet(sheeting) => @act_on_sheet(sheeting)
   }
 
   // The page holds still under the mouse, or a drag would run away with it.
@@ -163,17 +168,15 @@ fn Studio.settle(edit self) {
   if not @joint.is_among(@puppet().bone_count()) { @joint = :root }
   if @tool is :paint and @joint is :root and @puppet().bone_count() > 0 { @joint = :tip(0) }
   @corner = min(@corner, max(@puppet().corners.size - 1, 0))
+  @move_in_sheet(0)
   if @handles().is_empty() { @is_holding = false }
   if @is_holding { @select(@selected_handle()) }
 }
 
-fn Studio.fit_view(edit self) {
-  figure = @figure()
-  joints = @puppet().skeleton.joints().map(joint => figure.joint(joint))
-  @camera = Camera.around(figure.outline() + joints + [@cursor])
-}
+fn Studio.fit_view(edit self) { @camera = Camera.around(@figure().extent() + [@cursor]) }
 
 fn Studio.move(edit self, direction: Direction, steps: F64) {
+  if @tool is :sheet { return @move_in_sheet(slot_change(direction)) }
   @move_to(@cursor + heading(direction) * (steps * @camera.step()))
 }
 
@@ -184,7 +187,7 @@ fn Studio.move_to(edit self, at: Point) {
     :outline => @move_corner()
     :bones => @move_joint()
     :pose => @pull()
-    :paint => {}
+    :paint | :sheet => {}
   }
 }
 
@@ -207,6 +210,7 @@ fn Studio.select(edit self, handle: Size) {
 
 fn Studio.cycle(edit self, by: Int) {
   if @tool is :paint { return @cycle_bone(by) }
+  if @tool is :sheet { return @move_in_sheet(by) }
   count = @handles().size
   if count == 0 { return }
   @is_holding = @tool == :pose
@@ -240,6 +244,7 @@ fn Studio.press(edit self, at: Point) {
     :bones => if @handle_at_cursor() is none { @add_bone() } else { @grab() }
     :pose => @grab()
     :paint => @dab()
+    :sheet => {}
   }
 }
 

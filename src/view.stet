@@ -4,6 +4,7 @@ import extra/tui { Style }
 import ./canvas { Canvas, size_in_dots }
 import ./keys
 import ./panel
+import ./sheet_view
 import ./stage
 import ./studio { Studio, Tool }
 
@@ -11,7 +12,7 @@ import ./studio { Studio, Tool }
 pub fn show(edit studio: Studio) {
   show_tools(edit studio)
   ui.row(height: :fill, () => {
-    show_stage(edit studio)
+    if studio.tool is :sheet { sheet_view.show(edit studio) } else { show_stage(edit studio) }
     panel.show(studio)
   })
 

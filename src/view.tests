@@ -62,3 +62,12 @@ test "the Paint tool lists the nearest point's weights" {
   expect screen.lines().any(line => line.contains("Tied point") and line.contains("100%"))
   expect screen.contains("right forearm")
 }
+
+test "the sheet shows the page that has the selected pose" {
+  expect screen_after("5").contains("The sheet is empty")
+  seven = "a".repeat(7) + "5"
+  expect screen_after(seven).contains("▶ pose 7") and not screen_after(seven).contains("pose 6")
+  expect screen_after(seven + "k").contains("▶ pose 4")
+    and screen_after(seven + "k").contains("pose 1")
+  expect screen_after(seven + "k" + drag((28, 5), (28, 5))).contains("▶ pose 2")
+}

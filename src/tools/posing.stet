@@ -51,5 +51,9 @@ fn Studio.move_limit(edit self, side: Sense, sense: Sense) {
     return @say("A limit lies between the rest pose and half a turn from it.")
   }
 
+  beyond = @puppet().sheet.count(kept => not limits.least <= kept.pose.angles[bone] <= limits.most)
   @history.change(puppet => puppet.set_limits(bone, limits))
+  if beyond > 0 {
+    @say("That changed {beyond.with_noun("pose", "poses")} in the sheet.")
+  }
 }
