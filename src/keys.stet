@@ -89,6 +89,7 @@ pub table legend(tool: Tool) -> List<(Str, Str)> {
     ("Enter", "move joint, drop"),
     ("Tab", "next joint"),
     ("x", "remove branch"),
+    ("n", "name the bone"),
     ("[ ]", "lower limit"),
     (`{ }`, "upper limit"),
     ("c", "color by bone"),
@@ -113,5 +114,10 @@ pub table legend(tool: Tool) -> List<(Str, Str)> {
     ("p", "next pinch"),
     ("t", "tie afresh"),
   ]
-  :sheet   => [("Enter", "take this pose"), ("a", "add current pose"), ("x", "remove it")]
+  :sheet   => [
+    ("Enter", "take this pose"),
+    ("a", "add current pose"),
+    ("n", "name it"),
+    ("x", "remove it"),
+  ]
 }

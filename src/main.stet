@@ -6,8 +6,8 @@ import io
 import screen_io { ScreenIo }
 import terminal
 import extra/term_ui as ui
+import ./app { App }
 import ./sample { gecko }
-import ./studio { Studio }
 import ./view
 
 // Draw a flat creature, lay bones inside it, and pose it.
@@ -17,9 +17,9 @@ data Options is cli.Cli {}
 const time_to_stop = 5s
 
 // Takes over the terminal, runs the view until it ends, and then puts the terminal back.
-fn run_on_screen(edit studio: Studio) -> ui.Ending {
+fn run_on_screen(edit app: App) -> ui.Ending {
   (ending, received) = terminal.full_screen(time_to_stop, screen => with ScreenIo = screen.io() {
-    ui.run(edit studio, (edit draft, edit provider) => with ui.View = edit provider {
+    ui.run(edit app, (edit draft, edit provider) => with ui.View = edit provider {
       view.show(edit draft)
     })
   })
@@ -31,8 +31,8 @@ fn run_on_screen(edit studio: Studio) -> ui.Ending {
 
 fn main() -> u8 {
   _ = cli.read<Options>("bones") catch e { return cli.report(e) }
-  var studio = Studio.new(gecko())
-  ending = run_on_screen(edit studio) catch e {
+  var app = App.new(gecko())
+  ending = run_on_screen(edit app) catch e {
     return io.report(1, "bones: can't use the terminal: {e}")
   }
 

@@ -174,3 +174,5 @@ pub fn Puppet.take_pose(edit self, slot: Size) {
 }
 
 pub fn Puppet.remove_pose(edit self, slot: Size) { _ = @sheet.remove(slot) }
+
+pub fn Puppet.rename_pose(edit self, slot: Size, name: Str) { @sheet[slot].name = name }

@@ -1,6 +1,7 @@
 // What the screen shows, and where each key goes.
 import extra/term_ui as ui
 import extra/tui { Style }
+import ./app { App }
 import ./canvas { Canvas, size_in_dots }
 import ./keys
 import ./panel
@@ -9,7 +10,30 @@ import ./stage
 import ./studio { Studio, Tool }
 
 // This runs again after every event, so the state changes only inside a handler.
-pub fn show(edit studio: Studio) {
+pub fn show(edit app: App) {
+  show_studio(edit app.studio)
+  if ui.is_pressed(:char('n')) { app.ask_for_name() }
+  if ui.is_pressed(:char('q')) { ui.quit() }
+  if app.question is not none { ask_for_name(edit app) }
+}
+
+fn ask_for_name(edit app: App) {
+  ui.dialog("name", "Name", () => {
+    if ui.text_input(
+      "typed",
+      edit app.typed_name,
+      placeholder: app.studio.selected_name() else "",
+    ) {
+      app.studio.rename(app.typed_name)
+      app.question = none
+    }
+
+    if ui.is_pressed(:escape, help: "keep the old name") { app.question = none }
+    ui.key_help()
+  })
+}
+
+fn show_studio(edit studio: Studio) {
   show_tools(edit studio)
   ui.row(height: :fill, () => {
     if studio.tool is :sheet { sheet_view.show(edit studio) } else { show_stage(edit studio) }
@@ -18,8 +42,6 @@ pub fn show(edit studio: Studio) {
 
   ui.label(studio.message, style: Style { color: :yellow })
   ui.label(keys.common_legend, style: Style { dim: true })
-
-  if ui.is_pressed(:char('q')) { ui.quit() }
   ui.on_event(event => {
     :key(key, mods) = event else return false
     studio.act(keys.action_for(studio.tool, key, mods) else return false)

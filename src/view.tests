@@ -1,16 +1,19 @@
 // A Session runs the view with no terminal.
+import ./helpers { sleeve }
+import ./puppet { Puppet }
 import ./sample { gecko }
+import ./skin
 
-type Tester { studio: Studio, session: ui.Session }
+type Tester { app: App, session: ui.Session }
 
-fn Tester.new(size: (Int, Int) = (80, 24)) -> Tester {
-  Tester { studio: Studio.new(gecko()), session: ui.Session.new(size) }
+fn Tester.new(size: (Int, Int) = (80, 24), take puppet: Puppet = gecko()) -> Tester {
+  Tester { app: App.new(puppet), session: ui.Session.new(size) }
 }
 
 // Returns the text on the screen after these keys are typed.
 fn Tester.type_keys(edit self, typed: Str) -> Text {
   @session.send_keys(typed)
-  @session.render((edit provider) => with ui.View = edit provider { show(edit @studio) }).text()
+  @session.render((edit provider) => with ui.View = edit provider { show(edit @app) }).text()
 }
 
 fn screen_after(typed: Str) -> Text {
@@ -50,7 +53,7 @@ test "the mouse drags the tail, and the cursor ends under it" {
   var tester = Tester.new()
   screen = tester.type_keys(drag((5, 12), (12, 5)))
   expect screen.contains("tail 4") and screen.lines()[4].char_list()[11] == '┼'
-  expect (tester.studio.figure().joint(:tip(7)) - tester.studio.cursor).length() < 1.0
+  expect (tester.app.studio.figure().joint(:tip(7)) - tester.app.studio.cursor).length() < 1.0
 }
 
 test "a pinch is marked" {
@@ -70,4 +73,48 @@ test "the sheet shows the page that has the selected pose" {
   expect screen_after(seven + "k").contains("▶ pose 4")
     and screen_after(seven + "k").contains("pose 1")
   expect screen_after(seven + "k" + drag((28, 5), (28, 5))).contains("▶ pose 2")
+}
+
+test "bones and poses can be named, and the letters aren't taken as commands" {
+  expect screen_after("n quick 12 \r").lines()[1].trim_end().ends_with("quick 12")
+  expect screen_after("a5nwaving\r").contains("▶ waving")
+  for typed in ["nclaw\ru", "n \r", "nclaw\x1b"] {
+    expect screen_after(typed).contains("right finger")
+  }
+
+  expect screen_after("\tn").contains("Select a bone or a pose")
+}
+
+const command_keys = "12345  \r\thjklHJKLxxuUN+-f,.[]\{}rcabpt"
+
+fn input_for(choice: u8, column: Int, row: Int) -> Text {
+  if choice % 5 == 4 {
+    return drag((column + 1, row + 1), (choice % 40 + 1, row / 2 + 2))
+  }
+
+  "{Char(command_keys[(choice + column) % command_keys.size])}"
+}
+
+test "no keys or clicks break the studio, and undo takes them all back" (
+  steps: List<(u8, u8, u8)>,
+) {
+  var tester = Tester.new((60, 16), sleeve())
+  for (choice, column, row) in steps {
+    _ = tester.type_keys(input_for(choice, column % 60, row % 16))
+    puppet = tester.app.studio.puppet()
+    expect puppet.pose.fits(puppet.skeleton)
+    expect puppet.skin.map(each => each.at) == skin.trace_outline(puppet.corners)
+  }
+
+  last = copy tester.app.studio.puppet()
+  var undone = 0
+  while not tester.type_keys("u").contains("nothing to undo") { undone += 1 }
+  expect tester.app.studio.puppet() == sleeve()
+  _ = tester.type_keys("U".repeat(undone))
+  expect tester.app.studio.puppet() == last
+}
+
+test "every tool can be drawn on a screen of any size" (columns: u8, rows: u8) {
+  var tester = Tester.new((Int(columns) / 2, Int(rows) / 6), sleeve())
+  for typed in ["a", "1", "2", "4", "5", "n"] { _ = tester.type_keys(typed) }
 }
