@@ -51,10 +51,13 @@ fn blend(skin_point: SkinPoint, bones: [Placement]) -> Fine {
 
 pub fn Figure.outline(self) -> List<Point> { @skin.map(position => position.point()) }
 
-// Everything that a picture of it has to show.
-pub fn Figure.extent(self) -> List<Point> {
-  @outline() + @bones.map(bone => bone.start.point()) + @bones.map(bone => bone.tip.point())
+// The root and then each bone's tip, in the order of `Skeleton.joints`.
+pub fn Figure.joints(self) -> List<Point> {
+  @bones.first_items(1).map(bone => bone.start.point()) + @bones.map(bone => bone.tip.point())
 }
+
+// Everything that a picture of it has to show.
+pub fn Figure.extent(self) -> List<Point> { @outline() + @joints() }
 
 pub fn Figure.joint(self, joint: Joint) -> Point { joint_point(@bones, joint) }
 

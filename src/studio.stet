@@ -194,9 +194,11 @@ fn Studio.move_to(edit self, at: Point) {
 
 // The things that the tool can select, which are corners or joints.
 fn Studio.handles(self) -> List<Point> {
-  if @tool is :outline { return @puppet().corners.map(corner => corner.point()) }
-  figure = @figure()
-  @puppet().skeleton.joints().map(joint => figure.joint(joint))
+  if @tool is :outline {
+    @puppet().corners.map(corner => corner.point())
+  } else {
+    @figure().joints()
+  }
 }
 
 fn Studio.selected_handle(self) -> Size {
