@@ -1,14 +1,67 @@
-// Everything that the screen shows: the studio, and any question that's being asked over it.
+// Everything that the screen shows: the studio, how it stands with the disk, and any question
+// that's being asked over it.
+import io
 import ./puppet { Puppet }
+import ./sample { gecko }
+import ./storage { ChangedElsewhere, Contents }
 import ./studio { Studio }
 
-pub type Question = name
+pub type Question = name | overwrite
 
-pub data App { studio: Studio, question: Question? = none, typed_name: Text = "" }
+pub data App {
+  studio: Studio,
+  // The puppet as it was last opened or saved, and what its file held then.
+  saved: Frozen<Puppet>,
+  on_disk: Contents,
+  question: Question? = none,
+  typed_name: Text = "",
+}
 
-pub fn App.new(take puppet: Puppet) -> App { App { studio: Studio.new(puppet) } }
+pub fn App.new(take puppet: Puppet, take on_disk: Contents = none) -> App {
+  App { saved: Frozen.of(puppet), studio: Studio.new(puppet), on_disk }
+}
+
+// A folder that has no puppet starts with the gecko.
+pub fn App.open(folder: Path) -> App {
+  on_disk = storage.read_puppet(folder)
+  if on_disk is some(bytes) { return App.new(storage.decode(bytes.value), on_disk) }
+  var app = App.new(gecko())
+  app.studio.say("Pull the gecko's finger with the arrows, or press N to draw your own creature.")
+  app
+}
+
+pub fn App.has_changes(self) -> Bool { @studio.puppet() != @saved.value }
 
 pub fn App.ask_for_name(edit self) {
   if @studio.selected_name() is none { return @studio.say("Select a bone or a pose to name.") }
   (@question, @typed_name) = (:name, "")
+}
+
+// Returns whether both files were saved. If they weren't, it says why or asks what to do.
+pub fn App.save(edit self, folder: Path) -> Bool {
+  @question = none
+  @on_disk = storage.save_puppet(folder, @studio.puppet(), @on_disk) catch e {
+    match e {
+      ChangedElsewhere(_) => @question = :overwrite
+      io.Error(error) => @studio.say("Not saved: {error.unquoted()}")
+    }
+
+    return false
+  }
+
+  @saved = Frozen.of(@studio.puppet())
+  storage.save_sheet(folder, @saved.value) catch e {
+    @studio.say("The puppet is saved, but its picture isn't: {e.unquoted()}")
+    return false
+  }
+
+  @studio.say("Saved puppet.json and sheet.svg in {folder.display()}.")
+  true
+}
+
+// Saves over whatever somebody else has put in the folder.
+pub fn App.overwrite(edit self, folder: Path) {
+  @question = none
+  @on_disk = storage.read_puppet(folder) catch e { return @studio.say("Not saved: {e.unquoted()}") }
+  _ = @save(folder)
 }

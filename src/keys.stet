@@ -19,7 +19,8 @@ pub fn mouse_action(act: MouseAction, at: Point) -> Action? {
   }
 }
 
-pub const common_legend = "Arrows move (Shift: far)  +/- zoom  f fit  u/U undo/redo  N new  q quit"
+pub const common_legend =
+  "Arrows move (Shift: far)  +/- zoom  f fit  u/U undo/redo  N new  s save  q quit"
 
 // The keys that work in every tool.
 table common_action(key: Key, mods: Mods) -> Action? {

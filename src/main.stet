@@ -1,4 +1,4 @@
-// bones
+// bones [FOLDER]
 //
 // A studio for flat puppets, on the terminal.
 import cli
@@ -7,20 +7,24 @@ import screen_io { ScreenIo }
 import terminal
 import extra/term_ui as ui
 import ./app { App }
-import ./sample { gecko }
+import ./storage
 import ./view
 
 // Draw a flat creature, lay bones inside it, and pose it.
-data Options is cli.Cli {}
+data Options {
+  folder: cli.File?,  // where the puppet is kept, which is ./puppet if this is left out
+}
+
+Options is cli.Cli { folder as "FOLDER" }
 
 // How long the program has to finish after a signal such as SIGTERM.
 const time_to_stop = 5s
 
 // Takes over the terminal, runs the view until it ends, and then puts the terminal back.
-fn run_on_screen(edit app: App) -> ui.Ending {
+fn run_on_screen(edit app: App, folder: Path) -> ui.Ending {
   (ending, received) = terminal.full_screen(time_to_stop, screen => with ScreenIo = screen.io() {
     ui.run(edit app, (edit draft, edit provider) => with ui.View = edit provider {
-      view.show(edit draft)
+      view.show(edit draft, folder)
     })
   })
 
@@ -30,9 +34,16 @@ fn run_on_screen(edit app: App) -> ui.Ending {
 }
 
 fn main() -> u8 {
-  _ = cli.read<Options>("bones") catch e { return cli.report(e) }
-  var app = App.new(gecko())
-  ending = run_on_screen(edit app) catch e {
+  options = cli.read<Options>("bones") catch e { return cli.report(e) }
+  folder: Path = if options.folder is some(named) { named.path() } else { "puppet" }
+  var app = App.open(folder) catch e {
+    return match e {
+      io.Error(error) => io.report(1, "bones: {error}")
+      storage.Damaged(damage) => io.report(1, "bones: puppet.json is damaged: {damage.reason}")
+    }
+  }
+
+  ending = run_on_screen(edit app, folder) catch e {
     return io.report(1, "bones: can't use the terminal: {e}")
   }
 

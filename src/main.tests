@@ -1,38 +1,116 @@
-// These tests run the real main on a fake terminal. Time is simulated, so waiting takes no time.
+// These tests run the real main on a simulated machine.
+import extra/tui
+import server/scenarios {
+  HostProcess, becomes_true, read_file, run_command, start_command, write_file,
+}
 import sockets { FakeSignals }
-import system { FakeEnv, FakeLog, FakeStdin, FakeStdout }
+import system { FakeDisk, FakeEnv, FakeLog, FakeStdin, FakeStdout }
 import unix { FakeTerminal }
+import ./puppet { Puppet }
 
-with Env = FakeEnv.new(),
-  Log = FakeLog.new(),
-  Signals = FakeSignals.new(),
-  Stdin = FakeStdin { input: [], stays_open: true },
-  Stdout, Console = FakeStdout.new(),
-  Terminal = FakeTerminal.new()
+fn screen(running: HostProcess) -> Text {
+  var pane = tui.Pane.new(80, 24, 0)
+  _ = pane.push(running.terminal_output().bytes)
+  pane.frame(0).text()
+}
 
-test "q quits, and the terminal is put back" {
-  // If the q were lost, the program would rightly keep running.
-  run_as_written()
-  Stdin.after(1s, "+")
-  Stdin.after(2s, "q")
+// Types the keys, and waits for the screen to show the text.
+fn press(running: HostProcess, keys: Str, expected: Str) {
+  running.type_text(keys)
+  expect becomes_true(5s, () => screen(running).contains(expected))
+}
+
+fn start(folder: Str) -> HostProcess { start_command(folder, has_terminal: true) }
+
+fn saved_in(folder: Str) -> Puppet {
+  storage.decode(read_file("{folder}/puppet.json") else panic("nothing is saved in {folder}"))
+}
+
+test "a puppet is saved with its sheet, and opened again" with scenarios {
+  scenarios.run(main, autostart: false, () => {
+    first = start("")
+    press(first, "..a", "puppet (unsaved)")
+    press(first, "s", "Saved puppet.json and sheet.svg")
+    expect not screen(first).contains("unsaved")
+    first.type_text("q")
+    expect first.wait_for_exit(1s) == 0
+    expect read_file("puppet/sheet.svg") is some(picture) and picture.contains(">pose 1<")
+
+    second = start("puppet")
+    press(second, "", " 10°")
+    press(second, "5", "▶ pose 1")
+  })
+}
+
+test "two windows on one folder don't overwrite each other without asking" with scenarios {
+  scenarios.run(main, autostart: false, () => {
+    (first, second) = (start("newt"), start("newt"))
+    press(first, "a", "unsaved")
+    press(second, "aa", "unsaved")
+    first.type_text("s")
+    second.type_text("s")
+    expect becomes_true(5s, () => [first, second].any(one => screen(one).contains("Replace it?")))
+
+    (asked, kept, replaced) = if screen(first).contains("Replace") {
+      (first, 2, 1)
+    } else {
+      (second, 1, 2)
+    }
+
+    expect saved_in("newt").sheet.size == kept
+    press(asked, "y", "Saved")
+    expect saved_in("newt").sheet.size == replaced
+  })
+}
+
+test "a file that isn't a puppet is left alone" with scenarios {
+  scenarios.run(main, autostart: false, () => {
+    write_file("newt/puppet.json", "shopping list")
+    result = run_command("newt")
+    expect result.exit_code == 1 and result.stderr.contains("puppet.json is damaged")
+    expect read_file("newt/puppet.json") == "shopping list"
+  })
+}
+
+test "a save that fails says so" with scenarios {
+  scenarios.run(main, autostart: false, () => {
+    running = start("newt")
+    press(running, "a", "unsaved")
+    scenarios.main_host().edit_disk(disk => disk.free_bytes = 0)
+    press(running, "s", "Not saved")
+    expect screen(running).contains("unsaved")
+  })
+}
+
+test "Ctrl-C isn't a success" with scenarios {
+  scenarios.run(main, autostart: false, () => {
+    running = start("")
+    press(running, "", "q quit")
+    running.type_text("\x03")
+    expect running.wait_for_exit(1s) == 130
+  })
+}
+
+test "it says so if there's no terminal" with scenarios {
+  scenarios.run(main, autostart: false, () => {
+    result = run_command("")
+    expect result.exit_code == 1 and result.stderr.contains("can't use the terminal")
+  })
+}
+
+test "the terminal is put back after q, and after SIGTERM"
+    with Env = FakeEnv.new(),
+      Fs, Disk, FileInfo, FileControl = FakeDisk.new(),
+      Log = FakeLog.new(),
+      Signals = FakeSignals.new(),
+      Stdin = FakeStdin { input: [], stays_open: true },
+      Stdout, Console = FakeStdout.new(),
+      Terminal = FakeTerminal.new() {
+  run_as_written()  // If the key or the signal were lost, the program would rightly keep running.
+  Stdin.after(1s, "q")
   expect main() == 0 and Terminal.mode is :normal
-  expect Stdout.out.contains("zoom")
-}
 
-test "Ctrl-C isn't a success" {
-  run_as_written()
-  Stdin.after(1s, "\x03")
-  expect main() == 130
-}
-
-test "the terminal is put back after SIGTERM" {
-  run_as_written()  // If the signal were lost, the program would rightly keep running.
   Signals.after(1s, :term)
   _ = main()
   expect Terminal.mode is :normal and Signals.exit_signal == :term
-}
-
-test "it says so if there's no terminal" {
-  Terminal.attached = false
-  expect main() == 1 and Log.lines.any(line => line.contains("can't use the terminal"))
 }

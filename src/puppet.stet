@@ -1,4 +1,5 @@
 // A puppet, and every way to change one. Its claims hold after each of them.
+import json { Json }
 import ./geometry { Point, Polygon, Spot }
 import ./pose { Pose }
 import ./reach { reach }
@@ -21,6 +22,8 @@ pub type Puppet {
   claim @pose.fits(@skeleton), "the pose needs an angle for each bone, within its limits"
   claim every kept in @sheet { kept.pose.fits(@skeleton) },
     "a pose in the sheet doesn't fit the bones"
+
+pub Puppet is Json { is_saved = true }
 
 fn is_tied(skin: [SkinPoint], bone_count: Int) -> Bool {
   skin.all(point => point.weights.percents.size == bone_count)

@@ -1,4 +1,5 @@
 // A tree of bones, as they lie in the rest pose.
+import json { Json }
 import ./geometry { Segment, Spot, spot }
 
 // A clockwise turn from the rest pose, in tenths of a degree.
@@ -34,6 +35,8 @@ pub fn Joint.is_among(self, bone_count: Int) -> Bool {
 pub type Skeleton { pub readonly root: Spot, pub readonly bones: List<Bone> }
   // This rules out loops, and lets one pass in order place every bone.
   claim every i in 0..@bones.size { @bones[i].start.is_among(i) }, "a bone must follow its parent"
+
+pub Skeleton is Json
 
 pub fn Skeleton.new() -> Skeleton { Skeleton { root: spot(0, 0), bones: [] } }
 

@@ -10,11 +10,28 @@ import ./stage
 import ./studio { Studio, Tool }
 
 // This runs again after every event, so the state changes only inside a handler.
-pub fn show(edit app: App) {
+pub fn show(edit app: App, folder: Path) {
+  show_tools(
+    edit app.studio,
+    if app.has_changes() { "{folder.display()} (unsaved)" } else { folder.display() },
+  )
   show_studio(edit app.studio)
   if ui.is_pressed(:char('n')) { app.ask_for_name() }
+  if ui.is_pressed(:char('s')) { _ = app.save(folder) }
   if ui.is_pressed(:char('q')) { ui.quit() }
-  if app.question is not none { ask_for_name(edit app) }
+  match app.question else return {
+    :name => ask_for_name(edit app)
+    :overwrite => ask_to_overwrite(edit app, folder)
+  }
+}
+
+fn ask_to_overwrite(edit app: App, folder: Path) {
+  ui.dialog("overwrite", "Replace it?", gap: 1, () => {
+    ui.text("Something else has saved a puppet in {folder.display()}.")
+    if ui.is_pressed(:char('y'), help: "replace it") { app.overwrite(folder) }
+    if ui.is_pressed(:escape, help: "don't save") { app.question = none }
+    ui.key_help()
+  })
 }
 
 fn ask_for_name(edit app: App) {
@@ -34,7 +51,6 @@ fn ask_for_name(edit app: App) {
 }
 
 fn show_studio(edit studio: Studio) {
-  show_tools(edit studio)
   ui.row(height: :fill, () => {
     if studio.tool is :sheet { sheet_view.show(edit studio) } else { show_stage(edit studio) }
     panel.show(studio)
@@ -49,7 +65,7 @@ fn show_studio(edit studio: Studio) {
   })
 }
 
-fn show_tools(edit studio: Studio) {
+fn show_tools(edit studio: Studio, title: Str) {
   ui.row(() => {
     for index, tool in Tool.all {
       ui.row(() => {
@@ -57,6 +73,8 @@ fn show_tools(edit studio: Studio) {
         if ui.is_clicked() { studio.act(:use(tool)) }
       })
     }
+
+    ui.label("{title} ", align: :right, width: :fill)
   })
 }
 

@@ -13,7 +13,9 @@ fn Tester.new(size: (Int, Int) = (80, 24), take puppet: Puppet = gecko()) -> Tes
 // Returns the text on the screen after these keys are typed.
 fn Tester.type_keys(edit self, typed: Str) -> Text {
   @session.send_keys(typed)
-  @session.render((edit provider) => with ui.View = edit provider { show(edit @app) }).text()
+  @session
+    .render((edit provider) => with ui.View = edit provider { show(edit @app, "puppet") })
+    .text()
 }
 
 fn screen_after(typed: Str) -> Text {

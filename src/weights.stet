@@ -1,11 +1,15 @@
 // How one point of the skin is shared among the bones. Shares are whole percents, so that they add
 // up exactly, and the numbers on the screen are the ones that move the skin.
 
+import json { Json }
+
 pub type Percent = Int where 0 <= it <= 100
 
 // There's a percent for each bone, so there are none until the first bone is laid.
 pub type Weights { pub readonly percents: List<Percent> }
   claim @percents.is_empty() or @percents.sum() == 100, "must add up to 100"
+
+pub Weights is Json
 
 pub fn Weights.untied() -> Weights { Weights { percents: [] } }
 

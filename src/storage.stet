@@ -1,0 +1,56 @@
+// A puppet's folder. It holds puppet.json, and sheet.svg, which is only ever written.
+import io
+import json
+import ./puppet { Puppet }
+import ./sheet_picture
+import ./skin { trace_outline }
+
+// The bytes of puppet.json, or none if there's no such file.
+pub type Contents = Frozen<List<u8>>?
+
+pub data Damaged { reason: LogLine }
+
+// Somebody else has saved a puppet there.
+pub data ChangedElsewhere {}
+
+pub fn encode(puppet: Puppet) -> Text { json.encode(puppet) }
+
+pub proof fn reads_back(puppet: Puppet) { claim json.try_decode<Puppet>(encode(puppet)) == puppet }
+
+// Reading tests the claims of Puppet and its parts, so no file can bring in a puppet that breaks
+// them.
+pub fn decode(bytes: [u8]) -> Puppet {
+  puppet = json.decode<Puppet>(bytes) catch e { fail Damaged { reason: "{e}" } }
+  if puppet.skin.map(point => point.at) != trace_outline(puppet.corners) {
+    fail Damaged { reason: "the skin's points don't follow the corners" }
+  }
+
+  puppet
+}
+
+pub fn read_puppet(folder: Path) -> Contents {
+  bytes = io.read("{folder}/puppet.json") catch io.Error { reason: :missing, .. } { return none }
+  Frozen.of(bytes)
+}
+
+// Saves the puppet, unless the file holds something other than `expected`, and returns what it
+// holds now.
+pub fn save_puppet(folder: Path, puppet: Puppet, expected: Contents) -> Contents {
+  bytes = encode(puppet).into_bytes()
+  io.make_folders(folder)
+  io.update("{folder}/puppet.json", had => {
+    if had is some(found)
+        and found != bytes
+        and not (expected is some(known) and found == known.value) {
+      fail ChangedElsewhere {}
+    }
+
+    copy bytes
+  })
+
+  Frozen.of(bytes)
+}
+
+pub fn save_sheet(folder: Path, puppet: Puppet) {
+  io.save("{folder}/sheet.svg", sheet_picture.svg(puppet))
+}
