@@ -6,7 +6,7 @@ import ./sample { gecko }
 import ./storage { ChangedElsewhere, Contents }
 import ./studio { Studio }
 
-pub type Question = name | overwrite
+pub type Question = name | overwrite | quit
 
 pub data App {
   studio: Studio,

@@ -43,13 +43,20 @@ fn main() -> u8 {
     }
   }
 
-  ending = run_on_screen(edit app, folder) catch e {
-    return io.report(1, "bones: can't use the terminal: {e}")
+  var exit_code: u8 = 130  // as a shell reports Ctrl-C
+  {
+    if run_on_screen(edit app, folder) is :quit { return 0 }
+  } catch e {
+    exit_code = io.report(1, "bones: can't use the terminal: {e}")
   }
 
-  // Save the user's work however it ended, but act on what they chose only after a quit.
-  match ending {
-    :quit => 0
-    :interrupted => 130  // as a shell reports Ctrl-C
+  if app.has_changes() {
+    spare = storage.rescue(folder, app.studio.puppet()) catch e {
+      return io.report(1, "bones: your unsaved changes are lost: {e}")
+    }
+
+    Log.line("bones: your unsaved changes are in {spare.display()}")
   }
+
+  exit_code
 }

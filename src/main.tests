@@ -79,6 +79,7 @@ test "a save that fails says so" with scenarios {
     scenarios.main_host().edit_disk(disk => disk.free_bytes = 0)
     press(running, "s", "Not saved")
     expect screen(running).contains("unsaved")
+    press(running, "qs5", "▶ pose 1")
   })
 }
 
@@ -113,4 +114,50 @@ test "the terminal is put back after q, and after SIGTERM"
   Signals.after(1s, :term)
   _ = main()
   expect Terminal.mode is :normal and Signals.exit_signal == :term
+}
+
+test "q asks about unsaved changes" with scenarios {
+  scenarios.run(main, autostart: false, () => {
+    (discarding, saving) = (start("one"), start("two"))
+    press(discarding, "aq", "aren't saved")
+    discarding.type_text("d")
+    expect discarding.wait_for_exit(1s) == 0 and read_file("one/puppet.json") is none
+
+    press(saving, "aq", "aren't saved")
+    saving.type_text("s")
+    expect saving.wait_for_exit(5s) == 0 and saved_in("two").sheet.size == 1
+  })
+}
+
+test "changes that are cut off are kept apart from the saved puppet" with scenarios {
+  scenarios.run(main, autostart: false, () => {
+    first = start("newt")
+    press(first, "s", "Saved")
+    press(first, "a", "Added pose 1")
+    first.signal(:hup)
+    _ = first.wait_for_exit(5s)
+
+    second = start("newt")
+    press(second, "aa", "Added pose 2")
+    second.type_text("\x03")
+    expect second.wait_for_exit(5s) == 130
+    expect ["newt", "newt/unsaved-1", "newt/unsaved-2"].map(folder => saved_in(folder).sheet.size)
+      == [0, 1, 2]
+  })
+}
+
+test "whatever fails during a save, the folder has the old puppet or the new one" with scenarios {
+  scenarios.run(main, autostart: false, () => {
+    write_file("newt/puppet.json", storage.encode(Puppet.blank()))
+    running = start("newt")
+    press(running, " ", "unsaved")
+    simulate(() => {
+      running.type_text("s")
+      _ = becomes_true(5s, () => screen(running).contains("Saved"))
+    })
+
+    was_told = screen(running).contains("Saved")
+    corner_count = saved_in("newt").corners.size
+    expect corner_count == 1 or (corner_count == 0 and not was_told)
+  })
 }

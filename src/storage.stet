@@ -54,3 +54,18 @@ pub fn save_puppet(folder: Path, puppet: Puppet, expected: Contents) -> Contents
 pub fn save_sheet(folder: Path, puppet: Puppet) {
   io.save("{folder}/sheet.svg", sheet_picture.svg(puppet))
 }
+
+// Saves work that nobody could be asked about in a new folder inside `folder`, and returns that.
+pub fn rescue(folder: Path, puppet: Puppet) -> Path {
+  var number = 0
+  loop {
+    number += 1
+    spare: Path = "{folder}/unsaved-{number}"
+    io.make_folders(spare)
+    io.save_new("{spare}/puppet.json", encode(puppet)) catch io.Error { reason: :exists, .. } {
+      continue
+    }
+
+    return spare
+  }
+}

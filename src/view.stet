@@ -18,11 +18,25 @@ pub fn show(edit app: App, folder: Path) {
   show_studio(edit app.studio)
   if ui.is_pressed(:char('n')) { app.ask_for_name() }
   if ui.is_pressed(:char('s')) { _ = app.save(folder) }
-  if ui.is_pressed(:char('q')) { ui.quit() }
+  if ui.is_pressed(:char('q')) {
+    if app.has_changes() { app.question = :quit } else { ui.quit() }
+  }
+
   match app.question else return {
     :name => ask_for_name(edit app)
     :overwrite => ask_to_overwrite(edit app, folder)
+    :quit => ask_before_quitting(edit app, folder)
   }
+}
+
+fn ask_before_quitting(edit app: App, folder: Path) {
+  ui.dialog("quit", "Quit", gap: 1, () => {
+    ui.text("The puppet has changes that aren't saved.")
+    if ui.is_pressed(:char('s'), help: "save and quit") and app.save(folder) { ui.quit() }
+    if ui.is_pressed(:char('d'), help: "discard") { ui.quit() }
+    if ui.is_pressed(:escape, help: "stay") { app.question = none }
+    ui.key_help()
+  })
 }
 
 fn ask_to_overwrite(edit app: App, folder: Path) {
