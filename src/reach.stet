@@ -12,6 +12,7 @@ pub const near_enough = 0.5
 
 const max_sweeps = 300
 const fresh_starts = 16
+const slight_curl = 0.25  // in radians, at each joint
 
 // Pulling the root carries the whole puppet. Pulling any other joint turns the bones that lead
 // to it.
@@ -91,7 +92,7 @@ fn limb_starts(skeleton: Skeleton, bones: [Size]) -> List<Size> {
 // A descent can get stuck, against a limit or when a straight limb is pushed along its length. So
 // it's tried again from other bends, but the limb jumps to one only for a clear gain.
 fn Chain.solve(self, turns: [F64]) -> Attempt {
-  var best = @descend(copy turns), rng = random.new(1)
+  var best = @gentlest(turns), rng = random.new(1)
   for _ in 0..fresh_starts {
     if best.miss < near_enough { break }
     var bent = copy turns
@@ -107,18 +108,42 @@ fn Chain.solve(self, turns: [F64]) -> Attempt {
   best
 }
 
+// A nearly straight tail that's pushed would kink at its tip. So the descent is also begun from a
+// slight curl each way, and of those that reach, the one that changes the pose least is taken.
+fn Chain.gentlest(self, turns: [F64]) -> Attempt {
+  var attempts = [0.0, -slight_curl, slight_curl][..].map(curl => @descend(@curled(turns, curl)))
+  gentlest = attempts.find_min_by(attempt => {
+    if attempt.miss < near_enough { change_between(turns, attempt.turns) } else { F64.infinity() }
+  })
+
+  attempts.remove(gentlest else panic("there are three attempts"))
+}
+
+fn Chain.curled(self, turns: [F64], curl: F64) -> List<F64> {
+  var curled = copy turns
+  for index in @first_free + 1..@links.size {
+    curled[index] = (turns[index] + curl).clamp(@links[index].least, @links[index].most)
+  }
+
+  curled
+}
+
+fn change_between(before: [F64], after: [F64]) -> F64 {
+  List.filled_by(before.size, index => (after[index] - before[index]).powi(2)).sum()
+}
+
 // Turns each bone toward the target, from the last to the first, over and over. At first a bone
 // takes only part of its turn, and less the nearer it is to the end. That spreads the bend along
 // the limb, where whole turns would curl up its tip.
 fn Chain.descend(self, take start: List<F64>) -> Attempt {
-  var turns = start, eagerness = 0.3, miss = F64.infinity()
+  var turns = start, eagerness = 0.5, miss = F64.infinity()
   for _ in 0..max_sweeps {
     joints = @joints(turns)
     var end = joints[@links.size]
     longest_lever = max((end - joints[@first_free]).length(), 1.0)
     for index in reverse @first_free..@links.size {
       (lever, wanted) = (end - joints[index], @target - joints[index])
-      part = min(eagerness * lever.length() / longest_lever, 1.0)
+      part = min(eagerness * (lever.length() / longest_lever).powi(2), 1.0)
       turn = turns[index] + part * lever.cross(wanted).atan2(lever.dot(wanted))
       allowed = turn.clamp(@links[index].least, @links[index].most)
       end = joints[index] + turned(lever, allowed - turns[index])
@@ -127,7 +152,7 @@ fn Chain.descend(self, take start: List<F64>) -> Attempt {
 
     previous = replace(edit miss, (end - @target).length())
     if miss < 0.02 or previous - miss < 1e-5 { break }
-    eagerness *= 1.05
+    eagerness *= 1.03
   }
 
   Attempt { turns, miss }

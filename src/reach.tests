@@ -1,5 +1,6 @@
 import ./geometry { spot }
-import ./helpers { arm, fork }
+import ./helpers { arm, bone, fork }
+import ./sample { gecko }
 import ./skeleton { Angle, Limits }
 
 fn pulled(skeleton: Skeleton, joint: Joint, target: Point) -> Pose {
@@ -57,4 +58,21 @@ test "an arm gets as near as trying every third degree does" (limits: Limits, x:
   }
 
   expect miss_from_rest(skeleton, :tip(1), target) < nearest + near_enough
+}
+
+test "a straight tail that's pushed bends along its length, and not just at its tip" {
+  skeleton = gecko().skeleton
+  var pose = Pose.rest(skeleton.bones.size)
+  for step in 1..=3 {
+    pose = reach(skeleton, pose, :tip(7), point(-380.0 + F64(10 * step), -5.0))
+  }
+
+  expect 2 * pose.angles[7].abs() < pose.angles.sum(angle => angle.abs())
+}
+
+test "a tiny finger on a long, locked arm still reaches" {
+  var skeleton = Skeleton.new()
+  skeleton.add(bone(:root, spot(900, 0), Limits { least: 0, most: 0 }))
+  skeleton.add(bone(:tip(0), spot(910, 0)))
+  expect miss_from_rest(skeleton, :tip(1), point(906.0, 8.0)) < near_enough
 }
