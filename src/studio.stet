@@ -131,8 +131,8 @@ pub fn Studio.act(edit self, action: Action) {
     :toggle_coloring => @wants_coloring = not @wants_coloring
     :use(tool) => @use(tool)
     :clear_page => @clear_page()
-    :undo => if @history.undo() { @settle() } else { @say("There's nothing to undo.") }
-    :redo => if @history.redo() { @settle() } else { @say("There's nothing to redo.") }
+    :undo => @travel("undo", history => history.undo())
+    :redo => @travel("redo", history => history.redo())
     :next => @cycle(1)
     :previous => @cycle(-1)
     :grab => if @is_holding { @is_holding = false } else { @grab() }
@@ -156,6 +156,15 @@ fn Studio.use(edit self, tool: Tool) {
   @settle()
 }
 
+// The selection goes back or forward along with the corners, so that drawing carries on from the
+// same place.
+fn Studio.travel(edit self, verb: Str, step: fn(edit History) -> Bool) {
+  had = @puppet().corners.size
+  if not step(edit @history) { return @say("There's nothing to {verb}.") }
+  @corner = max(@corner + @puppet().corners.size - had, 0)
+  @settle()
+}
+
 fn Studio.clear_page(edit self) {
   @history.change(puppet => puppet = Puppet.blank())
   (@camera, @cursor) = (Camera {}, point(0.0, 0.0))
@@ -166,7 +175,10 @@ fn Studio.clear_page(edit self) {
 // Brings the selection and the cursor into line with a puppet that has changed under them.
 fn Studio.settle(edit self) {
   @new_root = none
-  if not @joint.is_among(@puppet().bone_count()) { @joint = :root }
+  if not @joint.is_among(@puppet().bone_count()) {
+    @joint = @puppet().skeleton.joints().last() else :root
+  }
+
   if @tool is :paint and @joint is :root and @puppet().bone_count() > 0 { @joint = :tip(0) }
   @corner = min(@corner, max(@puppet().corners.size - 1, 0))
   @move_in_sheet(0)

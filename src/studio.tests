@@ -162,3 +162,9 @@ test "the sheet's poses follow changes to the bones" {
   expect after("..a2J ").puppet().sheet[0].pose.angles == [0, 100, 0]
   expect after("\t\t..a\t2x").puppet().sheet[0].pose.angles == [100]
 }
+
+test "after an undo, drawing carries on from where it had got to" {
+  expect after("N L L J uK ").puppet().corners == [spot(0, 0), spot(60, 0), spot(120, 0)]
+  expect after("N LL JJ KKHH K uL ").puppet().corners[1] == spot(60, -60)
+  expect after("N2 L L uJ ").bone_ends()[1] == (spot(60, 0), spot(120, 60))
+}
