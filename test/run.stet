@@ -1,7 +1,7 @@
-// Types into the built program, PROGRAM, on a terminal of its own, and checks what it draws.
-//
-// Keep this to starting, a key or two and quitting. Test whole screens with a ui.Session.
+// Types into the built program, PROGRAM, on a terminal of its own, and checks what it draws and
+// saves.
 import exec
+import io
 import net
 import settings
 import tasks
@@ -25,14 +25,22 @@ fn main() {
     input_permit: exec.any_input(),
   }
 
-  // To pass arguments, write "{program} ARG" in place of `program`.
   :started(child) = exec.start(program, options) else panic("it didn't start")
   terminal = Exec.stream(child, :input) else panic("it has no terminal")
   var screen = tui.Pane.new(80, 24, 0)
-  wait_for(terminal, edit screen, "q quit")
+  wait_for(terminal, edit screen, "right finger")
+  terminal.add("JJJJ".bytes)
+  wait_for(terminal, edit screen, "Out of reach")
+  terminal.add("ar4KKKK s".bytes)
+  wait_for(terminal, edit screen, "Saved puppet.json and sheet.svg")
   terminal.add("q".bytes)
 
   // Read to the end, since it can't end while the terminal's buffer is full.
   while tasks.limit_waits(10s, () => terminal.next()) is not none {}
   if not exec.wait_for_end(child) is :exited(0) { panic("it didn't end cleanly") }
+  if not io.read_text("puppet/puppet.json").contains(`"is_painted":true`) {
+    panic("no paint was saved")
+  }
+
+  if not io.read_text("puppet/sheet.svg").contains(">pose 1<") { panic("the sheet has no pose") }
 }
