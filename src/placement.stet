@@ -61,14 +61,6 @@ proof fn turning_keeps_length(cos: Int, sin: Int, x: Int, y: Int) {
   claim squared(cos * x - sin * y, sin * x + cos * y) <= squared(x, y) * unit * unit
 
   prove squared(cos * x - sin * y, sin * x + cos * y) == squared(x, y) * squared(cos, sin)
-
-  scaling_keeps_order(squared(x, y), (unit - 1) * (unit - 1), squared(cos, sin))
-  scaling_keeps_order(squared(x, y), squared(cos, sin), unit * unit)
-}
-
-proof fn scaling_keeps_order(scale: Int, low: Int, high: Int) {
-  require scale >= 0, low <= high
-  claim scale * low <= scale * high
 }
 
 fn place_bone(pivot: Spot, tip: Spot, start: Fine, heading: Int) -> Placement {

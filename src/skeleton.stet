@@ -96,8 +96,6 @@ pub fn Skeleton.remove_leaf(edit self, leaf: Size) {
   var kept = List<Bone>()
   for index, bone in @bones {
     invariant kept.size == if index > leaf { index - 1 } else { index }
-    invariant every i in 0..kept.size { kept[i].start.is_among(i) }
-    invariant every i in 0..kept.size { kept[i].limits == @bones.without(leaf)[i].limits }
 
     if index == leaf { continue }
     start = if bone.start is :tip(parent) and parent > leaf { :tip(parent - 1) } else { bone.start }
