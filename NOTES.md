@@ -12,3 +12,24 @@
 3. Each point's influences add up to exactly 100%, and none is negative.
 4. Returning to the rest pose restores my drawing exactly.
 5. My work isn't lost: what I save is what I open, and any change can be undone.
+
+## Other rules
+- The page is 2,000 units square, and a dotted line shows its edge. A pose may reach beyond it, but
+  the root can be carried at most 1,000 units along each axis.
+- There's one outline, which is always closed, and one skeleton. Both are edited in the rest pose.
+- A bone may lie outside the outline. The Bones tool draws it in red.
+- A new bone turns 75° each way. Limits move in steps of 5°, up to 180°, and always allow the rest pose.
+- Tightening a limit changes the poses in the sheet that were beyond it, and says how many.
+- A pulled limb tries to reach by itself before the body leans in. Pulling the root carries the puppet.
+- A point is tied to the nearest bones that it can see from inside the body, or to the nearest of all
+  if it can see none. Unpainted points are tied again whenever the outline or the skeleton changes.
+- Paint stays through those changes, except on a side of the outline whose points have moved.
+- Removing a bone removes those that it carries, and their paint passes to its parent. If it has no
+  parent, the points that were painted with it are tied afresh.
+- Painting one bone scales the others in proportion. If they had nothing, the nearest takes the rest.
+- A point pinches when the skin there is squeezed to under half its length, or folded back.
+- A whole drag is one step to undo. Undo goes back to the start of the session, and isn't saved.
+- The current pose is saved too, so posing counts as an unsaved change.
+- Saving asks first if something else has changed puppet.json. It always replaces sheet.svg.
+- After Ctrl-C, a signal or a closed terminal, unsaved changes go into a new folder, `unsaved-1` and
+  so on, inside the puppet's. It can be opened like any other.
