@@ -11,7 +11,8 @@ import ./skeleton { Joint, Skeleton, degree }
 pub const near_enough = 0.5
 
 const max_sweeps = 300
-const fresh_starts = 16
+const starts_at_limits = 8
+const random_starts = 16
 const slight_curl = 0.25  // in radians, at each joint
 
 // Pulling the root carries the whole puppet. Pulling any other joint turns the bones that lead
@@ -90,15 +91,18 @@ fn limb_starts(skeleton: Skeleton, bones: [Size]) -> List<Size> {
 }
 
 // A descent can get stuck, against a limit or when a straight limb is pushed along its length. So
-// it's tried again from other bends, but the limb jumps to one only for a clear gain.
+// it's tried again from other bends, but the limb jumps to one only for a clear gain. The best
+// pose is often hard against the limits, so the first tries put each three links there in every
+// way.
 fn Chain.solve(self, turns: [F64]) -> Attempt {
   var best = @gentlest(turns), rng = random.new(1)
-  for _ in 0..fresh_starts {
+  for start in 0..starts_at_limits + random_starts {
     if best.miss < near_enough { break }
     var bent = copy turns
     for index in @first_free..@links.size {
       link = @links[index]
-      bent[index] = link.least + (link.most - link.least) * rng.float()
+      part = if start < starts_at_limits { F64((start >> (index % 3)) & 1) } else { rng.float() }
+      bent[index] = link.least + (link.most - link.least) * part
     }
 
     attempt = @descend(bent)

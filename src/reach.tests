@@ -76,3 +76,8 @@ test "a tiny finger on a long, locked arm still reaches" {
   skeleton.add(bone(:tip(0), spot(910, 0)))
   expect miss_from_rest(skeleton, :tip(1), point(906.0, 8.0)) < near_enough
 }
+
+test "the nearest pose is found when it's in a corner of the limits" {
+  expect pulled(arm(Limits { least: -390, most: 270 }), :tip(1), point(20.0, 8.0)).angles
+    == [270, -390]
+}
