@@ -42,6 +42,15 @@ test "a puppet is saved with its sheet, and opened again" with scenarios {
   })
 }
 
+test "a pose is still saved after the next pull is undone" with scenarios {
+  scenarios.run(main, autostart: false, () => {
+    press(start("pulled"), "KKs", "Saved")
+    press(start("undone"), "KKaHHuJJs", "Saved")
+    expect saved_in("undone").sheet.map(kept => (kept.name, kept.pose))
+      == [("pose 1", saved_in("pulled").pose)]
+  })
+}
+
 test "two windows on one folder don't overwrite each other without asking" with scenarios {
   scenarios.run(main, autostart: false, () => {
     (first, second) = (start("newt"), start("newt"))

@@ -3,7 +3,7 @@ import extra/tui { Key }
 import ./geometry { spot }
 import ./helpers { percents_at, sleeve }
 import ./keys
-import ./sample
+import ./sample { gecko }
 
 table key_of(char: Char) -> Key {
   '\t' => :tab
@@ -118,7 +118,7 @@ test "no bone is left without length" {
 
 test "a bone that leaves the outline is allowed, and pointed out" {
   expect after("2JJ ").puppet().stray_bones() == [2]
-  expect sample.gecko().stray_bones().is_empty()
+  expect gecko().stray_bones().is_empty()
 }
 
 test "keys paint the selected bone, and Tab changes it without moving the brush" {
@@ -168,3 +168,38 @@ test "after an undo, drawing carries on from where it had got to" {
   expect after("N LL JJ KKHH K uL ").puppet().corners[1] == spot(60, -60)
   expect after("N2 L L uJ ").bone_ends()[1] == (spot(60, 0), spot(120, 60))
 }
+
+fn gecko_after(typed: Str) -> Puppet { after(typed, gecko()).puppet() }
+
+test "undoing a pull leaves the pose that was added before it" {
+  expect gecko_after("KKaHHu").sheet.map(kept => kept.name) == ["pose 1"]
+  expect gecko_after("KKaHHu") == gecko_after("KKa")
+  expect gecko_after("KKaHHuu") == gecko_after("KK")
+  expect gecko_after("KKaHHuuu") == gecko()
+  expect gecko_after("KKaHHuuuUUU") == gecko_after("KKaHH")
+}
+
+test "undoing a pull leaves a return to rest" { expect gecko_after("KKrHHu").pose.is_rest() }
+
+test "undoing a pull leaves a turn" {
+  angles = gecko_after("..HHu").pose.angles
+  expect angles.last() == 10 * degree and angles.count(angle => angle != 0) == 1
+}
+
+test "undoing a pull leaves a change of limit" {
+  puppet = gecko_after("}}HHu")
+  expect puppet.pose.is_rest()
+  expect puppet.skeleton.bones.last()?.limits == Limits { least: -60 * degree, most: 70 * degree }
+}
+
+test "undoing a pull leaves a pose that was taken from the sheet" {
+  expect gecko_after("KKar5\rHHu").pose == gecko_after("KK").pose
+}
+
+test "undoing the move of a joint leaves a change of limit" {
+  finger = gecko_after("2\r}hu").skeleton.bones.last() else panic("the gecko has bones")
+  expect finger.tip == spot(204, 226)
+  expect finger.limits == Limits { least: -60 * degree, most: 65 * degree }
+}
+
+test "a pull that changes direction is still one step" { expect gecko_after("KKHHu") == gecko() }

@@ -58,6 +58,16 @@ test "the mouse drags the tail, and the cursor ends under it" {
   expect (tester.app.studio.figure().joint(:tip(7)) - tester.app.studio.cursor).length() < 1.0
 }
 
+test "a mouse drag that comes in from the panel is undone without the pull before it" {
+  var tester = Tester.new()
+  _ = tester.type_keys("KK")
+  pulled = copy tester.app.studio.puppet()
+  _ = tester.type_keys(drag((70, 5), (40, 5)))
+  expect tester.app.studio.puppet().pose != pulled.pose
+  _ = tester.type_keys("u")
+  expect tester.app.studio.puppet() == pulled
+}
+
 test "a pinch is marked" {
   expect not screen_after("").contains("×") and screen_after("KKK").contains("×")
 }
