@@ -203,3 +203,137 @@ test "undoing the move of a joint leaves a change of limit" {
 }
 
 test "a pull that changes direction is still one step" { expect gecko_after("KKHHu") == gecko() }
+
+// A studio beside a plain list of the puppets that undo and redo have to pass through.
+type Timeline { studio: Studio, versions: List<Puppet>, position: Size = 0 }
+
+// The sleeve is bent and has another pose in its sheet, so that every key has something to change.
+fn Timeline.new(tool: Tool) -> Timeline {
+  puppet = after("..a..").puppet()
+  var studio = Studio.new(puppet)
+  studio.act(:use(tool))
+  Timeline { studio, versions: [puppet] }
+}
+
+fn Timeline.record(edit self) {
+  @versions.truncate(@position + 1)
+  @versions.push(@studio.puppet())
+  @position += 1
+}
+
+// These actions are one thing to the student, so they're one step if any of them changes the
+// puppet.
+fn Timeline.perform(edit self, actions: [Action]) {
+  var has_changed = false
+  for action in actions {
+    @studio.act(action)
+    if @studio.puppet() != @versions[@position] { has_changed = true }
+  }
+
+  if has_changed { @record() }
+}
+
+fn Timeline.rename(edit self, name: Str) {
+  @studio.rename(name)
+  if @studio.puppet() != @versions[@position] { @record() }
+}
+
+fn Timeline.undo(edit self) {
+  @studio.act(:undo)
+  if @position > 0 { @position -= 1 } else { expect @studio.message == "There's nothing to undo." }
+  expect @studio.puppet() == @versions[@position]
+}
+
+fn Timeline.redo(edit self) {
+  @studio.act(:redo)
+  if @position + 1 < @versions.size {
+    @position += 1
+  } else {
+    expect @studio.message == "There's nothing to redo."
+  }
+
+  expect @studio.puppet() == @versions[@position]
+}
+
+// Goes to each end of the history, and tries one step past it.
+fn Timeline.undo_and_redo_all(edit self) {
+  for _ in 0..@versions.size { @undo() }
+  for _ in 0..@versions.size { @redo() }
+}
+
+// What the tool's keys do, apart from moving, undo and redo. A key that's added later is among
+// them.
+fn commands(tool: Tool) -> List<Action> {
+  List
+    .filled_by(128, code => key_of(Char(u8(code))))
+    .filter_map(key => keys.action_for(tool, key, :plain))
+    .filter(action => action is not :step(_) | :leap(_) | :undo | :redo)
+}
+
+// There's no press if the button went down outside the stage.
+fn mouse_drag(pressed_at: Point?, path: [Point]) -> List<Action> {
+  var actions = List<Action>()
+  if pressed_at is some(at) { actions.push(:press(at)) }
+  for at in path { actions.push(:drag(at)) }
+  actions.push(:release)
+  actions
+}
+
+test "whatever comes before a drag is a step of its own, in every tool" {
+  tool = each(Tool.all)
+  var timeline = Timeline.new(tool)
+  if tool.is_for_building and each(false, true) { timeline.perform([:grab]) }
+
+  // The first two presses are on a corner of the sleeve and on its side.
+  path = [point(200.0, -24.0), point(170.0, -30.0)]
+  by_keys: List<Action> = [:step(:left), :leap(:up)]
+  drags = [point(252.0, -24.0), point(225.0, -24.0), none].map(at => mouse_drag(at, path))
+  before = each(commands(tool).map(command => List.filled(1, command)) + drags + [by_keys])
+  drag = each(if before == by_keys { drags } else { drags + [by_keys] })
+  timeline.perform(before)
+  timeline.perform(drag)
+  timeline.undo_and_redo_all()
+}
+
+// A place on or around the sleeve, on a grid that its corners and joints lie on.
+data Place { column: Column, row: Row }
+
+type Column = Int where -2 <= it <= 22
+type Row = Int where -3 <= it <= 3
+
+fn Place.point(self) -> Point { point(F64(12 * @column), F64(12 * @row)) }
+
+type Deed = command(u8) | rename(Bool) | mouse(Place?, Places) | undo | redo
+
+type Places = List<Place> where it.size <= 4
+type Moves = List<(Direction, Bool)> where it.size <= 4
+
+// Each deed is followed by a drag by keys, which may have no moves.
+test "undo and redo pass through every step, one at a time and in order" (
+  tool: Tool,
+  deeds: List<(Deed, Moves)>,
+) {
+  var timeline = Timeline.new(tool)
+  for (deed, moves) in deeds {
+    match deed {
+      :command(choice) => {
+        choices = commands(timeline.studio.tool)
+        timeline.perform([choices[Int(choice) % choices.size]])
+      }
+      :rename(is_left) => timeline.rename(if is_left { "left" } else { "right" })
+      :mouse(pressed_at, path) => {
+        timeline.perform(mouse_drag(pressed_at?.point(), path.map(place => place.point())))
+      }
+      :undo => timeline.undo()
+      :redo => timeline.redo()
+    }
+
+    timeline.perform(moves.map(((way, is_far)) => if is_far {
+      Action.leap(way)
+    } else {
+      :step(way)
+    }))
+  }
+
+  timeline.undo_and_redo_all()
+}
