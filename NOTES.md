@@ -8,6 +8,9 @@
    laid, a point has no influences, and stays where it was drawn.
 4. Returning to the rest pose restores my drawing exactly.
 5. My work isn't lost: what I save is what I open, and any change can be undone.
+6. Undoing a drag gives back exactly the puppet that I had just before its first move, with its
+   sheet, limits and paint.
+7. Undo and redo pass through every step that I made, one at a time and in order.
 
 ## Other rules
 - The page is 2,000 units square, and a dotted line shows its edge. A pose may reach beyond it, but
@@ -24,7 +27,11 @@
   parent, the points that were painted with it are tied afresh.
 - Painting one bone scales the others in proportion. If they had nothing, the nearest takes the rest.
 - A point pinches when the skin there is squeezed to under half its length, or folded back.
-- A whole drag is one step to undo. Undo goes back to the start of the session, and isn't saved.
+- A whole drag, by keys or by mouse, is one step to undo, and whatever came before it is another, in
+  every tool. A freehand stroke, or a stroke of the mouse's brush, is one step with its first click.
+- Any other command ends a drag, even a zoom, but saving or canceling a dialog doesn't. Arrows that
+  are pressed while the mouse's button is down are part of the mouse's drag.
+- Undo goes back to the start of the session, and isn't saved.
 - The current pose is saved too, so posing counts as an unsaved change.
 - Saving asks first if something else has changed puppet.json. It always replaces sheet.svg.
 - After Ctrl-C, a signal or a closed terminal, unsaved changes go into a new folder, `unsaved-1` and

@@ -57,6 +57,22 @@ pub type Action =
   | paint(PaintAction)
   | sheet(SheetAction)
 
+type Drag = by_keys | by_mouse
+
+// A press is part of the drag that it begins, so a stroke is undone along with its first mark.
+table drag_begun_by(action: Action) -> Drag? {
+  :step(_) or :leap(_)  => :by_keys
+  :press(_) or :drag(_) => :by_mouse
+  _                     => none
+}
+
+// Only more of the drag that's under way joins a step to undo. Any other action begins its own.
+table continues(drag: Drag?, action: Action) -> Bool {
+  some(_)         | :step(_) or :leap(_) => true
+  some(:by_mouse) | :drag(_)             => true
+  _               | _                    => false
+}
+
 const steps_per_leap = 5.0
 const zoom_factor = 1.25
 
@@ -65,6 +81,8 @@ const handle_radius = 1.5
 
 pub type Studio {
   history: History,
+  // The drag that the last action was part of, if any.
+  drag_under_way: Drag? = none,
   pub readonly tool: Tool = :pose,
   pub readonly camera: Camera = Camera {},
   pub readonly cursor: Point = point(0.0, 0.0),
@@ -121,7 +139,11 @@ pub fn Studio.say(edit self, message: Str) { @message = message }
 
 pub fn Studio.act(edit self, action: Action) {
   @message.clear()
-  if action is not :step(_) | :leap(_) | :drag(_) { @history.end_step() }
+  if not continues(@drag_under_way, action) {
+    @history.end_step()
+    @drag_under_way = drag_begun_by(action)
+  }
+
   match action {
     :step(direction) => @move(direction, 1.0)
     :leap(direction) => @move(direction, steps_per_leap)

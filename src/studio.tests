@@ -89,6 +89,18 @@ test "a drag draws freehand, as one step" {
   expect studio.puppet() == Puppet.blank()
 }
 
+test "arrows that are pressed while the mouse holds a joint are part of its drag" {
+  var studio = after("a")
+  studio.act(:press(point(240.0, 0.0)))
+  studio.act(:drag(point(200.0, 40.0)))
+  studio.type_keys("K")
+  studio.act(:drag(point(180.0, 60.0)))
+  studio.type_keys("u")
+  expect studio.puppet() == after("a").puppet()
+}
+
+test "a zoom ends a drag" { expect after("HH+JJu").puppet() == after("HH").puppet() }
+
 test "a cleared page can be brought back" { expect after("Nu").puppet() == sleeve() }
 
 test "the outline is edited at rest, and the pose is kept" {
