@@ -296,10 +296,10 @@ test "whatever comes before a drag is a step of its own, in every tool" {
   var timeline = Timeline.new(tool)
   if tool.is_for_building and each(false, true) { timeline.perform([:grab]) }
 
-  // The first two presses are on a corner of the sleeve and on its side.
-  path = [point(200.0, -24.0), point(170.0, -30.0)]
+  // One press is on a corner, and one is by the elbow, where a brush has something to change.
+  path = [point(120.0, -30.0), point(135.0, -18.0)]
   by_keys: List<Action> = [:step(:left), :leap(:up)]
-  drags = [point(252.0, -24.0), point(225.0, -24.0), none].map(at => mouse_drag(at, path))
+  drags = [point(252.0, -24.0), point(105.0, -24.0), none].map(at => mouse_drag(at, path))
   before = each(commands(tool).map(command => List.filled(1, command)) + drags + [by_keys])
   drag = each(if before == by_keys { drags } else { drags + [by_keys] })
   timeline.perform(before)
