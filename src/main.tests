@@ -51,6 +51,20 @@ test "a pose is still saved after the next pull is undone" with scenarios {
   })
 }
 
+test "a root can be taken back when there's nothing else to undo" with scenarios {
+  scenarios.run(main, autostart: false, () => {
+    first = start("square")
+    press(first, "N LL JJ HH s", "Saved")
+    first.type_text("q")
+    expect first.wait_for_exit(1s) == 0
+
+    second = start("square")
+    press(second, "2 u", "Took back the root.")
+    press(second, "L ", "That's the root.")
+    expect screen(second).contains("There are no bones")
+  })
+}
+
 test "two windows on one folder don't overwrite each other without asking" with scenarios {
   scenarios.run(main, autostart: false, () => {
     (first, second) = (start("newt"), start("newt"))

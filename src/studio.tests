@@ -216,6 +216,43 @@ test "undoing the move of a joint leaves a change of limit" {
 
 test "a pull that changes direction is still one step" { expect gecko_after("KKHHu") == gecko() }
 
+const square = [spot(0, 0), spot(120, 0), spot(120, 120), spot(0, 120)]
+
+// Draws the square, and places a root in its middle, before these keys.
+fn after_root(typed: Str) -> Studio { after("N LL JJ HH 2KL " + typed, gecko()) }
+
+test "undoing a root leaves the outline, however the cursor or the zoom has changed" {
+  moves = each("", "L+")
+  studio = after_root(moves + "u")
+  expect studio.puppet().corners == square and studio.new_root is none
+  expect studio.message == "Took back the root." and studio.cursor == after_root(moves).cursor
+}
+
+test "the undo after a root's takes the step before, and redo doesn't bring the root back" {
+  expect after_root("uu").puppet().corners == square[..3]
+  expect after_root("uuU").puppet().corners == square and after_root("uuU").new_root is none
+  expect after_root("uuUU").message == "There's nothing to redo."
+}
+
+test "a root is placed afresh after one is taken back" {
+  studio = after_root("ul l ")
+  expect studio.puppet().corners == square and studio.bone_ends() == [(spot(72, 60), spot(84, 60))]
+}
+
+test "an undone bone can still be redone after a root is taken back" {
+  expect after_root("L uJ uU").bone_ends() == [(spot(60, 60), spot(120, 60))]
+}
+
+test "undoing a root leaves the removal of a bone" {
+  expect after_root("L xJ u").bone_ends().is_empty()
+  expect after_root("L xJ uu").bone_ends() == [(spot(60, 60), spot(120, 60))]
+}
+
+test "the first bone and its root are one step" {
+  studio = after_root("L u")
+  expect studio.puppet() == after_root("").puppet() and studio.new_root is none
+}
+
 // A studio beside a plain list of the puppets that undo and redo have to pass through.
 type Timeline { studio: Studio, versions: List<Puppet>, position: Size = 0 }
 

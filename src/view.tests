@@ -23,10 +23,16 @@ fn screen_after(typed: Str) -> Text {
   tester.type_keys(typed)
 }
 
-// What a terminal sends when the left button is dragged between two cells, counted from 1.
-fn drag(from: (Int, Int), to: (Int, Int)) -> Text {
-  "\x1b[<0;{from.0};{from.1}M\x1b[<32;{to.0};{to.1}M\x1b[<0;{to.0};{to.1}m"
+// What a terminal sends when the left button is dragged through these cells, counted from 1.
+fn stroke(cells: [(Int, Int)]) -> Text {
+  (from, to) = (cells[0], cells[cells.size - 1])
+  moves = cells[1..].map(cell => "\x1b[<32;{cell.0};{cell.1}M").join("")
+  "\x1b[<0;{from.0};{from.1}M{moves}\x1b[<0;{to.0};{to.1}m"
 }
+
+fn drag(from: (Int, Int), to: (Int, Int)) -> Text { stroke([from, to]) }
+
+fn click(cell: (Int, Int)) -> Text { stroke([cell]) }
 
 fn cursor_row(screen: Str) -> Size? {
   screen.lines().find_where(line => line.contains("┼") or line.contains("╋"))
@@ -66,6 +72,20 @@ test "a mouse drag that comes in from the panel is undone without the pull befor
   expect tester.app.studio.puppet().pose != pulled.pose
   _ = tester.type_keys("u")
   expect tester.app.studio.puppet() == pulled
+}
+
+test "undoing a clicked root leaves a freehand outline" {
+  var tester = Tester.new()
+  _ = tester.type_keys("N" + stroke([(10, 5), (40, 5), (40, 18), (10, 18)]))
+  drawn = copy tester.app.studio.puppet()
+  expect drawn.corners.size == 4
+  _ = tester.type_keys("2" + click((25, 12)))
+  expect tester.app.studio.new_root is not none
+  screen = tester.type_keys("u")
+  expect tester.app.studio.puppet() == drawn and screen.contains("Took back the root.")
+
+  // The cursor would hide a root that was still marked.
+  expect not tester.type_keys("L").contains("◆")
 }
 
 test "a pinch is marked" {
