@@ -264,6 +264,19 @@ fn Timeline.new(tool: Tool) -> Timeline {
   Timeline { studio, versions: [puppet] }
 }
 
+// The sleeve's outline has no bones. Their removal can be undone, and a new first bone redone.
+fn Timeline.without_bones() -> Timeline {
+  var timeline = Timeline.new(:bones)
+  timeline.perform([:bones(:remove)])
+  timeline.perform([:bones(:remove)])
+  timeline.perform([:bones(:add)])
+  timeline.perform([:leap(:down)])
+  timeline.perform([:bones(:add)])
+  timeline.undo()
+  expect timeline.studio.puppet().bone_count() == 0 and timeline.versions.size == 4
+  timeline
+}
+
 fn Timeline.record(edit self) {
   @versions.truncate(@position + 1)
   @versions.push(@studio.puppet())
@@ -287,10 +300,21 @@ fn Timeline.rename(edit self, name: Str) {
   if @studio.puppet() != @versions[@position] { @record() }
 }
 
+// One undo takes back one thing. That's a waiting root if there is one, and otherwise a step.
 fn Timeline.undo(edit self) {
+  before = copy @studio
   @studio.act(:undo)
-  if @position > 0 { @position -= 1 } else { expect @studio.message == "There's nothing to undo." }
-  expect @studio.puppet() == @versions[@position]
+  if before.new_root is not none {
+    expect @studio.puppet() == before.puppet() and @studio.corner == before.corner
+    expect @studio.cursor == before.cursor and @studio.camera == before.camera
+    expect @studio.message == "Took back the root."
+  } else if @position > 0 {
+    @position -= 1
+  } else {
+    expect @studio.message == "There's nothing to undo."
+  }
+
+  expect @studio.puppet() == @versions[@position] and @studio.new_root is none
 }
 
 fn Timeline.redo(edit self) {
@@ -306,6 +330,7 @@ fn Timeline.redo(edit self) {
 
 // Goes to each end of the history, and tries one step past it.
 fn Timeline.undo_and_redo_all(edit self) {
+  if @studio.new_root is not none { @undo() }
   for _ in 0..@versions.size { @undo() }
   for _ in 0..@versions.size { @redo() }
 }
@@ -344,6 +369,38 @@ test "whatever comes before a drag is a step of its own, in every tool" {
   timeline.undo_and_redo_all()
 }
 
+// The second click is outside the part of the page that the camera keeps the cursor in.
+fn ways_to_place_a_root() -> List<List<Action>> {
+  [[:bones(:add)], mouse_drag(point(60.0, 0.0), []), mouse_drag(point(-400.0, 0.0), [])]
+}
+
+test "a root that's taken back leaves all that can be undone and redone" {
+  var timeline = Timeline.without_bones()
+  timeline.perform(each(ways_to_place_a_root()))
+  looks_around: List<List<Action>> = [
+    [],
+    [:step(:left), :leap(:up)],
+    [:zoom_in],
+    [:zoom_out],
+    [:fit_view],
+    mouse_drag(none, [point(120.0, 12.0)]),
+  ]
+
+  timeline.perform(each(looks_around))
+  expect timeline.studio.new_root is not none
+  timeline.undo()
+  if each(false, true) { timeline.redo() }
+  timeline.undo_and_redo_all()
+}
+
+test "whatever follows a root, one undo takes back one thing" {
+  var timeline = Timeline.without_bones()
+  timeline.perform(each(ways_to_place_a_root()))
+  if each(false, true) { timeline.perform([:leap(:right)]) }
+  timeline.perform([each(commands(:bones))])
+  timeline.undo_and_redo_all()
+}
+
 // A place on or around the sleeve, on a grid that its corners and joints lie on.
 data Place { column: Column, row: Row }
 
@@ -358,31 +415,38 @@ type Places = List<Place> where it.size <= 4
 type Moves = List<(Direction, Bool)> where it.size <= 4
 
 // Each deed is followed by a drag by keys, which may have no moves.
+fn Timeline.play(edit self, deeds: [(Deed, Moves)]) {
+  for (deed, moves) in deeds {
+    match deed {
+      :command(choice) => {
+        choices = commands(@studio.tool)
+        @perform([choices[Int(choice) % choices.size]])
+      }
+      :rename(is_left) => @rename(if is_left { "left" } else { "right" })
+      :mouse(pressed_at, path) => {
+        @perform(mouse_drag(pressed_at?.point(), path.map(place => place.point())))
+      }
+      :undo => @undo()
+      :redo => @redo()
+    }
+
+    @perform(moves.map(((way, is_far)) => if is_far { Action.leap(way) } else { :step(way) }))
+  }
+}
+
 test "undo and redo pass through every step, one at a time and in order" (
   tool: Tool,
   deeds: List<(Deed, Moves)>,
 ) {
   var timeline = Timeline.new(tool)
-  for (deed, moves) in deeds {
-    match deed {
-      :command(choice) => {
-        choices = commands(timeline.studio.tool)
-        timeline.perform([choices[Int(choice) % choices.size]])
-      }
-      :rename(is_left) => timeline.rename(if is_left { "left" } else { "right" })
-      :mouse(pressed_at, path) => {
-        timeline.perform(mouse_drag(pressed_at?.point(), path.map(place => place.point())))
-      }
-      :undo => timeline.undo()
-      :redo => timeline.redo()
-    }
+  timeline.play(deeds)
+  timeline.undo_and_redo_all()
+}
 
-    timeline.perform(moves.map(((way, is_far)) => if is_far {
-      Action.leap(way)
-    } else {
-      :step(way)
-    }))
-  }
-
+test "undo and redo pass through every step while a skeleton is begun" (
+  deeds: List<(Deed, Moves)>,
+) {
+  var timeline = Timeline.without_bones()
+  timeline.play(deeds)
   timeline.undo_and_redo_all()
 }
