@@ -92,7 +92,7 @@ pub type Studio {
   pub readonly corner: Size = 0,
   // The selected joint. It's the root while there are no bones.
   pub readonly joint: Joint = :root,
-  // Where the first bone will start, once that's been placed.
+  // Where the first bone will start, once that's been placed. It isn't in the history until then.
   pub readonly new_root: Spot? = none,
   // Whether the Bones and Pose tools color the skin by the selected bone, as Paint always does.
   wants_coloring: Bool = false,
@@ -153,6 +153,8 @@ pub fn Studio.act(edit self, action: Action) {
     :toggle_coloring => @wants_coloring = not @wants_coloring
     :use(tool) => @use(tool)
     :clear_page => @clear_page()
+    // A waiting root is the last thing that was done. It goes alone, and the page doesn't scroll.
+    :undo if @new_root is not none => return @take_back_root()
     :undo => @travel("undo", history => history.undo())
     :redo => @travel("redo", history => history.redo())
     :next => @cycle(1)

@@ -243,6 +243,11 @@ test "an undone bone can still be redone after a root is taken back" {
   expect after_root("L uJ uU").bone_ends() == [(spot(60, 60), spot(120, 60))]
 }
 
+test "an undone corner can still be redone after a root is taken back" {
+  expect after("N u2 u").puppet() == Puppet.blank()
+  expect after("N u2 uU").puppet().corners == [spot(0, 0)]
+}
+
 test "undoing a root leaves the removal of a bone" {
   expect after_root("L xJ u").bone_ends().is_empty()
   expect after_root("L xJ uu").bone_ends() == [(spot(60, 60), spot(120, 60))]

@@ -139,6 +139,12 @@ test "no keys or clicks break the studio, and undo takes them all back" (
   }
 
   last = copy tester.app.studio.puppet()
+
+  // A waiting root isn't a step, so there will be no redo for it.
+  if tester.app.studio.new_root is not none {
+    expect tester.type_keys("u").contains("Took back the root.")
+  }
+
   var undone = 0
   while not tester.type_keys("u").contains("nothing to undo") { undone += 1 }
   expect tester.app.studio.puppet() == sleeve()

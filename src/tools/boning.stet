@@ -32,6 +32,11 @@ fn Studio.add_bone(edit self) {
   @joint = :tip(count)
 }
 
+fn Studio.take_back_root(edit self) {
+  @new_root = none
+  @say("Took back the root.")
+}
+
 fn Studio.remove_bone(edit self) {
   if @new_root.take() is not none { return }
   bone = @bone() else return @say("Select a bone first, with Tab.")
