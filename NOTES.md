@@ -1,5 +1,10 @@
 # Notes
 
+## Open question
+Should `[`, `]`, `{` and `}` leave a waiting root alone? They have no bone to work on, and say so, but
+they also drop the root. A `u` that was meant for the root then undoes the step before, which `U`
+brings back.
+
 ## Rules that must always hold
 1. No pose makes a bone longer or shorter, or pulls it off its joint. This is a rule about posing:
    the Bones tool may move a joint, which changes the skeleton itself, and so its lengths.
@@ -11,6 +16,9 @@
 6. Undoing a drag gives back exactly the puppet that I had just before its first move, with its
    sheet, limits and paint.
 7. Undo and redo pass through every step that I made, one at a time and in order.
+8. One `u` never takes back more than the last thing that I did, finished or not.
+9. Placing a root and taking it back leaves my puppet, and all that I can undo and redo, just as
+   they were.
 
 ## Other rules
 - The page is 2,000 units square, and a dotted line shows its edge. A pose may reach beyond it, but
@@ -31,6 +39,12 @@
   every tool. A freehand stroke, or a stroke of the mouse's brush, is one step with its first click.
 - Any other command ends a drag, even a zoom, but saving or canceling a dialog doesn't. Arrows that
   are pressed while the mouse's button is down are part of the mouse's drag.
+- A root that's waiting for its first bone is half a bone, and isn't a step of its own. Once that
+  bone is laid, the two are one step.
+- While a root is waiting, `u` drops it, says "Took back the root." and does nothing else, however
+  the cursor or the zoom has changed, and even if there's nothing else to undo. The next Space or
+  click places a root afresh, and the next `u` undoes the step before. `U` doesn't bring the root back.
+- A waiting root is also dropped by `x`, `N`, a limit's key, choosing a tool, or a `U` that redoes a step.
 - Undo goes back to the start of the session, and isn't saved.
 - The current pose is saved too, so posing counts as an unsaved change.
 - Saving asks first if something else has changed puppet.json. It always replaces sheet.svg.
