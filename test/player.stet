@@ -1,0 +1,44 @@
+// Runs the built program, PROGRAM, on a terminal of its own, for the scripts in this folder.
+import exec
+import settings
+import tasks
+import extra/tui
+
+// The program is stuck if it draws nothing for this long.
+const patience = 10s
+
+// `screen` is a terminal emulator, on which the program's output is played.
+pub type Player { child: exec.Child, screen: tui.Pane }
+
+pub fn Player.start() -> Player {
+  program = settings.program("PROGRAM") else panic("PROGRAM isn't set")
+  options = exec.Start {
+    input: :terminal,
+    output: :terminal,
+    rows: 24,
+    columns: 80,
+    input_permit: exec.any_input(),
+  }
+
+  :started(child) = exec.start(program, options) else panic("it didn't start")
+  Player { child, screen: tui.Pane.new(80, 24, 0) }
+}
+
+// Types the keys, and waits for the screen to show the text.
+pub fn Player.press(edit self, keys: Str, expected: Str) {
+  terminal = Exec.stream(@child, :input) else panic("it has no terminal")
+  terminal.add(keys.bytes)
+  while not @screen.frame(0).text().contains(expected) {
+    output = tasks.limit_waits(patience, () => terminal.next()) catch _ { none }
+    _ = @screen.push(output else panic("it didn't show {expected}, but {@screen.frame(0).text()}"))
+  }
+}
+
+pub fn Player.quit(take self) {
+  terminal = Exec.stream(@child, :input) else panic("it has no terminal")
+  terminal.add("q".bytes)
+
+  // Read to the end, since it can't end while the terminal's buffer is full.
+  while tasks.limit_waits(patience, () => terminal.next()) is not none {}
+  if not exec.wait_for_end(@child) is :exited(0) { panic("it didn't end cleanly") }
+}
