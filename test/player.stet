@@ -4,8 +4,9 @@ import settings
 import tasks
 import extra/tui
 
-// The program is stuck if it draws nothing for this long.
-const patience = 10s
+// The program is stuck if it draws nothing for this long. It handles all the keys that have arrived
+// before it draws, and a script may send hundreds at once.
+const patience = 120s
 
 // `screen` is a terminal emulator, on which the program's output is played.
 pub type Player { child: exec.Child, screen: tui.Pane }
@@ -26,9 +27,13 @@ pub fn Player.start() -> Player {
 
 // Types the keys, and waits for the screen to show the text.
 pub fn Player.press(edit self, keys: Str, expected: Str) {
+  @press_until(keys, expected, screen => screen.contains(expected))
+}
+
+pub fn Player.press_until(edit self, keys: Str, expected: Str, is_done: fn(Str) -> Bool) {
   terminal = Exec.stream(@child, :input) else panic("it has no terminal")
   terminal.add(keys.bytes)
-  while not @screen.frame(0).text().contains(expected) {
+  while not is_done(@screen.frame(0).text()) {
     output = tasks.limit_waits(patience, () => terminal.next()) catch _ { none }
     _ = @screen.push(output else panic("it didn't show {expected}, but {@screen.frame(0).text()}"))
   }
