@@ -8,11 +8,41 @@ pub type History {
   // Changes join one step until `end_step`, so that a whole drag is undone at once.
   is_mid_step: Bool = false,
 }
+  // A step that's under way can be undone, and has ended redo.
+  claim if @is_mid_step { not @past.is_empty() and @future.is_empty() }
 
-pub fn History.new(take puppet: Puppet) -> History { History { present: Frozen.of(puppet) } }
+// The puppets that undo and redo pass through, from the oldest to the newest.
+pub spec fn History.versions(self) -> [Frozen<Puppet>] { @past + [@present] + @future.reversed() }
+
+// Where the present is among them, which is how many steps can be undone.
+pub spec fn History.position(self) -> Int { @past.size }
+
+pub spec fn History.is_in_step(self) -> Bool { @is_mid_step }
+
+pub spec fn History.is_same_as(self, before: History) -> Bool {
+  @versions() == before.versions() and @position() == before.position()
+}
+
+// The first `kept` versions are as they were, and the present is the only one after them.
+pub spec fn History.follows_on(self, before: History, kept: Int) -> Bool {
+  @position() == kept and @versions() == before.versions()[..kept] + [@present]
+}
+
+pub fn History.new(take puppet: Puppet) -> History {
+  claim result.versions().size == 1 and result.present.value == old puppet
+
+  History { present: Frozen.of(puppet) }
+}
 
 // A change that leaves the puppet as it was isn't recorded.
 pub fn History.change(edit self, apply: fn(edit Puppet)) {
+  claim if @present == old @present {
+    identical(self, old self)
+  } else {
+    @is_in_step()
+      and @follows_on(old self, (old self).position() + if (old self).is_in_step() { 0 } else { 1 })
+  }
+
   var changed = copy @present.value
   apply(edit changed)
   if changed == @present.value { return }
@@ -22,18 +52,30 @@ pub fn History.change(edit self, apply: fn(edit Puppet)) {
   @is_mid_step = true
 }
 
-pub fn History.end_step(edit self) { @is_mid_step = false }
+pub fn History.end_step(edit self) {
+  claim @is_same_as(old self) and not @is_in_step()
+
+  @is_mid_step = false
+}
 
 // Returns false if there's nothing to undo.
 pub fn History.undo(edit self) -> Bool {
+  claim result == ((old self).position() > 0)
+  claim @versions() == (old self).versions() and not @is_in_step()
+  claim @position() == (old self).position() - if result { 1 } else { 0 }
+
   earlier = @past.pop() else return false
   @future.push(replace(edit @present, earlier))
-  @end_step()
+  @is_mid_step = false
   true
 }
 
 // Returns false if there's nothing to redo.
 pub fn History.redo(edit self) -> Bool {
+  claim result == ((old self).position() < (old self).versions().size - 1)
+  claim @versions() == (old self).versions()
+  claim @position() == (old self).position() + if result { 1 } else { 0 }
+
   later = @future.pop() else return false
   @past.push(replace(edit @present, later))
   @end_step()
