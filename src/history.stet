@@ -23,9 +23,16 @@ pub spec fn History.is_same_as(self, before: History) -> Bool {
   @versions() == before.versions() and @position() == before.position()
 }
 
-// The first `kept` versions are as they were, and the present is the only one after them.
-pub spec fn History.follows_on(self, before: History, kept: Int) -> Bool {
+// If the puppet has changed, it's now the newest version. It comes right after the one that was
+// present, or if it `joins` that one's step, takes its place.
+pub spec fn History.records_change_from(self, before: History, joins: Bool) -> Bool {
+  if @present == before.present { return @is_same_as(before) }
+  kept = if joins { before.position() } else { before.position() + 1 }
   @position() == kept and @versions() == before.versions()[..kept] + [@present]
+}
+
+pub spec fn History.keeps_past_of(self, before: History) -> Bool {
+  before.past.is_prefix_of(@versions())
 }
 
 pub fn History.new(take puppet: Puppet) -> History {
@@ -36,12 +43,8 @@ pub fn History.new(take puppet: Puppet) -> History {
 
 // A change that leaves the puppet as it was isn't recorded.
 pub fn History.change(edit self, apply: fn(edit Puppet)) {
-  claim if @present == old @present {
-    identical(self, old self)
-  } else {
-    @is_in_step()
-      and @follows_on(old self, (old self).position() + if (old self).is_in_step() { 0 } else { 1 })
-  }
+  claim @records_change_from(old self, joins: (old self).is_in_step())
+  claim @is_in_step() == ((old self).is_in_step() or @present != old @present)
 
   var changed = copy @present.value
   apply(edit changed)

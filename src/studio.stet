@@ -104,6 +104,8 @@ pub type Studio {
   // What the last action has to say, if anything.
   pub readonly message: Text = "",
 }
+  // Nothing that she does takes away a step that she could have undone.
+  claim every pub method { @history.keeps_past_of(old @history) }
 
 pub fn Studio.new(take puppet: Puppet) -> Studio {
   joint = puppet.skeleton.joints().last() else :root
@@ -138,6 +140,29 @@ pub fn Studio.coloring_bone(self) -> Size? {
 pub fn Studio.say(edit self, message: Str) { @message = message }
 
 pub fn Studio.act(edit self, action: Action) {
+  // Undo and redo go through the same versions, one at a time, and stop only at the ends.
+  claim if action is :undo | :redo { @history.versions() == (old @history).versions() }
+  claim if action is :undo {
+    @history.position()
+      == if old @new_root is none {
+        max((old @history).position() - 1, 0)
+      } else {
+        (old @history).position()
+      }
+  }
+
+  claim if action is :redo {
+    @history.position() == min((old @history).position() + 1, @history.versions().size - 1)
+  }
+
+  // Any other change is a step of its own, unless it's more of a drag that has begun one.
+  claim if action is not :undo | :redo {
+    @history.records_change_from(
+      old @history,
+      joins: continues(old @drag_under_way, action) and (old @history).is_in_step(),
+    )
+  }
+
   @message.clear()
   if not continues(@drag_under_way, action) {
     @history.end_step()

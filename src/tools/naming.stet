@@ -12,6 +12,9 @@ pub fn Studio.selected_name(self) -> Text? {
 
 // A blank name leaves the old one.
 pub fn Studio.rename(edit self, typed: Str) {
+  claim @history.records_change_from(old @history, joins: false)
+  claim if @puppet() != (old self).puppet() { not @history.is_in_step() }
+
   name = unicode.trim(typed)
   if name.is_empty() { return }
   @history.end_step()
