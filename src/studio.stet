@@ -57,6 +57,18 @@ pub type Action =
   | paint(PaintAction)
   | sheet(SheetAction)
 
+// A tool's own actions take that tool for granted.
+pub spec fn Action.suits(self, tool: Tool) -> Bool {
+  match self {
+    :outline(_) => tool is :outline
+    :bones(_) => tool is :bones
+    :pose(_) => tool is :bones | :pose
+    :paint(_) => tool is :paint
+    :sheet(:keep | :take_pose | :remove) => tool is :pose | :sheet
+    else => true
+  }
+}
+
 type Drag = by_keys | by_mouse
 
 // A press is part of the drag that it begins, so a stroke is undone along with its first mark.
@@ -106,8 +118,24 @@ pub type Studio {
 }
   // Nothing that she does takes away a step that she could have undone.
   claim every pub method { @history.keeps_past_of(old @history) }
+  // A root waits only while it's the last thing that she did, so nothing in the history is newer.
+  claim every pub method {
+    if (old self).is_sound() {
+      @is_sound() and if @new_root is not none { @history.is_same_as(old @history) }
+    }
+  }
+
+// This is true of a new studio, and after each public method. The private ones may break it
+// partway, so it can't be the type's claim.
+spec fn Studio.is_sound(self) -> Bool {
+  @new_root is none
+    or (@tool is :bones and not @is_holding and @history.present.skeleton.bones.is_empty())
+}
 
 pub fn Studio.new(take puppet: Puppet) -> Studio {
+  claim result.is_sound()
+  claim result.history.versions().size == 1 and result.puppet() == old puppet
+
   joint = puppet.skeleton.joints().last() else :root
   var studio = Studio { history: History.new(puppet), joint }
   studio.use(if joint is :root { :outline } else { :pose })
@@ -140,6 +168,20 @@ pub fn Studio.coloring_bone(self) -> Size? {
 pub fn Studio.say(edit self, message: Str) { @message = message }
 
 pub fn Studio.act(edit self, action: Action) {
+  proved require action.suits(@tool)
+
+  // Undo takes back a waiting root, and that's all that it then does.
+  claim if action is :undo { @new_root is none }
+  claim if action is :undo and old @new_root is not none {
+    identical(self, Studio {
+      ..old self,
+      new_root: none,
+      message: @message,
+      history: @history,
+      drag_under_way: none,
+    })
+  }
+
   // Undo and redo go through the same versions, one at a time, and stop only at the ends.
   claim if action is :undo | :redo { @history.versions() == (old @history).versions() }
   claim if action is :undo {
