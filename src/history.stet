@@ -31,8 +31,13 @@ pub spec fn History.records_change_from(self, before: History, joins: Bool) -> B
   @position() == kept and @versions() == before.versions()[..kept] + [@present]
 }
 
+pub spec fn History.is_one_step_after(self, before: History) -> Bool {
+  @past == before.past + [before.present] and @future.is_empty()
+}
+
+// All that undo could go back to is still there, as far as the first version.
 pub spec fn History.keeps_past_of(self, before: History) -> Bool {
-  before.past.is_prefix_of(@versions())
+  before.past.is_prefix_of(@versions()) and @versions()[0] == before.versions()[0]
 }
 
 pub fn History.new(take puppet: Puppet) -> History {

@@ -1,6 +1,7 @@
 // The editor's state, and what each action does to it. It knows nothing of keys or the screen.
 // What's particular to one tool is in that tool's part.
 part tools/outlining, tools/boning, tools/posing, tools/painting, tools/sheet, tools/naming
+part proofs/undo
 
 import unicode
 import ./brush { Brush, Dab }
