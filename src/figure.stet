@@ -5,7 +5,7 @@ import ./placement { Fine, Placement, is_at, is_still, joint_point, place }
 import ./pose { Pose }
 import ./puppet { Puppet }
 import ./rotation { unit }
-import ./skeleton { Joint }
+import ./skeleton { Bone, Joint }
 import ./skin { SkinPoint }
 
 // The skin pinches where it's squeezed to less than this part of its length, or folded back.
@@ -18,6 +18,11 @@ pub fn Figure.of(puppet: Puppet, pose: Pose) -> Figure {
   claim result.bones == place(puppet.skeleton, pose)
   claim result.skin.size == puppet.skin.size
 
+  // No bone is turned from the one that carries it by more than its limits allow.
+  claim every i, bone in puppet.skeleton.bones {
+    bone.limits.least <= bend_at(result.bones, bone, i) <= bone.limits.most
+  }
+
   // The rest pose gives back the drawing, exactly.
   claim if pose.is_rest() {
     every i in 0..result.skin.size { is_at(result.skin[i], puppet.skin[i].at) }
@@ -26,6 +31,10 @@ pub fn Figure.of(puppet: Puppet, pose: Pose) -> Figure {
   bones = place(puppet.skeleton, pose)
   skin = puppet.skin.map(skin_point => blend(skin_point, bones))
   Figure { bones, skin }
+}
+
+spec fn bend_at(placed: [Placement], bone: Bone, index: Int) -> Int {
+  placed[index].heading - if bone.start is :tip(parent) { placed[parent].heading } else { 0 }
 }
 
 fn blend(skin_point: SkinPoint, bones: [Placement]) -> Fine {

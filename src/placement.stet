@@ -33,6 +33,15 @@ pub spec fn keeps_length(placed: Placement, start: Spot, tip: Spot) -> Bool {
   drawn * (unit - 1) * (unit - 1) <= posed <= drawn * unit * unit
 }
 
+// From its start to its tip, the bone lies as it was drawn, turned by its heading.
+pub spec fn lies_at_heading(placed: Placement, start: Spot, tip: Spot) -> Bool {
+  (cos, sin, x, y) = (placed.rotation.cos, placed.rotation.sin, tip.x - start.x, tip.y - start.y)
+  placed.rotation.turns_by(placed.heading)
+    and placed.pivot == start
+    and placed.tip.x - placed.start.x == cos * x - sin * y
+    and placed.tip.y - placed.start.y == sin * x + cos * y
+}
+
 // The bone starts at its parent's tip, and is turned from its parent by the pose's angle.
 pub spec fn is_jointed(placed: [Placement], bone: Bone, index: Int, pose: Pose) -> Bool {
   if bone.start is :tip(parent) {
@@ -64,7 +73,7 @@ proof fn turning_keeps_length(cos: Int, sin: Int, x: Int, y: Int) {
 }
 
 fn place_bone(pivot: Spot, tip: Spot, start: Fine, heading: Int) -> Placement {
-  claim keeps_length(result, pivot, tip)
+  claim keeps_length(result, pivot, tip) and lies_at_heading(result, pivot, tip)
   claim result.start == start and result.heading == heading
   claim if heading == 0 and is_at(start, pivot) { is_still(result) and is_at(result.tip, tip) }
 
@@ -82,6 +91,10 @@ pub fn place(skeleton: Skeleton, pose: Pose) -> List<Placement> {
   claim result.size == skeleton.bones.size
   claim every i in 0..result.size {
     keeps_length(result[i], skeleton.spot_of(skeleton.bones[i].start), skeleton.bones[i].tip)
+  }
+
+  claim every i in 0..result.size {
+    lies_at_heading(result[i], skeleton.spot_of(skeleton.bones[i].start), skeleton.bones[i].tip)
   }
 
   claim every i in 0..result.size { is_jointed(result, skeleton.bones[i], i, pose) }
