@@ -6,7 +6,7 @@ import ./pose { Pose }
 import ./puppet { Puppet }
 import ./rotation { unit }
 import ./skeleton { Bone, Joint }
-import ./skin { SkinPoint }
+import ./skin { SkinPoint, trace_outline }
 
 // The skin pinches where it's squeezed to less than this part of its length, or folded back.
 const pinch_ratio = 0.5
@@ -26,6 +26,10 @@ pub fn Figure.of(puppet: Puppet, pose: Pose) -> Figure {
   // The rest pose gives back the drawing, exactly.
   claim if pose.is_rest() {
     every i in 0..result.skin.size { is_at(result.skin[i], puppet.skin[i].at) }
+  }
+
+  claim if pose.is_rest() and puppet.follows_corners() {
+    every i, at in trace_outline(puppet.corners) { is_at(result.skin[i], at) }
   }
 
   bones = place(puppet.skeleton, pose)

@@ -22,6 +22,10 @@ pub type Puppet {
   claim @pose.fits(@skeleton), "the pose needs an angle for each bone, within its limits"
   claim every kept in @sheet { kept.pose.fits(@skeleton) },
     "a pose in the sheet doesn't fit the bones"
+  // A blank puppet's skin follows its corners, and so does that of one that's opened.
+  claim every pub method {
+    if (old self).follows_corners() { @follows_corners() }
+  }
 
 pub Puppet is Json { is_saved = true }
 
@@ -29,7 +33,13 @@ fn is_tied(skin: [SkinPoint], bone_count: Int) -> Bool {
   skin.all(point => point.weights.percents.size == bone_count)
 }
 
+pub fn Puppet.follows_corners(self) -> Bool {
+  @skin.map(point => point.at) == trace_outline(@corners)
+}
+
 pub fn Puppet.blank() -> Puppet {
+  claim result.follows_corners()
+
   Puppet { corners: [], skeleton: Skeleton.new(), skin: [], pose: Pose.rest(0), sheet: [] }
 }
 
@@ -47,6 +57,8 @@ pub fn Puppet.stray_bones(self) -> List<Size> {
 
 // Paint stays on the points that the new outline still has.
 pub fn Puppet.set_corners(edit self, take corners: List<Spot>) {
+  claim @corners == old corners and @follows_corners()
+
   painted = Map.of(@skin.filter(point => point.is_painted), point => (point.at, point.weights))
   traced = trace_outline(corners).map(at => {
     SkinPoint { at, weights: painted.get(at) else Weights.untied(), is_painted: painted.has(at) }
@@ -63,6 +75,7 @@ fn retied(skin: [SkinPoint], corners: [Spot], skeleton: Skeleton) -> List<SkinPo
   }
 
   claim is_tied(result, skeleton.bones.size)
+  claim result.size == skin.size and every i, point in skin { result[i].at == point.at }
 
   tied = tie(skin.map(point => point.at), corners, skeleton)
   List.filled_by(skin.size, i => {
@@ -89,6 +102,9 @@ pub fn Puppet.add_bone(
 // Removes a bone and all that it carries. Paint that named them passes to the bone's parent.
 pub fn Puppet.remove_branch(edit self, bone: Size) {
   for index in reverse bone..@bone_count() {
+    invariant @corners == old @corners and @skin.size == (old @skin).size
+    invariant every i, point in @skin { point.at == (old @skin)[i].at }
+
     if @skeleton.chain_to(:tip(index)).has(bone) { @remove_leaf(index) }
   }
 

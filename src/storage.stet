@@ -3,7 +3,6 @@ import io
 import json
 import ./puppet { Puppet }
 import ./sheet_picture
-import ./skin { trace_outline }
 
 // The bytes of puppet.json, or none if there's no such file.
 pub type Contents = Frozen<List<u8>>?
@@ -17,11 +16,19 @@ pub fn encode(puppet: Puppet) -> Text { json.encode(puppet) }
 
 pub proof fn reads_back(puppet: Puppet) { claim json.try_decode<Puppet>(encode(puppet)) == puppet }
 
+// No puppet that the program can make is refused when it's opened again.
+pub proof fn opens_as_saved(puppet: Puppet) {
+  require puppet.follows_corners()
+  claim decode(encode(puppet)) == puppet
+}
+
 // Reading tests the claims of Puppet and its parts, so no file can bring in a puppet that breaks
 // them.
 pub fn decode(bytes: [u8]) -> Puppet {
+  claim if succeeds { result.follows_corners() }
+
   puppet = json.decode<Puppet>(bytes) catch e { fail Damaged { reason: "{e}" } }
-  if puppet.skin.map(point => point.at) != trace_outline(puppet.corners) {
+  if not puppet.follows_corners() {
     fail Damaged { reason: "the skin's points don't follow the corners" }
   }
 
