@@ -28,6 +28,13 @@ pub fn Pose.restrained(self, skeleton: Skeleton) -> Pose {
   Pose { angles, shift: @shift }
 }
 
+// Each angle is that of the bone that had the number `numbers[i]`.
+pub spec fn Pose.is_part_of(self, whole: Pose, numbers: [Int]) -> Bool {
+  @shift == whole.shift
+    and @angles.size == numbers.size
+    and every i, angle in @angles { whole.angles.get(numbers[i]) == angle }
+}
+
 pub fn Pose.without_bone(self, bone: Size) -> Pose {
   var shorter = copy self
   _ = shorter.angles.remove(bone)

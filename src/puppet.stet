@@ -1,9 +1,11 @@
 // A puppet, and every way to change one. Its claims hold after each of them.
+part removal, proofs/removal
+
 import json { Json }
 import ./geometry { Point, Polygon, Spot }
 import ./pose { Pose }
 import ./reach { reach }
-import ./skeleton { Bone, Joint, Limits, Skeleton, usual_limits }
+import ./skeleton { Bone, Joint, Limits, Skeleton, all_but, usual_limits }
 import ./skin { SkinPoint, trace_outline }
 import ./tying { tie }
 import ./weights { Weights }
@@ -75,7 +77,10 @@ fn retied(skin: [SkinPoint], corners: [Spot], skeleton: Skeleton) -> List<SkinPo
   }
 
   claim is_tied(result, skeleton.bones.size)
-  claim result.size == skin.size and every i, point in skin { result[i].at == point.at }
+  claim result.size == skin.size and every i, point in skin {
+    result[i].at == point.at
+      and if point.is_painted { result[i] == point } else { not result[i].is_painted }
+  }
 
   tied = tie(skin.map(point => point.at), corners, skeleton)
   List.filled_by(skin.size, i => {
@@ -97,46 +102,6 @@ pub fn Puppet.add_bone(
   @skin = retied(@skin, @corners, @skeleton)
   @pose.angles.push(0)
   for edit kept in @sheet { kept.pose.angles.push(0) }
-}
-
-// Removes a bone and all that it carries. Paint that named them passes to the bone's parent.
-pub fn Puppet.remove_branch(edit self, bone: Size) {
-  for index in reverse bone..@bone_count() {
-    invariant @corners == old @corners and @skin.size == (old @skin).size
-    invariant every i, point in @skin { point.at == (old @skin)[i].at }
-
-    if @skeleton.chain_to(:tip(index)).has(bone) { @remove_leaf(index) }
-  }
-
-  @skin = retied(@skin, @corners, @skeleton)
-}
-
-fn Puppet.remove_leaf(edit self, leaf: Size) {
-  heir = @skeleton.bones[leaf].parent()
-  @skin = @skin.map(point => without_leaf(point, leaf, heir))
-  @skeleton.remove_leaf(leaf)
-  @pose = @pose.without_bone(leaf)
-  for edit kept in @sheet { kept.pose = kept.pose.without_bone(leaf) }
-}
-
-fn without_leaf(point: SkinPoint, leaf: Size, heir: Size?) -> SkinPoint {
-  claim result.weights.percents.size == point.weights.percents.size - 1
-  require leaf < point.weights.percents.size
-
-  if heir is some(parent) {
-    return SkinPoint { ..point, weights: point.weights.without_bone(leaf, parent) }
-  }
-
-  if point.weights.percents.size == 1 {
-    return SkinPoint { at: point.at, weights: Weights.untied() }
-  }
-
-  // With no parent to pass it to, another bone holds the share until the point is tied afresh.
-  SkinPoint {
-    at: point.at,
-    weights: point.weights.without_bone(leaf, if leaf == 0 { 1 } else { 0 }),
-    is_painted: point.is_painted and point.weights.percents[leaf] == 0,
-  }
 }
 
 pub fn Puppet.move_joint(edit self, joint: Joint, to: Spot) {

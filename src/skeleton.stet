@@ -70,6 +70,41 @@ pub fn Skeleton.chain_to(self, joint: Joint) -> List<Size> {
   chain
 }
 
+// The bone is `top`, or one that `top` carries, directly or through others.
+pub spec fn Skeleton.is_in_branch(self, bone: Int, top: Int) -> Bool {
+  decreases max(bone, 0)
+
+  if bone <= top or bone < 0 or bone >= @bones.size { return bone == top }
+  @bones[bone].start is :tip(parent) and parent < bone and @is_in_branch(parent, top)
+}
+
+// Says of each bone whether it's in the branch that begins with `top`.
+pub fn Skeleton.branch(self, top: Size) -> List<Bool> {
+  claim result.size == @bones.size
+  claim every i in 0..@bones.size { result[i] == @is_in_branch(i, top) }
+
+  var is_in = List<Bool>()
+  for index, bone in @bones {
+    is_in.push(index == top or (bone.start is :tip(parent) and is_in[parent]))
+  }
+
+  is_in
+}
+
+// Each bone is the one that had the number `numbers[i]`, with the parent that it had.
+pub spec fn Skeleton.is_part_of(self, whole: Skeleton, numbers: [Int]) -> Bool {
+  @root == whole.root and @bones.size == numbers.size and every i, bone in @bones {
+    0 <= numbers[i] < whole.bones.size and is_renumbered(bone, whole.bones[numbers[i]], numbers)
+  }
+}
+
+spec fn is_renumbered(bone: Bone, was: Bone, numbers: [Int]) -> Bool {
+  bone.name == was.name and bone.tip == was.tip and bone.limits == was.limits and match bone.start {
+    :root => was.start is :root
+    :tip(parent) => was.start is :tip(number) and numbers.get(parent) == number
+  }
+}
+
 pub fn Skeleton.branch_count(self, joint: Joint) -> Size {
   @bones.count(bone => bone.start == joint)
 }
@@ -86,12 +121,16 @@ pub fn Skeleton.add(edit self, take bone: Bone) {
   @bones.push(bone)
 }
 
+pub spec fn all_but(bone: Int, bone_count: Int) -> [Int] {
+  range_list(0, bone) + range_list(bone + 1, bone_count)
+}
+
 // Removes a bone that carries no others. The bones after it move down by one.
 pub fn Skeleton.remove_leaf(edit self, leaf: Size) {
   require leaf < @bones.size
   require every bone in @bones { bone.start != :tip(leaf) }
   claim @bones.size == (old @bones).size - 1
-  claim every i in 0..@bones.size { @bones[i].limits == (old @bones).without(leaf)[i].limits }
+  claim @is_part_of(old self, all_but(leaf, (old @bones).size))
 
   var kept = List<Bone>()
   for index, bone in @bones {

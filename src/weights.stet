@@ -75,6 +75,10 @@ pub fn Weights.with_new_bone(self) -> Weights {
 pub fn Weights.without_bone(self, bone: Size, heir: Size) -> Weights {
   require bone < @percents.size, heir < @percents.size, heir != bone
   claim result.percents.size == @percents.size - 1
+  claim every i, percent in result.percents {
+    was = if i < bone { i } else { i + 1 }
+    percent == @percents[was] + if was == heir { @percents[bone] } else { 0 }
+  }
 
   var percents = copy @percents
   percents[heir] += percents[bone]
