@@ -6,7 +6,7 @@ import ./geometry { Point, Polygon, Spot }
 import ./pose { Pose }
 import ./reach { reach }
 import ./skeleton { Bone, Joint, Limits, Skeleton, all_but, usual_limits }
-import ./skin { SkinPoint, trace_outline }
+import ./skin { SkinPoint, retraced, trace_outline }
 import ./tying { tie }
 import ./weights { Weights }
 
@@ -57,16 +57,13 @@ pub fn Puppet.stray_bones(self) -> List<Size> {
     .filter(bone => not body.encloses(@skeleton.segment(bone)))
 }
 
-// Paint stays on the points that the new outline still has.
-pub fn Puppet.set_corners(edit self, take corners: List<Spot>) {
+// Paint stays on the points that the new outline still has. `edited` is the number of the corner
+// that was added, moved or removed, since corners that lie on one spot can't be told apart
+// otherwise.
+pub fn Puppet.set_corners(edit self, take corners: List<Spot>, edited: Size = 0) {
   claim @corners == old corners and @follows_corners()
 
-  painted = Map.of(@skin.filter(point => point.is_painted), point => (point.at, point.weights))
-  traced = trace_outline(corners).map(at => {
-    SkinPoint { at, weights: painted.get(at) else Weights.untied(), is_painted: painted.has(at) }
-  })
-
-  @skin = retied(traced, corners, @skeleton)
+  @skin = retied(retraced(@skin, @corners, corners, edited), corners, @skeleton)
   @corners = corners
 }
 

@@ -1,5 +1,6 @@
 import ./geometry { point, spot }
 import ./helpers { fork, percents_at, sleeve }
+import ./weights { Percent }
 
 test "the skin is tied whether the outline or the bones come first" {
   var bones_first = sleeve()
@@ -99,4 +100,118 @@ test "unpainted points are tied as if the branch had never been laid" {
   var afresh = copy puppet
   afresh.tie_afresh()
   expect puppet.skin[1..] == afresh.skin[1..]
+}
+
+// Two legs that touch, from (60, 24) to (60, 120), so that the outline passes there twice.
+fn legs_together() -> Puppet {
+  var puppet = Puppet.blank()
+  puppet.set_corners([
+    spot(0, 0),
+    spot(120, 0),
+    spot(120, 120),
+    spot(60, 120),
+    spot(60, 24),
+    spot(60, 120),
+    spot(0, 120),
+  ])
+  puppet.add_bone("left", :root, spot(30, 110))
+  puppet.add_bone("right", :root, spot(90, 110))
+  puppet
+}
+
+fn paint_at(puppet: Puppet, at: Spot) -> List<Percent?> {
+  puppet.skin
+    .filter(point => point.at == at)
+    .map(point => if point.is_painted { point.weights.percents[0] } else { none })
+}
+
+test "where two sides touch, each keeps its own paint" {
+  var puppet = legs_together()
+  inseam = spot(60, 72)
+  puppet.paint(
+    puppet.skin.find_where(point => point.at == inseam) else panic("it's on the outline"),
+    Weights.in_proportion([1, 99]),
+  )
+  if each(false, true) {
+    puppet.paint(
+      puppet.skin.find_last_where(point => point.at == inseam) else panic("it's on the outline"),
+      Weights.in_proportion([98, 2]),
+    )
+  }
+
+  painted = paint_at(puppet, inseam)
+  var corners = copy puppet.corners
+  edited = each(0, 1, 4, 6)
+  match edited {
+    0 => corners[0] = spot(-40, -40)
+    1 => corners.insert(1, spot(60, -40))
+    4 => corners.insert(4, spot(60, 96))
+    else => _ = corners.remove(6)
+  }
+
+  puppet.set_corners(corners, edited)
+  expect painted.size == 2 and paint_at(puppet, inseam) == painted
+}
+
+// On so small a grid, sides often cross and lie along each other.
+type GridLine = Int where 0 <= it <= 2
+type GridCorners = List<(GridLine, GridLine)> where 1 <= it.size <= 8
+type CornerEdit = add | move | remove
+
+// The points of each side, in turn.
+fn sides(puppet: Puppet) -> List<List<SkinPoint>> {
+  var left = copy puppet.skin, found = List<List<SkinPoint>>()
+  for index, from in puppet.corners {
+    to = puppet.corners[(index + 1) % puppet.corners.size]
+    rest = left.split_off(trace_outline([from, to]).size / 2)
+    found.push(replace(edit left, rest))
+  }
+
+  found
+}
+
+fn paint_on(side: [SkinPoint]) -> List<SkinPoint?> {
+  side.map(point => if point.is_painted { point } else { none })
+}
+
+test "editing a corner leaves the paint on every side that it isn't an end of" (
+  drawn: GridCorners,
+  change: CornerEdit,
+  choice: u8,
+  to: (GridLine, GridLine),
+) {
+  var puppet = sleeve(), corners = drawn.map(((x, y)) => spot(24 * x, 24 * y))
+  puppet.set_corners(corners)
+  for index in 0..puppet.skin.size {
+    if index % 3 != 2 {
+      puppet.paint(index, Weights.in_proportion([index, 100 - index]))
+    }
+  }
+
+  // A new corner goes after `at`. The sides that are touched have nothing expected of them.
+  var expected: List<List<SkinPoint?>?> = sides(puppet).map(side => some(paint_on(side)))
+  (at, target) = (Int(choice) % corners.size, spot(24 * to.0, 24 * to.1))
+  expected[at] = none
+  if change is not :add { expected[(at - 1).floor_mod(corners.size)] = none }
+  match change {
+    :add => {
+      corners.insert(at + 1, target)
+      expected.insert(at, none)
+    }
+    :move => corners[at] = target
+    :remove => _ = (corners.remove(at), expected.remove(at))
+  }
+
+  puppet.set_corners(corners, if change is :add { at + 1 } else { at })
+  for index, side in sides(puppet) {
+    if expected[index] is some(paint) { expect paint_on(side) == paint }
+  }
+}
+
+test "corners that are piled on one spot keep their own paint" {
+  var puppet = sleeve()
+  puppet.set_corners(List.filled(3, spot(0, 0)))
+  puppet.paint(1, Weights.in_proportion([1, 99]))
+  puppet.set_corners(List.filled(4, spot(0, 0)), edited: 1)
+  expect paint_at(puppet, spot(0, 0)) == [none, none, 1, none]
 }

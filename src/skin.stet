@@ -22,6 +22,54 @@ pub fn trace_outline(corners: [Spot]) -> List<Spot> {
   spots
 }
 
+// Lays `skin`, which follows the corners that it `had`, around new ones. A side that's still there
+// keeps its own points, even where another side touches it. The rest keep any paint that the
+// changed sides had on the same spots, and otherwise have no weights yet.
+pub fn retraced(skin: [SkinPoint], had: [Spot], corners: [Spot], edited: Size) -> List<SkinPoint> {
+  claim result.map(point => point.at) == trace_outline(corners)
+  claim every point in result {
+    if point.is_painted {
+      any was in skin { was.weights == point.weights }
+    }
+  }
+
+  (spots, origins) = (trace_outline(corners), same_points(had, corners, edited))
+  var is_kept = List.filled(skin.size, false), loose_paint = Map<Spot, Size>()
+  for origin in origins {
+    if origin is some(index) { is_kept[index] = true }
+  }
+
+  for index, point in skin {
+    if point.is_painted and not is_kept[index] { loose_paint[point.at] = index }
+  }
+
+  List.filled_by(spots.size, i => match origins[i] else loose_paint.get(spots[i]) {
+    some(index) => SkinPoint { ..skin[index], at: spots[i] }
+    none => SkinPoint { at: spots[i], weights: Weights.untied() }
+  })
+}
+
+// For each point of the new outline, its number in the old one, if its side is in both. Adding or
+// removing a corner renumbers the sides from there on.
+fn same_points(had: [Spot], corners: [Spot], edited: Size) -> List<Size?> {
+  var starts: List<Size> = [0], origins = List<Size?>()
+  for index in 0..had.size { starts.push(starts[index] + side_from(had, index).size) }
+  for index in 0..corners.size {
+    points = side_from(corners, index)
+    was = if index < edited { index } else { index + had.size - corners.size }
+    is_same = 0 <= was < had.size and side_from(had, was) == points
+    for piece in 0..points.size {
+      origins.push(if is_same { starts[was] + piece } else { none })
+    }
+  }
+
+  origins
+}
+
+fn side_from(corners: [Spot], index: Size) -> List<Spot> {
+  side(corners[index], corners[(index + 1) % corners.size])
+}
+
 // The points of one side, which begin with its first corner and stop short of the next.
 fn side(from: Spot, to: Spot) -> List<Spot> {
   claim never panics

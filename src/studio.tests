@@ -4,6 +4,7 @@ import ./geometry { spot }
 import ./helpers { percents_at, sleeve }
 import ./keys
 import ./sample { gecko }
+import ./weights { Weights }
 
 table key_of(char: Char) -> Key {
   '\t' => :tab
@@ -139,6 +140,24 @@ test "keys paint the selected bone, and Tab changes it without moving the brush"
   expect percents_at(after(at_elbow + "xx").puppet(), spot(120, -24)) == [70, 30]
   expect percents_at(after(at_elbow + "\t ").puppet(), spot(120, -24)) == [60, 40]
   expect after(at_elbow + " t").puppet() == sleeve()
+}
+
+test "the Outline tool leaves each side's paint, where the outline passes a spot twice" {
+  var puppet = sleeve()
+  puppet.set_corners([
+    spot(0, 0),
+    spot(120, 0),
+    spot(0, 0),
+    spot(0, 60),
+    spot(-60, 60),
+    spot(-60, 0),
+  ])
+  puppet.paint(5, Weights.in_proportion([1, 99]))
+
+  // The fifth corner is removed, or moved, or has another put after it.
+  edited = after("1\t\t\t\t" + each("x", "\rJ", "H "), puppet).puppet()
+  expect edited.corners != puppet.corners
+  expect edited.skin[5] == puppet.skin[5] and edited.skin.count(point => point.is_painted) == 1
 }
 
 test "Enter picks among the bones that pull on the nearest point" {

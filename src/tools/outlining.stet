@@ -17,7 +17,7 @@ fn Studio.add_corner(edit self) {
   var corners = copy @puppet().corners
   @corner = if corners.is_empty() { 0 } else { @corner + 1 }
   corners.insert(@corner, at)
-  @history.change(puppet => puppet.set_corners(corners))
+  @set_corners(corners)
 }
 
 // Selects the corner before it, so that removing again rubs the line out backward.
@@ -25,14 +25,20 @@ fn Studio.remove_corner(edit self) {
   var corners = copy @puppet().corners
   if corners.is_empty() { return @say("There's no corner to remove.") }
   _ = corners.remove(@corner)
+  @set_corners(corners)
   @corner = if corners.is_empty() { 0 } else { (@corner - 1).floor_mod(corners.size) }
-  @history.change(puppet => puppet.set_corners(corners))
 }
 
 fn Studio.move_corner(edit self) {
   var corners = copy @puppet().corners
   corners[@corner] = @spot_at_cursor() else return
-  @history.change(puppet => puppet.set_corners(corners))
+  @set_corners(corners)
+}
+
+// The selected corner is the one that has been added, moved or removed.
+fn Studio.set_corners(edit self, corners: [Spot]) {
+  edited = @corner
+  @history.change(puppet => puppet.set_corners(copy corners, edited))
 }
 
 // A drag that began on the empty page draws freehand.
