@@ -1,7 +1,7 @@
 // A pose says only how far each bone has turned and where the root has gone, so it has no way to
 // stretch a bone.
 import ./geometry { Spot, spot }
-import ./skeleton { Angle, Skeleton }
+import ./skeleton { Angle, Limits, Skeleton }
 
 pub data Pose { angles: List<Angle>, shift: Spot }
 
@@ -26,6 +26,18 @@ pub fn Pose.restrained(self, skeleton: Skeleton) -> Pose {
 
   angles = List.filled_by(@angles.size, i => skeleton.bones[i].limits.restrain(@angles[i]))
   Pose { angles, shift: @shift }
+}
+
+// It's `before` with one more bone, which is at rest.
+pub spec fn Pose.adds_to(self, before: Pose) -> Bool {
+  @shift == before.shift and @angles == before.angles + [0]
+}
+
+// It's `before`, except that one bone has come back to its limits if it was beyond them.
+pub spec fn Pose.stops_at(self, limits: Limits, bone: Int, before: Pose) -> Bool {
+  @shift == before.shift and @angles.size == before.angles.size and every i, was in before.angles {
+    @angles[i] == if i == bone { max(limits.least, min(was, limits.most)) } else { was }
+  }
 }
 
 // Each angle is that of the bone that had the number `numbers[i]`.

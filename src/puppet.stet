@@ -61,10 +61,19 @@ pub fn Puppet.stray_bones(self) -> List<Size> {
 // that was added, moved or removed, since corners that lie on one spot can't be told apart
 // otherwise.
 pub fn Puppet.set_corners(edit self, take corners: List<Spot>, edited: Size = 0) {
-  claim @corners == old corners and @follows_corners()
+  claim identical(self, Puppet { ..old self, corners: old corners, skin: @skin })
+  claim @follows_corners()
 
   @skin = retied(retraced(@skin, @corners, corners, edited), corners, @skeleton)
   @corners = corners
+}
+
+// The same points are painted, with the same weights.
+spec fn keeps_painted(before: [SkinPoint], after: [SkinPoint]) -> Bool {
+  after.size == before.size and every i, point in before {
+    after[i].at == point.at
+      and if point.is_painted { after[i] == point } else { not after[i].is_painted }
+  }
 }
 
 // Ties every point that hasn't been painted.
@@ -74,10 +83,7 @@ fn retied(skin: [SkinPoint], corners: [Spot], skeleton: Skeleton) -> List<SkinPo
   }
 
   claim is_tied(result, skeleton.bones.size)
-  claim result.size == skin.size and every i, point in skin {
-    result[i].at == point.at
-      and if point.is_painted { result[i] == point } else { not result[i].is_painted }
-  }
+  claim keeps_painted(skin, result)
 
   tied = tie(skin.map(point => point.at), corners, skeleton)
   List.filled_by(skin.size, i => {
@@ -93,6 +99,17 @@ pub fn Puppet.add_bone(
   limits: Limits = usual_limits,
 ) {
   require start.is_among(@skeleton.bones.size)
+  claim @corners == old @corners and @skeleton.root == (old @skeleton).root
+  claim @skeleton.bones == (old @skeleton).bones + [Bone { name, start, tip, limits }]
+  claim @pose.adds_to(old @pose) and @sheet.size == (old @sheet).size
+  claim every slot, was in old @sheet {
+    @sheet[slot].name == was.name and @sheet[slot].pose.adds_to(was.pose)
+  }
+
+  claim @skin.size == (old @skin).size and every i, was in old @skin {
+    @skin[i].is_painted == was.is_painted
+      and if was.is_painted { was.weights.percents.is_prefix_of(@skin[i].weights.percents) }
+  }
 
   @skeleton.add(Bone { name, start, tip, limits })
   for edit point in @skin { point.weights = point.weights.with_new_bone() }
@@ -102,12 +119,24 @@ pub fn Puppet.add_bone(
 }
 
 pub fn Puppet.move_joint(edit self, joint: Joint, to: Spot) {
+  claim identical(self, Puppet { ..old self, skeleton: @skeleton, skin: @skin })
+  claim keeps_painted(old @skin, @skin)
+  claim @skeleton.spot_of(joint) == to
+
   @skeleton.move_joint(joint, to)
   @skin = retied(@skin, @corners, @skeleton)
 }
 
 // A joint that's beyond its new limits is brought back to them, in the sheet's poses too.
 pub fn Puppet.set_limits(edit self, bone: Size, limits: Limits) {
+  claim @corners == old @corners and @skin == old @skin and @skeleton.root == (old @skeleton).root
+  claim @skeleton.bones
+    == (old @skeleton).bones.with_item_at(bone, Bone { ..(old @skeleton).bones[bone], limits })
+  claim @pose.stops_at(limits, bone, old @pose) and @sheet.size == (old @sheet).size
+  claim every slot, was in old @sheet {
+    @sheet[slot].name == was.name and @sheet[slot].pose.stops_at(limits, bone, was.pose)
+  }
+
   @skeleton.set_limits(bone, limits)
   @pose = @pose.restrained(@skeleton)
   for edit kept in @sheet { kept.pose = kept.pose.restrained(@skeleton) }
@@ -117,12 +146,16 @@ pub fn Puppet.rename_bone(edit self, bone: Size, name: Str) { @skeleton.rename(b
 
 pub fn Puppet.paint(edit self, index: Size, take weights: Weights) {
   require weights.percents.size == @skeleton.bones.size
+  claim identical(self, Puppet { ..old self, skin: (old @skin).with_item_at(index, @skin[index]) })
+  claim @skin[index].weights == old weights
 
   if weights == @skin[index].weights { return }
   @skin[index] = SkinPoint { at: @skin[index].at, weights, is_painted: true }
 }
 
 pub fn Puppet.tie_afresh(edit self) {
+  claim identical(self, Puppet { ..old self, skin: @skin })
+
   bare = @skin.map(point => SkinPoint { at: point.at, weights: Weights.untied() })
   @skin = retied(bare, @corners, @skeleton)
 }
@@ -146,7 +179,12 @@ pub fn Puppet.return_to_rest(edit self) {
   @pose = @rest_pose()
 }
 
-pub fn Puppet.keep_pose(edit self, name: Str) { @sheet.push(KeptPose { name, pose: @pose }) }
+pub fn Puppet.keep_pose(edit self, name: Str) {
+  claim identical(self, Puppet { ..old self, sheet: @sheet })
+  claim @sheet == old @sheet + [KeptPose { name, pose: @pose }]
+
+  @sheet.push(KeptPose { name, pose: @pose })
+}
 
 pub fn Puppet.take_pose(edit self, slot: Size) {
   claim identical(self, Puppet { ..old self, pose: @sheet[slot].pose })
