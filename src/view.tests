@@ -1,7 +1,10 @@
 // A Session runs the view with no terminal.
+import ./geometry { Point, point }
 import ./helpers { sleeve }
+import ./plain_figure
 import ./puppet { Puppet }
 import ./sample { gecko }
+import ./skeleton { Angle }
 import ./skin
 
 type Tester { app: App, session: ui.Session }
@@ -86,6 +89,53 @@ test "undoing a clicked root leaves a freehand outline" {
 
   // The cursor would hide a root that was still marked.
   expect not tester.type_keys("L").contains("◆")
+}
+
+// What's on the stage of an 80 by 24 screen, and the middle of each cell, in the stage's dots.
+fn marks_on_stage(screen: Str) -> List<(Char, Point)> {
+  var marks = List<(Char, Point)>()
+  for row, line in screen.lines()[1..22] {
+    for column, char in line.char_list().first_items(56) {
+      if char != ' ' {
+        marks.push((char, point(F64(2 * column + 1), F64(4 * row + 2))))
+      }
+    }
+  }
+
+  marks
+}
+
+test "the bones on the screen lie where the pose puts them" (angles: [Angle; 24]) {
+  var puppet = gecko()
+  puppet.set_corners([])
+  for bone, angle in angles { puppet.turn(bone, angle) }
+
+  // With the root in her hand, there's no fan of limits to draw.
+  var tester = Tester.new(puppet: puppet)
+  marks = marks_on_stage(tester.type_keys("\t"))
+  lens = tester.app.studio.camera.lens(size_in_dots(56, 21))
+  for joint in plain_figure.joints(puppet, puppet.pose) {
+    at = lens.to_picture(joint)
+    expect marks.any(
+      ((char, middle)) => char is 'o' | '╋'
+        and (middle.x - at.x).abs() < 1.01
+        and (middle.y - at.y).abs() < 2.01
+    )
+  }
+
+  // No dot is farther than this from the middle of its cell.
+  slack = 2.25 / lens.scale
+  bones = plain_figure.bones(puppet, puppet.pose)
+  for (_, middle) in marks {
+    expect bones.any(bone => bone.distance_to(lens.to_page(middle)) < slack)
+  }
+
+  for bone in bones {
+    expect marks.any(
+      ((_, middle)) => (lens.to_page(middle) - bone.from.mix(bone.to, 0.5)).length()
+        < slack + 1.0 / lens.scale
+    )
+  }
 }
 
 test "a pinch is marked" {
