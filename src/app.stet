@@ -39,6 +39,13 @@ pub fn App.ask_for_name(edit self) {
 
 // Returns whether both files were saved. If they weren't, it says why or asks what to do.
 pub fn App.save(edit self, folder: Path) -> Bool {
+  // Her work counts as saved only once the write has succeeded.
+  claim if result or @saved != old @saved {
+    storage.save_puppet(folder, (old @studio).puppet(), _) returned _ and not @has_changes()
+  }
+
+  claim @studio.puppet() == (old @studio).puppet()
+
   @question = none
   @on_disk = storage.save_puppet(folder, @studio.puppet(), @on_disk) catch e {
     match e {
