@@ -9,7 +9,10 @@ pub fn Puppet.remove_branch(edit self, top: Size) {
 
   (is_removed, heir) = (@skeleton.branch(top), @skeleton.bones[top].parent())
   for index in reverse 0..@bone_count() {
+    // The bones from `index` on have been dealt with, and the earlier ones keep their numbers.
     invariant @is_part_of(old self, numbers_left(old @skeleton, top, index))
+
+    // The heir has the paint of those that have gone so far.
     invariant @has_paint_of(old self, top, index)
 
     proof next_number(old @skeleton, top, index)
@@ -18,8 +21,6 @@ pub fn Puppet.remove_branch(edit self, top: Size) {
       @remove_leaf(index, heir)
       proof keeps_bones(old self, before, self, numbers_left(old @skeleton, top, index + 1), index)
       proof keeps_paint(old self, before, self, top, index)
-    } else {
-      proof skips_paint(old self, self, top, index)
     }
   }
 

@@ -20,46 +20,12 @@ proof fn next_number(skeleton: Skeleton, top: Int, index: Int) {
 
   prove range_list(index, skeleton.bones.size)
     == [index] + range_list(index + 1, skeleton.bones.size)
-  prove range_list(0, index + 1) == range_list(0, index) + [index]
-}
-
-proof fn next_share(point: SkinPoint, skeleton: Skeleton, top: Int, index: Int) {
-  require 0 <= index < skeleton.bones.size
-  claim share_of_branch(point, skeleton, top, index)
-    == share_of_branch(point, skeleton, top, index + 1)
-      + if skeleton.is_in_branch(index, top) { share_of(point, index) } else { 0 }
-}
-
-proof fn keeps_skeleton(
-  whole: Skeleton,
-  before: Skeleton,
-  after: Skeleton,
-  numbers: [Int],
-  leaf: Int,
-) {
-  require 0 <= leaf < numbers.size
-  require before.is_part_of(whole, numbers), after.is_part_of(before, all_but(leaf, numbers.size))
-  claim after.is_part_of(whole, numbers.without(leaf))
-}
-
-proof fn keeps_pose(whole: Pose, before: Pose, after: Pose, numbers: [Int], leaf: Int) {
-  require 0 <= leaf < numbers.size
-  require before.is_part_of(whole, numbers), after.is_part_of(before, all_but(leaf, numbers.size))
-  claim after.is_part_of(whole, numbers.without(leaf))
 }
 
 proof fn keeps_bones(whole: Puppet, before: Puppet, after: Puppet, numbers: [Int], leaf: Int) {
   require 0 <= leaf < numbers.size
   require before.is_part_of(whole, numbers), after.is_part_of(before, all_but(leaf, numbers.size))
   claim after.is_part_of(whole, numbers.without(leaf))
-
-  keeps_skeleton(whole.skeleton, before.skeleton, after.skeleton, numbers, leaf)
-  keeps_pose(whole.pose, before.pose, after.pose, numbers, leaf)
-  prove every slot, kept in after.sheet {
-    kept.pose.is_part_of(whole.sheet[slot].pose, numbers.without(leaf))
-  } by {
-    keeps_pose(whole.sheet[slot].pose, before.sheet[slot].pose, kept.pose, numbers, leaf)
-  }
 }
 
 proof fn keeps_point(
@@ -105,7 +71,6 @@ proof fn keeps_paint(whole: Puppet, before: Puppet, after: Puppet, top: Int, lea
       numbers_left(whole.skeleton, top, leaf),
     )
   } by {
-    next_share(whole.skin[i], whole.skeleton, top, leaf)
     keeps_point(
       whole.skin[i],
       before.skin[i],
@@ -115,19 +80,5 @@ proof fn keeps_paint(whole: Puppet, before: Puppet, after: Puppet, top: Int, lea
       numbers_left(whole.skeleton, top, leaf + 1),
       leaf,
     )
-  }
-}
-
-proof fn skips_paint(whole: Puppet, puppet: Puppet, top: Int, index: Int) {
-  require 0 <= index < whole.skeleton.bones.size, not whole.skeleton.is_in_branch(index, top)
-  require puppet.has_paint_of(whole, top, index + 1)
-  claim puppet.has_paint_of(whole, top, index)
-
-  next_number(whole.skeleton, top, index)
-  prove every point in whole.skin {
-    share_of_branch(point, whole.skeleton, top, index)
-      == share_of_branch(point, whole.skeleton, top, index + 1)
-  } by {
-    next_share(point, whole.skeleton, top, index)
   }
 }

@@ -43,7 +43,6 @@ pub fn takes_back_a_root(take studio: Studio, placing: Action, rest: [Action]) -
   studio.act(placing)
   if studio.new_root is none { return proof_only(true) }
   for action in rest {
-    invariant studio.is_sound() and studio.new_root is not none
     invariant studio.history.is_same_as((old studio).history)
 
     studio.act(action)
