@@ -206,6 +206,11 @@ pub fn Studio.act(edit self, action: Action) {
     )
   }
 
+  // Whatever `continues` says, a command or a click never joins the step before it.
+  claim if action is not :undo | :redo | :step(_) | :leap(_) | :drag(_) {
+    @history.records_change_from(old @history, joins: false)
+  }
+
   @message.clear()
   if not continues(@drag_under_way, action) {
     @history.end_step()
