@@ -31,6 +31,7 @@ brings back.
 - A point is tied to the nearest bones that it can see from inside the body, or to the nearest of all
   if it can see none. Unpainted points are tied again whenever the outline or the skeleton changes.
 - Paint stays through those changes, except on a side of the outline whose points have moved.
+  Where two sides touch or cross, each keeps its own.
 - Removing a bone removes those that it carries, and their paint passes to its parent. If it has no
   parent, the points that were painted with it are tied afresh.
 - Painting one bone scales the others in proportion. If they had nothing, the nearest takes the rest.
@@ -46,6 +47,8 @@ brings back.
   click places a root afresh, and the next `u` undoes the step before. `U` doesn't bring the root back.
 - A waiting root is also dropped by `x`, `N`, a limit's key, choosing a tool, or a `U` that redoes a step.
 - Undo goes back to the start of the session, and isn't saved.
+- The frames of sheet.svg share one scale. On the screen, the sheet's small pictures are at the rest
+  pose's scale, unless that would cut one off.
 - The current pose is saved too, so posing counts as an unsaved change.
 - Saving asks first if something else has changed puppet.json. It always replaces sheet.svg.
 - After Ctrl-C, a signal or a closed terminal, unsaved changes go into a new folder, `unsaved-1` and
