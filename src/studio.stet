@@ -211,6 +211,13 @@ pub fn Studio.act(edit self, action: Action) {
     @history.records_change_from(old @history, joins: false)
   }
 
+  claim @drag_under_way
+    == if continues(old @drag_under_way, action) {
+      old @drag_under_way
+    } else {
+      drag_begun_by(action)
+    }
+
   @message.clear()
   if not continues(@drag_under_way, action) {
     @history.end_step()
