@@ -77,6 +77,20 @@ test "a mouse drag that comes in from the panel is undone without the pull befor
   expect tester.app.studio.puppet() == pulled
 }
 
+test "a mouse drag that's let go over the panel isn't undone with the next pull" {
+  var tester = Tester.new()
+  _ = tester.type_keys(stroke([(70, 5), (40, 15), (70, 15)]))
+  pulled = copy tester.app.studio.puppet()
+  _ = tester.type_keys("KKu")
+  expect pulled != gecko() and tester.app.studio.puppet() == pulled
+}
+
+test "a right click doesn't drop the corner that's being dragged" {
+  var tester = Tester.new()
+  _ = tester.type_keys("1\x1b[<0;5;12M\x1b[<32;5;10M\x1b[<2;5;10M\x1b[<2;5;10m\x1b[<32;5;3M")
+  expect tester.app.studio.puppet().corners.size == gecko().corners.size
+}
+
 test "undoing a clicked root leaves a freehand outline" {
   var tester = Tester.new()
   _ = tester.type_keys("N" + stroke([(10, 5), (40, 5), (40, 18), (10, 18)]))
