@@ -91,6 +91,34 @@ test "a right click doesn't drop the corner that's being dragged" {
   expect tester.app.studio.puppet().corners.size == gecko().corners.size
 }
 
+// Cells on the stage, the panel, the title and the legend.
+const places_on_screen = [(20, 11), (70, 5), (70, 1), (20, 24)]
+
+// This runs along the sleeve and past its elbow, so that it draws, pulls or paints.
+const path_on_stage: List<(Int, Int)> = [(12, 10), (28, 10), (30, 14)]
+
+test "wherever the mouse is pressed and let go, the next drag is undone by itself" {
+  var tester = Tester.new(puppet: sleeve())
+  (from, to) = (each(places_on_screen), each(places_on_screen))
+  _ = tester.type_keys(each("1", "3", "4") + stroke([from] + path_on_stage + [to]))
+  before = copy tester.app.studio.puppet()
+  _ = tester.type_keys(each("KH", stroke([(70, 5), (26, 14), (24, 7)]), drag((26, 14), (24, 7))))
+  if tester.app.studio.puppet() != before { _ = tester.type_keys("u") }
+  expect tester.app.studio.puppet() == before
+}
+
+test "the mouse's other buttons make no difference to a drag" {
+  (tool, button) = (each("1", "2", "3", "4"), each(1, 2))
+  (start, rest) = ("{tool}\x1b[<0;19;11M\x1b[<32;28;10M", "\x1b[<32;30;14M\x1b[<0;30;14m")
+  var plain = Tester.new(puppet: sleeve()), clicked = Tester.new(puppet: sleeve())
+  _ = plain.type_keys(start + rest)
+  _ = clicked.type_keys("{start}\x1b[<{button};28;10M\x1b[<{button};28;10m{rest}")
+  expect plain.app.studio.puppet() != sleeve()
+  expect clicked.app.studio.puppet() == plain.app.studio.puppet()
+  _ = clicked.type_keys("u")
+  expect clicked.app.studio.puppet() == sleeve()
+}
+
 test "undoing a clicked root leaves a freehand outline" {
   var tester = Tester.new()
   _ = tester.type_keys("N" + stroke([(10, 5), (40, 5), (40, 18), (10, 18)]))
