@@ -40,6 +40,8 @@ brings back.
   every tool. A freehand stroke, or a stroke of the mouse's brush, is one step with its first click.
 - Any other command ends a drag, even a zoom, but saving or canceling a dialog doesn't. Arrows that
   are pressed while the mouse's button is down are part of the mouse's drag.
+- A mouse drag ends when the left button is let go, anywhere on the screen. The other buttons do
+  nothing. A drag that begins outside the stage draws, pulls or paints once it's over the stage.
 - A root that's waiting for its first bone is half a bone, and isn't a step of its own. Once that
   bone is laid, the two are one step.
 - While a root is waiting, `u` drops it, says "Took back the root." and does nothing else, however

@@ -7,12 +7,15 @@ pub fn action_for(tool: Tool, key: Key, mods: Mods) -> Action? {
   common_action(key, mods) else if mods is :plain { tool_action(tool, key) } else { none }
 }
 
+// The oldest terminals don't say which button was let go.
+pub fn ends_drag(act: MouseAction) -> Bool { act is :release(some(:left) | none) }
+
 // The mouse is optional, since there's a key for all that it does.
 pub fn mouse_action(act: MouseAction, at: Point) -> Action? {
   match act {
     :press(:left) => :press(at)
     :drag(:left) => :drag(at)
-    :release(_) => :release
+    :release(_) if ends_drag(act) => :release
     :scroll_up => :zoom_in
     :scroll_down => :zoom_out
     else => none

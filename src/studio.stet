@@ -166,6 +166,8 @@ pub fn Studio.coloring_bone(self) -> Size? {
   }
 }
 
+pub fn Studio.is_in_mouse_drag(self) -> Bool { @drag_under_way is some(:by_mouse) }
+
 pub fn Studio.say(edit self, message: Str) { @message = message }
 
 pub fn Studio.act(edit self, action: Action) {

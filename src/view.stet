@@ -73,8 +73,14 @@ fn show_studio(edit studio: Studio) {
   ui.label(studio.message, style: Style { color: :yellow })
   ui.label(keys.common_legend, style: Style { dim: true })
   ui.on_event(event => {
-    :key(key, mods) = event else return false
-    studio.act(keys.action_for(studio.tool, key, mods) else return false)
+    match event {
+      :key(key, mods) => studio.act(keys.action_for(studio.tool, key, mods) else return false)
+      // The stage isn't told when a drag that came in from outside it is let go outside it.
+      :mouse(mouse) if studio.is_in_mouse_drag() and keys.ends_drag(mouse.act) =>
+        studio.act(:release)
+      else => return false
+    }
+
     true
   })
 }

@@ -77,12 +77,18 @@ test "a mouse drag that comes in from the panel is undone without the pull befor
   expect tester.app.studio.puppet() == pulled
 }
 
-test "a mouse drag that's let go over the panel isn't undone with the next pull" {
+test "a mouse drag that's let go over the panel drops the joint" {
   var tester = Tester.new()
   _ = tester.type_keys(stroke([(70, 5), (40, 15), (70, 15)]))
   pulled = copy tester.app.studio.puppet()
-  _ = tester.type_keys("KKu")
+  _ = tester.type_keys("KK")
   expect pulled != gecko() and tester.app.studio.puppet() == pulled
+}
+
+test "a stroke that's let go over the panel isn't undone with the next" {
+  var tester = Tester.new()
+  _ = tester.type_keys("N" + stroke([(70, 5), (40, 15), (70, 15)]) + drag((70, 5), (20, 5)) + "u")
+  expect tester.app.studio.puppet().corners.size == 1
 }
 
 test "a right click doesn't drop the corner that's being dragged" {
