@@ -272,6 +272,12 @@ test "undoing a root leaves the removal of a bone" {
   expect after_root("L xJ uu").bone_ends() == [(spot(60, 60), spot(120, 60))]
 }
 
+test "a limit's key has no bone to work on, and leaves the root for undo to take back" {
+  expect after_root("[").message == "Select a bone first, with Tab."
+  studio = after_root(each("[", "]", "\{", "}") + "u")
+  expect studio.puppet().corners == square and studio.message == "Took back the root."
+}
+
 test "the first bone and its root are one step" {
   studio = after_root("L u")
   expect studio.puppet() == after_root("").puppet() and studio.new_root is none
