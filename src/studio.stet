@@ -63,7 +63,8 @@ pub spec fn Action.suits(self, tool: Tool) -> Bool {
   match self {
     :outline(_) => tool is :outline
     :bones(_) => tool is :bones
-    :pose(_) => tool is :bones | :pose
+    :pose(:move_limit(_, _)) => tool is :bones | :pose
+    :pose(_) => tool is :pose
     :paint(_) => tool is :paint
     :sheet(:keep | :take_pose | :remove) => tool is :pose | :sheet
     else => true
@@ -133,6 +134,10 @@ spec fn Studio.is_sound(self) -> Bool {
     or (@tool is :bones and not @is_holding and @history.present.skeleton.bones.is_empty())
 }
 
+spec fn may_end_wait(action: Action) -> Bool {
+  action is :bones(_) | :press(_) | :undo | :redo | :use(_) | :clear_page
+}
+
 pub fn Studio.new(take puppet: Puppet) -> Studio {
   claim result.is_sound()
   claim result.history.versions().size == 1 and result.puppet() == old puppet
@@ -183,6 +188,11 @@ pub fn Studio.act(edit self, action: Action) {
       history: @history,
       drag_under_way: none,
     })
+  }
+
+  // A root goes on waiting until she lays a bone, takes it back, or turns to something else.
+  claim if (old self).is_sound() and old @new_root is not none and not may_end_wait(action) {
+    @new_root == old @new_root
   }
 
   // Undo and redo go through the same versions, one at a time, and stop only at the ends.
