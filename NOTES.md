@@ -1,10 +1,5 @@
 # Notes
 
-## Open question
-Should `[`, `]`, `{` and `}` leave a waiting root alone? They have no bone to work on, and say so, but
-they also drop the root. A `u` that was meant for the root then undoes the step before, which `U`
-brings back.
-
 ## Rules that must always hold
 1. No pose makes a bone longer or shorter, or pulls it off its joint. This is a rule about posing:
    the Bones tool may move a joint, which changes the skeleton itself, and so its lengths.
@@ -47,7 +42,7 @@ brings back.
 - While a root is waiting, `u` drops it, says "Took back the root." and does nothing else, however
   the cursor or the zoom has changed, and even if there's nothing else to undo. The next Space or
   click places a root afresh, and the next `u` undoes the step before. `U` doesn't bring the root back.
-- A waiting root is also dropped by `x`, `N`, a limit's key, choosing a tool, or a `U` that redoes a step.
+- A waiting root is also dropped by `x`, `N`, choosing a tool, or a `U` that redoes a step.
 - Undo goes back to the start of the session, and isn't saved.
 - The frames of sheet.svg share one scale. On the screen, the sheet's small pictures are at the rest
   pose's scale, unless that would cut one off.

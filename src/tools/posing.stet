@@ -19,9 +19,13 @@ fn Studio.act_on_pose(edit self, action: PoseAction) {
   match action {
     :turn(sense) => @turn(sense)
     :move_limit(side, sense) => @move_limit(side, sense)
-    :rest => @history.change(puppet => puppet.return_to_rest())
+    :rest => @change_pose(puppet => puppet.return_to_rest())
   }
+}
 
+// The cursor goes along with a joint that's held.
+fn Studio.change_pose(edit self, apply: fn(edit Puppet)) {
+  @history.change(apply)
   @settle()
 }
 
@@ -35,7 +39,7 @@ fn Studio.pull(edit self) {
 fn Studio.turn(edit self, sense: Sense) {
   bone = @bone() else return @say("Select a bone first, with Tab.")
   before = @puppet().pose.angles[bone]
-  @history.change(puppet => puppet.turn(bone, sense.sign * turn_step))
+  @change_pose(puppet => puppet.turn(bone, sense.sign * turn_step))
   if @puppet().pose.angles[bone] == before { @say("The joint is at its limit.") }
 }
 
@@ -52,7 +56,7 @@ fn Studio.move_limit(edit self, side: Sense, sense: Sense) {
   }
 
   beyond = @puppet().sheet.count(kept => not limits.least <= kept.pose.angles[bone] <= limits.most)
-  @history.change(puppet => puppet.set_limits(bone, limits))
+  @change_pose(puppet => puppet.set_limits(bone, limits))
   if beyond > 0 {
     @say("That changed {beyond.with_noun("pose", "poses")} in the sheet.")
   }
