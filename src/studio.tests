@@ -32,6 +32,14 @@ test "the held joint follows the cursor" {
 
 test "a target that's too far is reported" { expect after("L").message == "Out of reach, by 30." }
 
+test "a snake's head follows the cursor, and isn't said to be out of reach" {
+  var studio = after("N2HHHHH " + "L ".repeat(16) + "3HHH")
+  for key in "kkkkkkhhhhhhjjjjjjjjjjjjllllll".chars {
+    studio.type_keys("{key}")
+    expect studio.message == ""
+  }
+}
+
 test "a joint that's let go stays, and the nearest one is grabbed" {
   expect after(" JJ").puppet() == sleeve()
   expect after(" HHHj ").joint == :tip(0)
