@@ -46,6 +46,26 @@ test "whatever some pose reaches is reached" (start: [Angle; 5], goal: [Angle; 5
   expect miss(fork(), reach(fork(), from, :tip(4), target), :tip(4), target) < near_enough + 0.1
 }
 
+type SnakeBones = Int where 2 <= it <= 40
+type SnakeLength = Int where 200 <= it <= 1000
+
+// The studio says that a target is out of reach if the joint is a whole unit from it.
+test "a snake reaches whatever some pose reaches, however many bones it has" (
+  count: SnakeBones,
+  length: SnakeLength,
+  seed: u8,
+) {
+  var snake = Skeleton.new(), known = Pose.rest(count), rng = random.new(seed)
+  for index in 0..count {
+    start: Joint = if index == 0 { :root } else { :tip(index - 1) }
+    snake.add(bone(start, spot(length * (index + 1) / count, 0)))
+    known.angles[index] = rng.below(60 * degree) - 30 * degree
+  }
+
+  head: Joint = :tip(count - 1)
+  expect miss_from_rest(snake, head, joint_point(place(snake, known), head)) < 1.0
+}
+
 test "an arm gets as near as trying every third degree does" (limits: Limits, x: i8, y: i8) {
   (skeleton, target) = (arm(limits), point(F64(x), F64(y)))
   var nearest = F64.infinity()
