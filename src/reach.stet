@@ -65,10 +65,13 @@ fn propose(skeleton: Skeleton, from: Pose, joint: Joint, target: Point) -> Pose 
     if best.miss < near_enough { break }
   }
 
-  var proposed = copy from
+  // A bone turns all that it carries, so the next one makes up for what's rounded off its angle.
+  var proposed = copy from, rounded_off = 0.0
   for link, bone in bones {
-    angle = (turns[link].to_degrees() * F64(degree)).round().to_int(-180 * degree, 180 * degree)
-    proposed.angles[bone] = angle else panic("the search keeps within the limits")
+    exact = turns[link].to_degrees() * F64(degree) + rounded_off
+    whole = exact.round().to_int() else panic("the search keeps within the limits")
+    proposed.angles[bone] = skeleton.bones[bone].limits.restrain(whole)
+    rounded_off = exact - F64(proposed.angles[bone])
   }
 
   proposed
