@@ -49,12 +49,8 @@ test "whatever some pose reaches is reached" (start: [Angle; 5], goal: [Angle; 5
 type SnakeBones = Int where 2 <= it <= 40
 type SnakeLength = Int where 200 <= it <= 1000
 
-// The studio says that a target is out of reach if the joint is a whole unit from it.
-test "a snake reaches whatever some pose reaches, however many bones it has" (
-  count: SnakeBones,
-  length: SnakeLength,
-  seed: u8,
-) {
+// How far a straight snake's head ends up from where some pose would put it.
+fn snake_miss(count: SnakeBones, length: SnakeLength, seed: u8) -> F64 {
   var snake = Skeleton.new(), known = Pose.rest(count), rng = random.new(seed)
   for index in 0..count {
     start: Joint = if index == 0 { :root } else { :tip(index - 1) }
@@ -63,7 +59,20 @@ test "a snake reaches whatever some pose reaches, however many bones it has" (
   }
 
   head: Joint = :tip(count - 1)
-  expect miss_from_rest(snake, head, joint_point(place(snake, known), head)) < 1.0
+  miss_from_rest(snake, head, joint_point(place(snake, known), head))
+}
+
+// The studio says that a target is out of reach if the joint is a whole unit from it.
+test "a snake reaches whatever some pose reaches, however many bones it has" (
+  count: SnakeBones,
+  length: SnakeLength,
+  seed: u8,
+) {
+  expect snake_miss(count, length, seed) < 1.0
+}
+
+test "a snake of many bones reaches when it has to be nearly straight" {
+  expect snake_miss(35, 695, seed: 66) < 1.0
 }
 
 test "an arm gets as near as trying every third degree does" (limits: Limits, x: i8, y: i8) {
