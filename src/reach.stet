@@ -1,5 +1,6 @@
-// Pulling a joint toward a target: inverse kinematics, by cyclic coordinate descent. The search
-// only proposes angles, and `Pose.restrained` has the last word on the limits.
+// Pulling a joint toward a target: inverse kinematics, by cyclic coordinate descent and then damped
+// least squares. The search only proposes angles, and `Pose.restrained` has the last word on the
+// limits.
 import random
 import ./geometry { Point, Spot, point, turned }
 import ./placement { joint_point, place }
@@ -10,7 +11,11 @@ import ./skeleton { Joint, Skeleton, degree }
 // A joint this near to its target has reached it.
 pub const near_enough = 0.5
 
+// The search stops when it's this near, which leaves room for rounding the angles.
+const on_target = 0.02
+
 const max_sweeps = 300
+const max_refinements = 40
 const starts_at_limits = 8
 const random_starts = 16
 const slight_curl = 0.25  // in radians, at each joint
@@ -158,11 +163,53 @@ fn Chain.descend(self, take start: List<F64>) -> Attempt {
     }
 
     previous = replace(edit miss, (end - @target).length())
-    if miss < 0.02 or previous - miss < 1e-5 { break }
+    if miss < on_target or previous - miss < 1e-5 { break }
     eagerness *= 1.03
   }
 
-  Attempt { turns, miss }
+  @refine(Attempt { turns, miss })
+}
+
+// Turning one bone at a time crawls when a long limb is nearly straight, so this finishes by
+// turning them all at once. A step is kept only if it helps, and otherwise the next is damped more.
+fn Chain.refine(self, take start: Attempt) -> Attempt {
+  var best = start, damping = 100.0
+  for _ in 0..max_refinements {
+    if best.miss < on_target { break }
+    turns = @stepped(best.turns, damping)
+    miss = (@joints(turns)[@links.size] - @target).length()
+    if miss < best.miss {
+      best = Attempt { turns, miss }
+      damping /= 2.0
+    } else {
+      damping *= 8.0
+    }
+  }
+
+  best
+}
+
+// One step of damped least squares, which leaves out the bones that are pressed against a limit.
+fn Chain.stepped(self, turns: [F64], damping: F64) -> List<F64> {
+  joints = @joints(turns)
+  end = joints[@links.size]
+  gap = @target - end
+
+  // Which way each bone moves the end, and how fast, as it turns.
+  sways = List.filled_by(@links.size, index => {
+    (link, lever) = (@links[index], end - joints[index])
+    limit = if lever.cross(gap) > 0.0 { link.most } else { link.least }
+    is_free = index >= @first_free and turns[index] != limit
+    if is_free { point(-lever.y, lever.x) } else { point(0.0, 0.0) }
+  })
+
+  xx = damping + sways.sum(sway => sway.x * sway.x)
+  yy = damping + sways.sum(sway => sway.y * sway.y)
+  xy = sways.sum(sway => sway.x * sway.y)
+  force = point(yy * gap.x - xy * gap.y, xx * gap.y - xy * gap.x) / (xx * yy - xy * xy)
+  List.filled_by(@links.size, index => {
+    (turns[index] + sways[index].dot(force)).clamp(@links[index].least, @links[index].most)
+  })
 }
 
 // The root and then each link's tip.
