@@ -32,6 +32,11 @@ test "pulling the root carries the puppet" {
   expect pulled(arm(), :root, point(7.0, -9.0)) == Pose { angles: [0, 0], shift: spot(7, -9) }
 }
 
+test "a root that's pulled too far along one axis still follows along the other" {
+  expect pulled(arm(), :root, point(1200.0, -90.0)).shift == spot(1000, -90)
+  expect pulled(arm(), :root, point(7.6, -5000.0)).shift == spot(8, -1000)
+}
+
 test "the trunk leans only when the limb can't reach by itself" {
   expect pulled(fork(), :tip(4), point(30.0, -50.0)).angles[..2] == [0, 0]
   far = pulled(fork(), :tip(4), point(60.0, -20.0))
