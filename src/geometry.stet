@@ -28,6 +28,14 @@ pub fn Spot.near(at: Point) -> Spot? {
 expect Spot.near(point(1.6, -2.4)) == spot(2, -2)
 expect Spot.near(point(0.0, 1000.6)) is none
 
+// Returns the nearest spot, which is on the page's edge if the point is beyond it.
+pub fn Spot.clamped(at: Point) -> Spot {
+  Spot {
+    x: at.x.round().to_int_clamped(-page_edge, page_edge),
+    y: at.y.round().to_int_clamped(-page_edge, page_edge),
+  }
+}
+
 pub data Segment { from: Point, to: Point }
 
 pub fn Segment.nearest_to(self, at: Point) -> Point {

@@ -27,7 +27,7 @@ pub fn reach(skeleton: Skeleton, from: Pose, joint: Joint, target: Point) -> Pos
   claim result.fits(skeleton)
 
   if joint is :root {
-    return Pose { ..copy from, shift: Spot.near(target - skeleton.root.point()) else from.shift }
+    return Pose { ..copy from, shift: Spot.clamped(target - skeleton.root.point()) }
   }
 
   proposed = propose(skeleton, from, joint, target).restrained(skeleton)
