@@ -142,6 +142,12 @@ test "a bone that leaves the outline is allowed, and pointed out" {
   expect gecko().stray_bones().is_empty()
 }
 
+test "a bone that leaves by a corner is pointed out too" {
+  diamond = "NHH KKLL JJLL JJHH 2KK "
+  expect after(diamond + "LLL ").puppet().stray_bones() == [0]
+  expect after(diamond + "LL ").puppet().stray_bones().is_empty()
+}
+
 test "keys paint the selected bone, and Tab changes it without moving the brush" {
   at_elbow = "4HHHHkkkk"
   expect percents_at(after(at_elbow + " ").puppet(), spot(120, -24)) == [40, 60]

@@ -36,6 +36,27 @@ test "a bone that's nearer across a gap doesn't pull" {
   expect percents_at(spot(105, 180), legs, skeleton) == [0, 0, 100]
 }
 
+test "a bone isn't seen through a corner of another leg" {
+  // The right leg has a knee at (105, 180), level with a point of the left leg.
+  legs = [
+    spot(0, 0),
+    spot(160, 0),
+    spot(160, 300),
+    spot(105, 300),
+    spot(105, 180),
+    spot(105, 60),
+    spot(100, 60),
+    spot(100, 300),
+    spot(0, 300),
+  ]
+  var skeleton = Skeleton.new()
+  skeleton.move_joint(:root, spot(50, 30))
+  skeleton.add(bone(:root, spot(50, 290)))
+  skeleton.add(bone(:root, spot(130, 30)))
+  skeleton.add(bone(:tip(1), spot(130, 290)))
+  expect percents_at(spot(100, 180), legs, skeleton) == [100, 0, 0]
+}
+
 test "an outline that has no bone inside it is tied to the nearest" {
   expect percents_at(spot(200, 0), [spot(200, 0), spot(210, 0), spot(200, 9)], arm())[1] > 50
 }
