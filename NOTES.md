@@ -19,7 +19,8 @@
 - The page is 2,000 units square, and a dotted line shows its edge. A pose may reach beyond it, but
   the root can be carried at most 1,000 units along each axis.
 - There's one outline, which is always closed, and one skeleton. Both are edited in the rest pose.
-- A bone may lie outside the outline. The Bones tool draws it in red.
+- A bone may lie outside the outline. The Bones tool draws it in red. One that only touches the
+  outline, or lies along it, is inside.
 - A new bone turns 75° each way. Limits move in steps of 5°, up to 180°, and always allow the rest pose.
 - Tightening a limit changes the poses in the sheet that were beyond it, and says how many.
 - A pulled limb tries to reach by itself before the body leans in. Pulling the root carries the puppet.

@@ -54,6 +54,13 @@ fn Segment.separates(self, other: Segment) -> Bool {
   along.cross(other.from - @from) * along.cross(other.to - @from) < 0.0
 }
 
+// How far along the segment a point is, from 0 to 1, if it lies exactly on it and between its ends.
+fn Segment.part_at(self, at: Point) -> F64? {
+  (along, offset) = (@to - @from, at - @from)
+  is_on_it = along.cross(offset) == 0.0 and 0.0 < along.dot(offset) < along.length_squared()
+  if is_on_it { along.dot(offset) / along.length_squared() } else { none }
+}
+
 // The x at which the segment passes height `y`. Its upper end counts and its lower end doesn't, so
 // a polygon always passes a height an even number of times.
 pub fn Segment.x_at(self, y: F64) -> F64? {
@@ -73,9 +80,22 @@ pub fn Polygon.contains(self, at: Point) -> Bool {
   @edges.count(edge => edge.x_at(at.y) is some(x) and x > at.x) % 2 == 1
 }
 
+// The edges themselves count as inside. A segment can leave by a corner without crossing an edge,
+// so each stretch between the corners that it passes is tried.
 pub fn Polygon.encloses(self, segment: Segment) -> Bool {
-  @contains(segment.from.mix(segment.to, 0.5)) and not @edges.any(edge => edge.crosses(segment))
+  if @edges.any(edge => edge.crosses(segment)) { return false }
+  corners = @edges.filter_map(edge => segment.part_at(edge.from))
+  var start = 0.0
+  for end in corners.sorted_by(part => part) + [1.0] {
+    middle = segment.from.mix(segment.to, (start + end) / 2.0)
+    if not @contains(middle) and not @has_on_edge(middle) { return false }
+    start = end
+  }
+
+  true
 }
+
+fn Polygon.has_on_edge(self, at: Point) -> Bool { @edges.any(edge => edge.distance_to(at) < 1e-9) }
 
 test "a line across a notch isn't inside the shape" {
   notched = Polygon.new([
