@@ -185,6 +185,29 @@ test "p goes to a pinch" {
     and studio.figure().pinches(studio.puppet()).has(index)
 }
 
+// A straight arm of three bones, which are turned by so many degrees at the elbow and the wrist.
+fn bent_arm(elbow: Int, wrist: Int) -> Puppet {
+  var puppet = sleeve()
+  puppet.set_corners([spot(-12, -24), spot(372, -24), spot(372, 24), spot(-12, 24)])
+  puppet.add_bone("hand", :tip(1), spot(360, 0))
+  for (bone, degrees) in [(1, elbow), (2, wrist)] {
+    puppet.set_limits(bone, Limits { least: -180 * degree, most: 180 * degree })
+    puppet.turn(bone, degrees * degree)
+  }
+
+  puppet
+}
+
+test "p gets past a wrist that's folded flat, to the pinch in the elbow" {
+  var studio = after("4", bent_arm(elbow: 75, wrist: 180)), nearest = F64.infinity()
+  for _ in 0..20 {
+    studio.type_keys("p")
+    nearest = min(nearest, (studio.cursor - point(120.0, 0.0)).length())
+  }
+
+  expect nearest < 30.0
+}
+
 test "a brush that can do nothing says why" {
   expect after("4JJJ ").message.starts_with("Only the outline")
   expect after("2x4 ").message.starts_with("It takes two bones")
