@@ -208,6 +208,20 @@ test "p gets past a wrist that's folded flat, to the pinch in the elbow" {
   expect nearest < 30.0
 }
 
+test "p goes to every pinch and nowhere else, wherever it starts" {
+  bends = [-180, -75, 0, 120, 180]
+  var studio = after("4" + each("", "HHHHK"), bent_arm(each(bends), each(bends)))
+  figure = studio.figure()
+  pinches = figure.pinches(studio.puppet()).map(index => figure.skin[index].point())
+  var visited = List<Point>()
+  for _ in pinches {
+    studio.type_keys("p")
+    visited.push(studio.cursor)
+  }
+
+  expect pinches.all(at => visited.has(at)) and visited.all(at => pinches.has(at))
+}
+
 test "a brush that can do nothing says why" {
   expect after("4JJJ ").message.starts_with("Only the outline")
   expect after("2x4 ").message.starts_with("It takes two bones")
