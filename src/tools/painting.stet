@@ -57,8 +57,12 @@ fn Studio.next_bone_here(edit self) {
 fn Studio.next_pinch(edit self) {
   figure = @figure()
   here = @nearest_point() else return @say("There's no outline yet.")
-  pinch =
-    next_after(figure.pinches(@puppet()), here) else return @say("Nothing pinches in this pose.")
+  pinches = figure.pinches(@puppet())
+
+  // A fold can bring several points to one place, and the cursor there is taken to be on the first.
+  stops = pinches.map(pinch => Size(figure.skin.find(figure.skin[pinch]) else panic("it's there")))
+  stop = next_after(stops.sorted(), here) else return @say("Nothing pinches in this pose.")
+  pinch = pinches[stops.find(stop) else panic("it's one of them")]
   strongest = @puppet().skin[pinch].weights.percents.find_max_by(percent => percent)
   @joint = :tip(strongest else panic("only bones make a pinch"))
   @cursor = figure.skin[pinch].point()
