@@ -106,6 +106,12 @@ test "a save that fails says so" with scenarios {
   })
 }
 
+test "a long path doesn't hide that there are unsaved changes" with scenarios {
+  scenarios.run(main, autostart: false, () => {
+    press(start("Documents/graphics/week-3/newt"), "a", "(unsaved)")
+  })
+}
+
 test "Ctrl-C isn't a success" with scenarios {
   scenarios.run(main, autostart: false, () => {
     running = start("")
