@@ -112,6 +112,21 @@ test "a long path doesn't hide that there are unsaved changes" with scenarios {
   })
 }
 
+test "the screen says what isn't saved, and why, however long the path is" with scenarios {
+  folder = "class/".repeat(each(0, 4, 12, 30)) + "newt"
+  scenarios.run(main, autostart: false, () => {
+    write_file("{folder}/sheet.svg/notes", "A folder is in the picture's way.")
+    running = start(folder)
+    press(running, "a", "(unsaved)")
+    press(running, "s", "its picture isn't")
+    expect screen(running).contains("it's a folder") and not screen(running).contains("(unsaved)")
+
+    scenarios.main_host().edit_disk(disk => disk.free_bytes = 0)
+    press(running, "as", "Not saved")
+    expect screen(running).contains("full") and screen(running).contains("(unsaved)")
+  })
+}
+
 test "Ctrl-C isn't a success" with scenarios {
   scenarios.run(main, autostart: false, () => {
     running = start("")
