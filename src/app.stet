@@ -50,7 +50,7 @@ pub fn App.save(edit self, folder: Path) -> Bool {
   @on_disk = storage.save_puppet(folder, @studio.puppet(), @on_disk) catch e {
     match e {
       ChangedElsewhere(_) => @question = :overwrite
-      io.Error(error) => @studio.say("Not saved: {error.unquoted()}")
+      io.Error(error) => @studio.say("Not saved: {explained(error)}")
     }
 
     return false
@@ -58,7 +58,7 @@ pub fn App.save(edit self, folder: Path) -> Bool {
 
   @saved = Frozen.of(@studio.puppet())
   storage.save_sheet(folder, @saved.value) catch e {
-    @studio.say("The puppet is saved, but its picture isn't: {e.unquoted()}")
+    @studio.say("The puppet is saved, but its picture isn't: {explained(e)}")
     return false
   }
 
@@ -69,6 +69,9 @@ pub fn App.save(edit self, folder: Path) -> Bool {
 // Saves over whatever somebody else has put in the folder.
 pub fn App.overwrite(edit self, folder: Path) {
   @question = none
-  @on_disk = storage.read_puppet(folder) catch e { return @studio.say("Not saved: {e.unquoted()}") }
+  @on_disk = storage.read_puppet(folder) catch e { return @studio.say("Not saved: {explained(e)}") }
   _ = @save(folder)
 }
+
+// The reason comes first, since the screen cuts off a long path.
+fn explained(error: io.Error) -> Text { "{error.reason} ({error.path})" }

@@ -11,10 +11,7 @@ import ./studio { Studio, Tool }
 
 // This runs again after every event, so the state changes only inside a handler.
 pub fn show(edit app: App, folder: Path) {
-  show_tools(
-    edit app.studio,
-    if app.has_changes() { "{folder.display()} (unsaved)" } else { folder.display() },
-  )
+  show_tools(edit app.studio, folder.display(), app.has_changes())
   show_studio(edit app.studio)
   if ui.is_pressed(:char('n')) { app.ask_for_name() }
   if ui.is_pressed(:char('s')) { _ = app.save(folder) }
@@ -85,7 +82,7 @@ fn show_studio(edit studio: Studio) {
   })
 }
 
-fn show_tools(edit studio: Studio, title: Str) {
+fn show_tools(edit studio: Studio, title: Str, has_changes: Bool) {
   ui.row(() => {
     for index, tool in Tool.all {
       ui.row(() => {
@@ -95,6 +92,7 @@ fn show_tools(edit studio: Studio, title: Str) {
     }
 
     ui.label("{title} ", align: :right, width: :fill)
+    if has_changes { ui.label("(unsaved) ") }
   })
 }
 
