@@ -1,4 +1,8 @@
-fn weights_of(take percents: List<Percent>) -> Weights { Weights { percents } }
+fn weights_of(take percents: List<Percent>) -> Weights {
+  require percents.sum() == 100
+
+  Weights { percents }
+}
 
 expect Weights.in_proportion([1, 1, 1]).percents == [33, 34, 33]
 expect Weights.in_proportion([0, 3, 0, 1]).percents == [0, 75, 0, 25]
