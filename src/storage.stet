@@ -43,6 +43,8 @@ pub fn read_puppet(folder: Path) -> Contents {
 // Saves the puppet, unless the file holds something other than `expected`, and returns what it
 // holds now.
 pub fn save_puppet(folder: Path, puppet: Puppet, expected: Contents) -> Contents {
+  claim if succeeds { io.update returned _ }
+
   bytes = encode(puppet).into_bytes()
   io.make_folders(folder)
   io.update("{folder}/puppet.json", had => {
