@@ -1,5 +1,20 @@
 # Notes
 
+## Open questions
+- Should undo have a limit? It keeps a whole puppet for each step. With 1,000 corners and 100 bones
+  that's about 2 MB a step, and 500 dabs of the brush took the program to 1.1 GB. A limit would give
+  up "undo goes back to the start of the session". Sharing what hasn't changed wouldn't, but is a
+  larger change.
+- Should a drag that begins outside the stage do nothing? Today, a click on a tool's name that slips
+  down a row adds a corner or pulls the held joint, which `u` takes back.
+- Should the program warn at the start if it can't write in the puppet's folder? Today she finds out
+  at `s`. There's no other place to save, and after Ctrl-C it says that her changes are lost.
+- Should the sheet's small pictures share one scale, as sheet.svg's frames do? Today a wide pose is
+  drawn smaller, by a tenth in one of the gecko's, so its bones look shorter. One scale would shrink
+  them all.
+- Is a place that the outline goes round twice inside it? The middle of a five-pointed star is filled
+  on the screen, but a bone there counts as outside.
+
 ## Rules that must always hold
 1. No pose makes a bone longer or shorter, or pulls it off its joint. This is a rule about posing:
    the Bones tool may move a joint, which changes the skeleton itself, and so its lengths.
@@ -23,6 +38,8 @@
   outline, or lies along it, is inside.
 - A new bone turns 75° each way. Limits move in steps of 5°, up to 180°, and always allow the rest pose.
 - Tightening a limit changes the poses in the sheet that were beyond it, and says how many.
+- Angles are whole tenths of a degree, so a limb that's over about 1,000 units long may stop a unit or
+  two from its target, and say that it's out of reach.
 - A pulled limb tries to reach by itself before the body leans in. Pulling the root carries the puppet.
 - A point is tied to the nearest bones that it can see from inside the body, or to the nearest of all
   if it can see none. Unpainted points are tied again whenever the outline or the skeleton changes.
@@ -31,7 +48,8 @@
 - Removing a bone removes those that it carries, and their paint passes to its parent. If it has no
   parent, the points that were painted with it are tied afresh.
 - Painting one bone scales the others in proportion. If they had nothing, the nearest takes the rest.
-- A point pinches when the skin there is squeezed to under half its length, or folded back.
+- A point pinches when the skin there runs less than half its length in the direction that its bones
+  carry it. So it's squeezed, folded back, or pushed well askew. `p` stops once at each such place.
 - A whole drag, by keys or by mouse, is one step to undo, and whatever came before it is another, in
   every tool. A freehand stroke, or a stroke of the mouse's brush, is one step with its first click.
 - Any other command ends a drag, even a zoom, but saving or canceling a dialog doesn't. Arrows that
@@ -49,5 +67,5 @@
   pose's scale, unless that would cut one off.
 - The current pose is saved too, so posing counts as an unsaved change.
 - Saving asks first if something else has changed puppet.json. It always replaces sheet.svg.
-- After Ctrl-C, a signal or a closed terminal, unsaved changes go into a new folder, `unsaved-1` and
-  so on, inside the puppet's. It can be opened like any other.
+- After Ctrl-C, a closed terminal, or SIGHUP, SIGINT, SIGQUIT or SIGTERM, unsaved changes go into a
+  new folder, `unsaved-1` and so on, inside the puppet's. It can be opened like any other.

@@ -8,7 +8,7 @@ import ./rotation { unit }
 import ./skeleton { Bone, Joint }
 import ./skin { SkinPoint, trace_outline }
 
-// The skin pinches where it's squeezed to less than this part of its length, or folded back.
+// The skin pinches where it runs less than this part of its length in its bones' direction.
 const pinch_ratio = 0.5
 
 pub data Figure { bones: List<Placement>, skin: List<Fine> }
