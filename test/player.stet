@@ -1,5 +1,6 @@
 // Runs the built program, PROGRAM, on a terminal of its own, for the scripts in this folder.
 import exec
+import io
 import settings
 import tasks
 import extra/tui
@@ -37,6 +38,13 @@ pub fn Player.press_until(edit self, keys: Str, expected: Str, is_done: fn(Str) 
     output = tasks.limit_waits(patience, () => terminal.next()) catch _ { none }
     _ = @screen.push(output else panic("it didn't show {expected}, but {@screen.frame(0).text()}"))
   }
+}
+
+// The most memory that the program has held so far, in bytes. Only Linux says.
+pub fn Player.peak_memory(self) -> Int {
+  status = io.read_text("/proc/{Exec.pid(@child)}/status")
+  line = status.lines().first_where(each => each.starts_with("VmHWM:")) else panic("it has no peak")
+  1024 * (line.words().get(1)?.to_int() else panic("the peak isn't a number"))
 }
 
 pub fn Player.quit(take self) {
