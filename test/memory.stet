@@ -3,12 +3,40 @@
 import io
 import settings
 import ./player { Player }
-
-const step_count = 500
-const megabyte = 1_000_000
+import /src/geometry { Spot, spot }
+import /src/puppet { Puppet }
+import /src/sample { gecko }
+import /src/storage
 
 // Each step is made by the next of `keys`, going round, once `first` has been typed.
-data Work { name: Str, first: Str, keys: List<Str> }
+data Work { name: Text, first: Text, keys: List<Text>, step_count: Size = 100 }
+
+// Every kind of step that doesn't tie the skin again. The `f` ends a drag, and clears the message.
+const every_kind: List<Work> = [
+  Work { name: "turns", first: "", keys: [".", ","], step_count: 500 },
+  Work { name: "pulls", first: "", keys: ["hf", "lf"] },
+  Work { name: "limits", first: "", keys: ["[", "]"] },
+  Work { name: "names", first: "", keys: ["na\rf", "nb\rf"] },
+  Work { name: "changes to the sheet", first: "5", keys: ["a", "x"] },
+  Work { name: "dabs", first: "4\t", keys: [" ", "x"], step_count: 500 },
+]
+
+// It has 1,000 corners, 4,000 points and 100 bones. Its bristles are so close together that the
+// brush covers hundreds of points.
+fn caterpillar() -> Puppet {
+  var puppet = Puppet.blank(), corners = List<Spot>()
+  puppet.move_joint(:root, spot(-700, 0))
+  for bone in 0..100 {
+    start = puppet.skeleton.joints().last() else :root
+    puppet.add_bone("bone {bone + 1}", start, spot(14 * bone - 686, 0))
+  }
+
+  for i in 0..501 { corners.push(spot(3 * i - 750, -20 - 40 * (i % 2))) }
+  for i in 0..499 { corners.push(spot(747 - 3 * i, 20 + 40 * (i % 2))) }
+  puppet.set_corners(corners)
+  if puppet.skin.size != 4000 { panic("it has {puppet.skin.size} points") }
+  puppet
+}
 
 // Types the keys, saves the puppet, and returns the file.
 fn save_after(edit player: Player, keys: Str) -> Text {
@@ -17,15 +45,19 @@ fn save_after(edit player: Player, keys: Str) -> Text {
   io.read_text("puppet/puppet.json")
 }
 
-fn measure(work: Work, max_megabytes: Int) {
+fn measure(puppet: Puppet, work: Work, max_bytes_per_step: Int) {
+  io.make_folders("puppet")
+  io.save("puppet/puppet.json", storage.encode(puppet))
   var player = Player.start()
   before = save_after(edit player, work.first)
   peak_before = player.peak_memory()
+  step_count = work.step_count
   steps = List.filled_by(step_count, step => work.keys[step % work.keys.size])
   after = save_after(edit player, steps.join(""))
-  added = (player.peak_memory() - peak_before) / megabyte
-  Console.print("{work.name} added {added} MB")
-  if added >= max_megabytes { panic("{work.name} added {added} MB") }
+  added = player.peak_memory() - peak_before
+  report = "with {puppet.skin.size} points, {step_count} {work.name} added {added / 1_000_000} MB"
+  Console.print(report)
+  if added >= step_count * max_bytes_per_step { panic("{report}") }
 
   if save_after(edit player, "u".repeat(step_count - 1)) == before { panic("a step is missing") }
   if save_after(edit player, "u") != before { panic("undo didn't give the puppet from before") }
@@ -39,13 +71,8 @@ fn main() {
     return io.save(skip_file, "Peak memory is read from /proc.")
   }
 
-  kinds = [
-    Work { name: "turns", first: "", keys: [".", ","] },
-    Work { name: "dabs", first: "4\t", keys: [" ", "x"] },
-  ]
-
-  for work in kinds {
-    io.remove("puppet/puppet.json")
-    measure(work, max_megabytes: 12)
+  // 500 steps have to add under 12 MB on the gecko, and under 100 MB on the caterpillar.
+  for (puppet, max_bytes_per_step) in [(gecko(), 24_000), (caterpillar(), 200_000)] {
+    for work in every_kind { measure(puppet, work, max_bytes_per_step) }
   }
 }
