@@ -1,10 +1,6 @@
 # Notes
 
 ## Open questions
-- Should undo have a limit? It keeps a whole puppet for each step. With 1,000 corners and 100 bones
-  that's about 2 MB a step, and 500 dabs of the brush took the program to 1.1 GB. A limit would give
-  up "undo goes back to the start of the session". Sharing what hasn't changed wouldn't, but is a
-  larger change.
 - Should a drag that begins outside the stage do nothing? Today, a click on a tool's name that slips
   down a row adds a corner or pulls the held joint, which `u` takes back.
 - Should the program warn at the start if it can't write in the puppet's folder? Today she finds out
@@ -62,7 +58,9 @@
   the cursor or the zoom has changed, and even if there's nothing else to undo. The next Space or
   click places a root afresh, and the next `u` undoes the step before. `U` doesn't bring the root back.
 - A waiting root is also dropped by `x`, `N`, choosing a tool, or a `U` that redoes a step.
-- Undo goes back to the start of the session, and isn't saved.
+- Undo goes back to the start of the session, has no limit, and isn't saved. A pull, a turn, a limit,
+  a name or a change to the sheet takes no memory for the skin. A dab takes it for the points that it
+  changes, and 8 bytes for each of the others. A step that ties the skin again may copy all of it.
 - The frames of sheet.svg share one scale. On the screen, the sheet's small pictures are at the rest
   pose's scale, unless that would cut one off.
 - The current pose is saved too, so posing counts as an unsaved change.

@@ -16,24 +16,20 @@ pub data Dab { brush: Brush, bone: Size, center: Point, radius: F64 }
 pub fn Dab.paint(self, edit puppet: Puppet) -> Size {
   require @bone < puppet.bone_count(), puppet.bone_count() >= 2
 
-  var painted = List<(Size, Weights)>()
+  var painted = Map<Size, Weights>()
   for index, at in Figure.of(puppet, puppet.pose).outline() {
     part = (at - @center).length() / @radius
     if part >= 1.0 { continue }
     amount = (full_dab * (1.0 - part * part)).ceil().to_int_clamped(1, 100)
-    painted.push(
-      (
-        index,
-        match @brush {
-          :more => shifted(puppet, index, @bone, amount)
-          :less => shifted(puppet, index, @bone, -amount)
-          :blend => blended(puppet, index)
-        },
-      )
-    )
+    painted[index] = match @brush {
+      :more => shifted(puppet, index, @bone, amount)
+      :less => shifted(puppet, index, @bone, -amount)
+      :blend => blended(puppet, index)
+    }
   }
 
-  for (index, weights) in painted { puppet.paint(index, weights) }
+  // allow(slow-guard): it looks once at each point that's under the brush
+  puppet.paint(painted)
   painted.size
 }
 
@@ -42,14 +38,14 @@ fn shifted(puppet: Puppet, index: Size, bone: Size, change: Int) -> Weights {
   others = List.filled_by(puppet.bone_count(), other => other).filter(other => other != bone)
   heir = others.min_by(other => puppet.skeleton.segment(other).distance_to(point.at.point()))
     else panic("there's another bone")
-  point.weights.with_share(bone, (point.weights.percents[bone] + change).clamp(0, 100), heir)
+  point.weights.with_share(bone, u8((point.weights.percents[bone] + change).clamp(0, 100)), heir)
 }
 
 fn blended(puppet: Puppet, index: Size) -> Weights {
   skin = puppet.skin
   (before, after) = (skin[(index + skin.size - 1) % skin.size], skin[(index + 1) % skin.size])
   Weights.in_proportion(List.filled_by(puppet.bone_count(), bone => {
-    before.weights.percents[bone]
+    Int(before.weights.percents[bone])
       + skin[index].weights.percents[bone]
       + after.weights.percents[bone]
   }))

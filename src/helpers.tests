@@ -2,7 +2,7 @@
 import ./geometry { Spot, spot }
 import ./puppet { Puppet }
 import ./skeleton { Bone, Joint, Limits, Skeleton, usual_limits }
-import ./weights { Percent }
+import ./weights { Percent, Weights }
 
 pub fn bone(start: Joint, tip: Spot, limits: Limits = usual_limits) -> Bone {
   Bone { name: "", start, tip, limits }
@@ -34,6 +34,10 @@ pub fn sleeve() -> Puppet {
   puppet.add_bone("upper", :root, spot(120, 0))
   puppet.add_bone("lower", :tip(0), spot(240, 0))
   puppet
+}
+
+pub fn paint_point(edit puppet: Puppet, index: Size, take weights: Weights) {
+  puppet.paint(Map.of_pairs([(index, weights)]))
 }
 
 pub fn percents_at(puppet: Puppet, at: Spot) -> List<Percent> {

@@ -97,7 +97,7 @@ fn paint_details(studio: Studio) {
     "{percents.sum()}%",
     heading,
   )
-  for bone in List.filled_by(percents.size, each => each).sorted_by(each => -percents[each]) {
+  for bone in List.filled_by(percents.size, each => each).sorted_by(each => -Int(percents[each])) {
     if percents[bone] == 0 { break }
     style = Style { color: if bone == selected { :yellow } else { :usual } }
     detail(puppet.skeleton.bones[bone].name, "{percents[bone]}%", style)

@@ -6,7 +6,7 @@ import ./geometry { Point, Polygon, Spot }
 import ./pose { Pose }
 import ./reach { reach }
 import ./skeleton { Bone, Joint, Limits, Skeleton, all_but, usual_limits }
-import ./skin { SkinPoint, retraced, trace_outline }
+import ./skin { Skin, SkinPoint, retraced, trace_outline }
 import ./tying { tie }
 import ./weights { Weights }
 
@@ -15,7 +15,7 @@ pub data KeptPose { name: Text, pose: Pose }
 pub type Puppet {
   pub readonly corners: List<Spot>,
   pub readonly skeleton: Skeleton,
-  pub readonly skin: List<SkinPoint>,
+  pub readonly skin: Skin,
   pub readonly pose: Pose,
   pub readonly sheet: List<KeptPose>,
 }
@@ -31,7 +31,7 @@ pub type Puppet {
 
 pub Puppet is Json { is_saved = true }
 
-fn is_tied(skin: [SkinPoint], bone_count: Int) -> Bool {
+fn is_tied(skin: Skin, bone_count: Int) -> Bool {
   skin.all(point => point.weights.percents.size == bone_count)
 }
 
@@ -42,7 +42,13 @@ pub fn Puppet.follows_corners(self) -> Bool {
 pub fn Puppet.blank() -> Puppet {
   claim result.follows_corners()
 
-  Puppet { corners: [], skeleton: Skeleton.new(), skin: [], pose: Pose.rest(0), sheet: [] }
+  Puppet {
+    corners: [],
+    skeleton: Skeleton.new(),
+    skin: Frozen.of([]),
+    pose: Pose.rest(0),
+    sheet: [],
+  }
 }
 
 pub fn Puppet.bone_count(self) -> Size { @skeleton.bones.size }
@@ -69,7 +75,7 @@ pub fn Puppet.set_corners(edit self, take corners: List<Spot>, edited: Size = 0)
 }
 
 // The same points are painted, with the same weights.
-spec fn keeps_painted(before: [SkinPoint], after: [SkinPoint]) -> Bool {
+spec fn keeps_painted(before: Skin, after: Skin) -> Bool {
   after.size == before.size and every i, point in before {
     after[i].at == point.at
       and if point.is_painted { after[i] == point } else { not after[i].is_painted }
@@ -77,7 +83,7 @@ spec fn keeps_painted(before: [SkinPoint], after: [SkinPoint]) -> Bool {
 }
 
 // Ties every point that hasn't been painted.
-fn retied(skin: [SkinPoint], corners: [Spot], skeleton: Skeleton) -> List<SkinPoint> {
+fn retied(skin: Skin, corners: [Spot], skeleton: Skeleton) -> Skin {
   require every point in skin {
     if point.is_painted { point.weights.percents.size == skeleton.bones.size }
   }
@@ -86,9 +92,10 @@ fn retied(skin: [SkinPoint], corners: [Spot], skeleton: Skeleton) -> List<SkinPo
   claim keeps_painted(skin, result)
 
   tied = tie(skin.map(point => point.at), corners, skeleton)
-  List.filled_by(skin.size, i => {
-    if skin[i].is_painted { skin[i] } else { SkinPoint { at: skin[i].at, weights: tied[i] } }
-  })
+  Frozen.of(List.filled_by(skin.size, i => {
+    if skin[i].is_painted or skin[i].weights == tied[i] { return skin[i] }
+    Frozen.of(SkinPoint { at: skin[i].at, weights: tied[i] })
+  }))
 }
 
 pub fn Puppet.add_bone(
@@ -112,8 +119,12 @@ pub fn Puppet.add_bone(
   }
 
   @skeleton.add(Bone { name, start, tip, limits })
-  for edit point in @skin { point.weights = point.weights.with_new_bone() }
-  @skin = retied(@skin, @corners, @skeleton)
+  widened = @skin.map(point => Frozen.of(SkinPoint {
+    ..point.value,
+    weights: point.weights.with_new_bone(),
+  }))
+
+  @skin = retied(Frozen.of(widened), @corners, @skeleton)
   @pose.angles.push(0)
   for edit kept in @sheet { kept.pose.angles.push(0) }
 }
@@ -144,20 +155,30 @@ pub fn Puppet.set_limits(edit self, bone: Size, limits: Limits) {
 
 pub fn Puppet.rename_bone(edit self, bone: Size, name: Str) { @skeleton.rename(bone, name) }
 
-pub fn Puppet.paint(edit self, index: Size, take weights: Weights) {
-  require weights.percents.size == @skeleton.bones.size
-  claim identical(self, Puppet { ..old self, skin: (old @skin).with_item_at(index, @skin[index]) })
-  claim @skin[index].weights == old weights
+// Gives new weights to the points that have these numbers. It takes a whole dab at once, since each
+// call makes a new list of points.
+pub fn Puppet.paint(edit self, painted: Map<Size, Weights>) {
+  require every index, weights in painted {
+    index < @skin.size and weights.percents.size == @skeleton.bones.size
+  }
 
-  if weights == @skin[index].weights { return }
-  @skin[index] = SkinPoint { at: @skin[index].at, weights, is_painted: true }
+  claim identical(self, Puppet { ..old self, skin: @skin }) and @skin.size == (old @skin).size
+  claim every i, point in @skin {
+    if painted.get(i) is some(weights) { point.weights == weights } else { point == (old @skin)[i] }
+  }
+
+  @skin = Frozen.of(List.filled_by(@skin.size, i => match painted.get(i) {
+    some(weights) if weights != @skin[i].weights =>
+      Frozen.of(SkinPoint { at: @skin[i].at, weights, is_painted: true })
+    else => @skin[i]
+  }))
 }
 
 pub fn Puppet.tie_afresh(edit self) {
   claim identical(self, Puppet { ..old self, skin: @skin })
 
-  bare = @skin.map(point => SkinPoint { at: point.at, weights: Weights.untied() })
-  @skin = retied(bare, @corners, @skeleton)
+  bare = @skin.map(point => Frozen.of(SkinPoint { at: point.at, weights: Weights.untied() }))
+  @skin = retied(Frozen.of(bare), @corners, @skeleton)
 }
 
 pub fn Puppet.pull(edit self, joint: Joint, target: Point) {

@@ -1,5 +1,5 @@
 import ./geometry { point, spot }
-import ./helpers { fork, percents_at, sleeve }
+import ./helpers { fork, paint_point, percents_at, sleeve }
 import ./weights { Percent }
 
 test "the skin is tied whether the outline or the bones come first" {
@@ -60,7 +60,7 @@ fn forked() -> Puppet {
 
   puppet.keep_pose("first")
   for bone in 0..5 { puppet.turn(bone, 10) }
-  puppet.paint(0, Weights.in_proportion([1, 2, 7, 30, 60]))
+  paint_point(edit puppet, 0, Weights.in_proportion([1, 2, 7, 30, 60]))
   puppet
 }
 
@@ -77,15 +77,15 @@ test "a hand's paint passes to its own arm" {
   (hand, percents) = each((3, [1, 32, 7, 60]), (4, [1, 2, 67, 30]))
   var puppet = forked()
   puppet.remove_branch(hand)
-  expect puppet.skin[0].weights.percents == percents
+  expect puppet.skin[0].weights.percents.map(percent => Int(percent)) == percents
 }
 
 test "with no parent, only the points that were painted with the branch are tied afresh" {
   var puppet = forked()
   puppet.add_bone("tail", :root, spot(0, 10))
   puppet.add_bone("tip", :tip(5), spot(0, 15))
-  puppet.paint(1, Weights.in_proportion([0, 0, 0, 0, 0, 13, 87]))
-  puppet.paint(2, Weights.in_proportion([0, 0, 0, 0, 1, 12, 87]))
+  paint_point(edit puppet, 1, Weights.in_proportion([0, 0, 0, 0, 0, 13, 87]))
+  paint_point(edit puppet, 2, Weights.in_proportion([0, 0, 0, 0, 1, 12, 87]))
   puppet.remove_branch(0)
 
   var afresh = copy puppet
@@ -128,12 +128,14 @@ fn paint_at(puppet: Puppet, at: Spot) -> List<Percent?> {
 test "where two sides touch, each keeps its own paint" {
   var puppet = legs_together()
   inseam = spot(60, 72)
-  puppet.paint(
+  paint_point(
+    edit puppet,
     puppet.skin.find_where(point => point.at == inseam) else panic("it's on the outline"),
     Weights.in_proportion([1, 99]),
   )
   if each(false, true) {
-    puppet.paint(
+    paint_point(
+      edit puppet,
       puppet.skin.find_last_where(point => point.at == inseam) else panic("it's on the outline"),
       Weights.in_proportion([98, 2]),
     )
@@ -160,7 +162,7 @@ type CornerEdit = add | move | remove
 
 // The points of each side, in turn.
 fn sides(puppet: Puppet) -> List<List<SkinPoint>> {
-  var left = copy puppet.skin, found = List<List<SkinPoint>>()
+  var left = puppet.skin.map(point => point.value), found = List<List<SkinPoint>>()
   for index, from in puppet.corners {
     to = puppet.corners[(index + 1) % puppet.corners.size]
     rest = left.split_off(trace_outline([from, to]).size / 2)
@@ -184,7 +186,7 @@ test "editing a corner leaves the paint on every side that it isn't an end of" (
   puppet.set_corners(corners)
   for index in 0..puppet.skin.size {
     if index % 3 != 2 {
-      puppet.paint(index, Weights.in_proportion([index, 100 - index]))
+      paint_point(edit puppet, index, Weights.in_proportion([index, 100 - index]))
     }
   }
 
@@ -211,7 +213,7 @@ test "editing a corner leaves the paint on every side that it isn't an end of" (
 test "corners that are piled on one spot keep their own paint" {
   var puppet = sleeve()
   puppet.set_corners(List.filled(3, spot(0, 0)))
-  puppet.paint(1, Weights.in_proportion([1, 99]))
+  paint_point(edit puppet, 1, Weights.in_proportion([1, 99]))
   puppet.set_corners(List.filled(4, spot(0, 0)), edited: 1)
   expect paint_at(puppet, spot(0, 0)) == [none, none, 1, none]
 }

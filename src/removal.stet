@@ -100,7 +100,7 @@ fn Puppet.remove_leaf(edit self, leaf: Size, heir: Size?) {
     )
   }
 
-  @skin = @skin.map(point => without_leaf(point, leaf, heir))
+  @skin = Frozen.of(@skin.map(point => Frozen.of(without_leaf(point, leaf, heir))))
   @skeleton.remove_leaf(leaf)
   @pose = @pose.without_bone(leaf)
   for edit kept in @sheet { kept.pose = kept.pose.without_bone(leaf) }

@@ -5,6 +5,10 @@ import ./weights { Weights }
 // A painted point keeps its weights when the program ties the others.
 pub data SkinPoint { at: Spot, weights: Weights, is_painted: Bool = false }
 
+// Undo keeps every version of a puppet. A step that leaves the skin alone shares the whole list
+// with the version before it, and a dab shares the points that it doesn't change.
+pub type Skin = Frozen<List<Frozen<SkinPoint>>>
+
 // A straight side can bend only if it has points along it, and they're at most this far apart.
 const spacing = 12
 
@@ -25,7 +29,7 @@ pub fn trace_outline(corners: [Spot]) -> List<Spot> {
 // Lays `skin`, which follows the corners that it `had`, around new ones. A side that's still there
 // keeps its own points, even where another side touches it. The rest keep any paint that the
 // changed sides had on the same spots, and otherwise have no weights yet.
-pub fn retraced(skin: [SkinPoint], had: [Spot], corners: [Spot], edited: Size) -> List<SkinPoint> {
+pub fn retraced(skin: Skin, had: [Spot], corners: [Spot], edited: Size) -> Skin {
   claim result.map(point => point.at) == trace_outline(corners)
   claim every point in result {
     if point.is_painted {
@@ -43,10 +47,10 @@ pub fn retraced(skin: [SkinPoint], had: [Spot], corners: [Spot], edited: Size) -
     if point.is_painted and not is_kept[index] { loose_paint[point.at] = index }
   }
 
-  List.filled_by(spots.size, i => match origins[i] else loose_paint.get(spots[i]) {
-    some(index) => SkinPoint { ..skin[index], at: spots[i] }
-    none => SkinPoint { at: spots[i], weights: Weights.untied() }
-  })
+  Frozen.of(List.filled_by(spots.size, i => match origins[i] else loose_paint.get(spots[i]) {
+    some(index) if skin[index].at == spots[i] => skin[index]
+    else => Frozen.of(SkinPoint { at: spots[i], weights: Weights.untied() })
+  }))
 }
 
 // For each point of the new outline, its number in the old one, if its side is in both. Adding or

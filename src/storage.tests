@@ -13,10 +13,17 @@ fn worked_on() -> Puppet {
 expect decode(encode(worked_on())) == worked_on()
 expect decode(encode(Puppet.blank())) == Puppet.blank()
 
+// The program wrote this before its versions shared their points.
+const earlier_file = `{"corners":[{"x":0,"y":0},{"x":24,"y":0}],"skeleton":{"root":{"x":0,"y":0},"bones":[{"name":"bone 1","start":"root","tip":{"x":24,"y":0},"limits":{"least":-750,"most":750}},{"name":"bone 2","start":{"tip":0},"tip":{"x":48,"y":0},"limits":{"least":-750,"most":750}}]},"skin":[{"at":{"x":0,"y":0},"weights":{"percents":[90,10]},"is_painted":true},{"at":{"x":12,"y":0},"weights":{"percents":[83,17]},"is_painted":true},{"at":{"x":24,"y":0},"weights":{"percents":[76,24]},"is_painted":true},{"at":{"x":12,"y":0},"weights":{"percents":[83,17]},"is_painted":true}],"pose":{"angles":[0,50],"shift":{"x":0,"y":0}},"sheet":[{"name":"pose 1","pose":{"angles":[0,50],"shift":{"x":0,"y":0}}}]}`
+
+expect encode(decode(earlier_file)) == earlier_file
+
 test "a file that breaks a rule is refused" {
   (good, bad) = each(
     ("[100,0]", "[99,0]"),
     ("[100,0]", "[101,-1]"),
+    ("[100,0]", "[356,0]"),
+    ("[100,0]", "[100,100,100,56]"),
     ("[100,0]", "[100]"),
     ("[100,0]", "[]"),
     (

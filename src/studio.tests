@@ -1,7 +1,7 @@
 // These tests type keys at a studio, with no screen.
 import extra/tui { Key }
 import ./geometry { spot }
-import ./helpers { percents_at, sleeve }
+import ./helpers { paint_point, percents_at, sleeve }
 import ./keys
 import ./sample { gecko }
 import ./weights { Weights }
@@ -166,7 +166,7 @@ test "the Outline tool leaves each side's paint, where the outline passes a spot
     spot(-60, 60),
     spot(-60, 0),
   ])
-  puppet.paint(5, Weights.in_proportion([1, 99]))
+  paint_point(edit puppet, 5, Weights.in_proportion([1, 99]))
 
   // The fifth corner is removed, or moved, or has another put after it.
   edited = after("1\t\t\t\t" + each("x", "\rJ", "H "), puppet).puppet()

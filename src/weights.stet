@@ -3,7 +3,8 @@
 
 import json { Json }
 
-pub type Percent = Int where 0 <= it <= 100
+// It takes just a byte, since undo keeps one for each bone at every point that a dab has changed.
+pub type Percent = u8 where it <= 100
 
 // There's a percent for each bone, so there are none until the first bone is laid.
 pub type Weights { pub readonly percents: List<Percent> }
@@ -40,7 +41,7 @@ fn apportion(total: Percent, strengths: [Size]) -> List<Percent> {
     }
 
     due = total * strength + carry
-    shares.push(due / whole)
+    shares.push(u8(due / whole))
     carry = due % whole
   }
 

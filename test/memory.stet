@@ -2,6 +2,7 @@
 // still pass through them.
 import io
 import settings
+import tasks
 import ./player { Player }
 import /src/geometry { Spot, spot }
 import /src/puppet { Puppet }
@@ -39,29 +40,39 @@ fn caterpillar() -> Puppet {
 }
 
 // Types the keys, saves the puppet, and returns the file.
-fn save_after(edit player: Player, keys: Str) -> Text {
+fn save_after(edit player: Player, folder: Path, keys: Str) -> Text {
   player.press_until(keys, "a change", screen => not screen.contains("Saved"))
   player.press("s", "Saved puppet.json and sheet.svg")
-  io.read_text("puppet/puppet.json")
+  io.read_text("{folder}/puppet.json")
 }
 
 fn measure(puppet: Puppet, work: Work, max_bytes_per_step: Int) {
-  io.make_folders("puppet")
-  io.save("puppet/puppet.json", storage.encode(puppet))
-  var player = Player.start()
-  before = save_after(edit player, work.first)
+  folder: Path = "./{work.name}"
+  io.make_folders(folder)
+  io.save("{folder}/puppet.json", storage.encode(puppet))
+  var player = Player.start(folder)
+  before = save_after(edit player, folder, work.first)
   peak_before = player.peak_memory()
   step_count = work.step_count
   steps = List.filled_by(step_count, step => work.keys[step % work.keys.size])
-  after = save_after(edit player, steps.join(""))
+  after = save_after(edit player, folder, steps.join(""))
   added = player.peak_memory() - peak_before
   report = "with {puppet.skin.size} points, {step_count} {work.name} added {added / 1_000_000} MB"
   Console.print(report)
   if added >= step_count * max_bytes_per_step { panic("{report}") }
 
-  if save_after(edit player, "u".repeat(step_count - 1)) == before { panic("a step is missing") }
-  if save_after(edit player, "u") != before { panic("undo didn't give the puppet from before") }
-  if save_after(edit player, "U".repeat(step_count)) != after { panic("redo gave another puppet") }
+  if save_after(edit player, folder, "u".repeat(step_count - 1)) == before {
+    panic("a step is missing")
+  }
+
+  if save_after(edit player, folder, "u") != before {
+    panic("undo didn't give the puppet from before")
+  }
+
+  if save_after(edit player, folder, "U".repeat(step_count)) != after {
+    panic("redo gave another puppet")
+  }
+
   player.quit()
 }
 
@@ -73,6 +84,6 @@ fn main() {
 
   // 500 steps have to add under 12 MB on the gecko, and under 100 MB on the caterpillar.
   for (puppet, max_bytes_per_step) in [(gecko(), 24_000), (caterpillar(), 200_000)] {
-    for work in every_kind { measure(puppet, work, max_bytes_per_step) }
+    _ = tasks.map(every_kind, work => measure(puppet, work, max_bytes_per_step))
   }
 }

@@ -12,7 +12,7 @@ const patience = 120s
 // `screen` is a terminal emulator, on which the program's output is played.
 pub type Player { child: exec.Child, screen: tui.Pane }
 
-pub fn Player.start() -> Player {
+pub fn Player.start(folder: Path? = none) -> Player {
   program = settings.program("PROGRAM") else panic("PROGRAM isn't set")
   options = exec.Start {
     input: :terminal,
@@ -22,7 +22,13 @@ pub fn Player.start() -> Player {
     input_permit: exec.any_input(),
   }
 
-  :started(child) = exec.start(program, options) else panic("it didn't start")
+  command: exec.Command = if folder is some(named) {
+    "{program} {exec.any_argument(named)}"
+  } else {
+    program
+  }
+
+  :started(child) = exec.start(command, options) else panic("it didn't start")
   Player { child, screen: tui.Pane.new(80, 24, 0) }
 }
 
