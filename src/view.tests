@@ -67,19 +67,28 @@ test "the mouse drags the tail, and the cursor ends under it" {
   expect (tester.app.studio.figure().joint(:tip(7)) - tester.app.studio.cursor).length() < 1.0
 }
 
-test "a mouse drag that comes in from the panel is undone without the pull before it" {
+test "a click on a tool's name that slips onto the stage only chooses the tool" {
+  (column, tool) = each((5, Tool.outline), (24, Tool.pose))
+  var tester = Tester.new()
+  _ = tester.type_keys(drag((column, 1), (column, 2)))
+  expect tester.app.studio.tool == tool and tester.app.studio.puppet().corners.size == 110
+  expect tester.app.studio.puppet().pose.is_rest()
+  expect tester.type_keys("u").contains("There's nothing to undo.")
+}
+
+test "a mouse drag that comes in from the panel leaves the pull before it" {
   var tester = Tester.new()
   _ = tester.type_keys("KK")
   pulled = copy tester.app.studio.puppet()
-  _ = tester.type_keys(drag((70, 5), (40, 5)))
-  expect tester.app.studio.puppet().pose != pulled.pose
-  _ = tester.type_keys("u")
+  _ = tester.type_keys(stroke([(70, 10), (50, 10), (40, 10)]))
   expect tester.app.studio.puppet() == pulled
+  _ = tester.type_keys("u")
+  expect tester.app.studio.puppet() == gecko()
 }
 
 test "a mouse drag that's let go over the panel drops the joint" {
   var tester = Tester.new()
-  _ = tester.type_keys(stroke([(70, 5), (40, 15), (70, 15)]))
+  _ = tester.type_keys(stroke([(45, 18), (40, 15), (70, 15)]))
   pulled = copy tester.app.studio.puppet()
   _ = tester.type_keys("KK")
   expect pulled != gecko() and tester.app.studio.puppet() == pulled
@@ -87,8 +96,8 @@ test "a mouse drag that's let go over the panel drops the joint" {
 
 test "a stroke that's let go over the panel isn't undone with the next" {
   var tester = Tester.new()
-  _ = tester.type_keys("N" + stroke([(70, 5), (40, 15), (70, 15)]) + drag((70, 5), (20, 5)) + "u")
-  expect tester.app.studio.puppet().corners.size == 1
+  _ = tester.type_keys("N" + stroke([(40, 5), (40, 15), (70, 15)]) + drag((30, 5), (20, 5)) + "u")
+  expect tester.app.studio.puppet().corners.size == 3
 }
 
 test "a right click doesn't drop the corner that's being dragged" {
