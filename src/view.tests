@@ -26,11 +26,17 @@ fn screen_after(typed: Str) -> Text {
   tester.type_keys(typed)
 }
 
-// What a terminal sends when the left button is dragged through these cells, counted from 1.
+// What a terminal sends for the left button. Cells are counted from 1.
+fn press_at(cell: (Int, Int)) -> Text { "\x1b[<0;{cell.0};{cell.1}M" }
+
+fn move_through(cells: [(Int, Int)]) -> Text {
+  cells.map(cell => "\x1b[<32;{cell.0};{cell.1}M").join("")
+}
+
+fn let_go_at(cell: (Int, Int)) -> Text { "\x1b[<0;{cell.0};{cell.1}m" }
+
 fn stroke(cells: [(Int, Int)]) -> Text {
-  (from, to) = (cells[0], cells[cells.size - 1])
-  moves = cells[1..].map(cell => "\x1b[<32;{cell.0};{cell.1}M").join("")
-  "\x1b[<0;{from.0};{from.1}M{moves}\x1b[<0;{to.0};{to.1}m"
+  press_at(cells[0]) + move_through(cells[1..]) + let_go_at(cells[cells.size - 1])
 }
 
 fn drag(from: (Int, Int), to: (Int, Int)) -> Text { stroke([from, to]) }
@@ -120,6 +126,52 @@ test "wherever the mouse is pressed and let go, the next drag is undone by itsel
   _ = tester.type_keys(each("KH", stroke([(70, 5), (26, 14), (24, 7)]), drag((26, 14), (24, 7))))
   if tester.app.studio.puppet() != before { _ = tester.type_keys("u") }
   expect tester.app.studio.puppet() == before
+}
+
+// Cells on each tool's name, the title, the panel, the message and the legend.
+const places_off_stage: List<(Int, Int)> = [
+  (5, 1),
+  (15, 1),
+  (24, 1),
+  (33, 1),
+  (42, 1),
+  (70, 1),
+  (57, 11),
+  (20, 23),
+  (20, 24),
+]
+
+// Types `before`, which ends with a press, and then `meanwhile`, with and without a drag after it.
+fn expect_drag_to_do_nothing(before: Str, meanwhile: Str) {
+  var still = Tester.new(puppet: sleeve()), slipped = Tester.new(puppet: sleeve())
+  screen = still.type_keys(before + meanwhile)
+  expect slipped.type_keys(before + meanwhile + move_through(path_on_stage) + let_go_at((30, 14)))
+    == screen
+  expect slipped.app.studio == still.app.studio
+}
+
+test "a drag that begins outside the stage does nothing, in any tool" {
+  // A terminal may never say that the button was let go, if that was outside its window.
+  earlier = each("", "K", click((20, 11)), press_at((20, 11)))
+  expect_drag_to_do_nothing(
+    each("1", "2", "3", "4") + earlier + press_at(each(places_off_stage)),
+    "",
+  )
+}
+
+test "a drag does nothing if it began on the sheet, or while a question hid the stage" {
+  expect_drag_to_do_nothing(each("", press_at((20, 11))) + "a5" + press_at((10, 5)), each("1", "3"))
+  expect_drag_to_do_nothing("n" + press_at(each((40, 12), (5, 5))), "\r")
+}
+
+test "a drag that begins on the stage goes on after it has left, or after a key" {
+  var tester = Tester.new(puppet: sleeve())
+  meanwhile = each(move_through([(70, 5), (20, 1), (20, 24)]), "+", "n\r", "\x1b[<64;20;11M")
+  _ = tester.type_keys(press_at((50, 11)) + move_through([(45, 14)]) + meanwhile)
+  before = copy tester.app.studio.puppet()
+  screen = tester.type_keys(move_through([(35, 18)]))
+  expect tester.app.studio.puppet().pose != before.pose
+    and screen.lines()[17].char_list()[34] == '╋'
 }
 
 test "the mouse's other buttons make no difference to a drag" {
