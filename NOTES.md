@@ -1,8 +1,6 @@
 # Notes
 
 ## Open questions
-- Should a drag that begins outside the stage do nothing? Today, a click on a tool's name that slips
-  down a row adds a corner or pulls the held joint, which `u` takes back.
 - Should the program warn at the start if it can't write in the puppet's folder? Today she finds out
   at `s`. There's no other place to save, and after Ctrl-C it says that her changes are lost.
 - Should the sheet's small pictures share one scale, as sheet.svg's frames do? Today a wide pose is
@@ -25,6 +23,7 @@
 8. One `u` never takes back more than the last thing that I did, finished or not.
 9. Placing a root and taking it back leaves my puppet, and all that I can undo and redo, just as
    they were.
+10. The mouse changes my drawing, bones, pose or paint only if I pressed it on the stage.
 
 ## Other rules
 - The page is 2,000 units square, and a dotted line shows its edge. A pose may reach beyond it, but
@@ -51,7 +50,9 @@
 - Any other command ends a drag, even a zoom, but saving or canceling a dialog doesn't. Arrows that
   are pressed while the mouse's button is down are part of the mouse's drag.
 - A mouse drag ends when the left button is let go, anywhere on the screen. The other buttons do
-  nothing. A drag that begins outside the stage draws, pulls or paints once it's over the stage.
+  nothing. A drag that begins on the stage goes on if it leaves and comes back.
+- A drag that begins outside the stage does nothing on it. It doesn't move the cursor, drop a joint or
+  end a drag by keys. A press on a tool's name or on a pose in the sheet still chooses that.
 - A root that's waiting for its first bone is half a bone, and isn't a step of its own. Once that
   bone is laid, the two are one step.
 - While a root is waiting, `u` drops it, says "Took back the root." and does nothing else, however

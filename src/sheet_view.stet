@@ -35,6 +35,6 @@ fn show_slot(edit studio: Studio, slot: Size) {
         .put_on(edit frame)
     })
 
-    if ui.is_clicked() { studio.act(:sheet(:select(slot))) }
+    if ui.is_clicked() { studio.click_off_stage(:sheet(:select(slot))) }
   })
 }

@@ -48,7 +48,7 @@ pub type Action =
   | previous
   // Picks up the handle that's nearest to the cursor, or lets it go.
   | grab
-  // The mouse's button.
+  // The mouse's button. Only a press on the stage is an action, but a drag may come from anywhere.
   | press(Point)
   | drag(Point)
   | release
@@ -97,6 +97,8 @@ pub type Studio {
   history: History,
   // The drag that the last action was part of, if any.
   drag_under_way: Drag? = none,
+  // Whether the mouse's button went down on the stage, and is still down.
+  is_pressed: Bool = false,
   pub readonly tool: Tool = :pose,
   pub readonly camera: Camera = Camera {},
   pub readonly cursor: Point = point(0.0, 0.0),
@@ -139,7 +141,7 @@ spec fn may_end_wait(action: Action) -> Bool {
 }
 
 pub fn Studio.new(take puppet: Puppet) -> Studio {
-  claim result.is_sound()
+  claim result.is_sound() and not result.is_pressed
   claim result.history.versions().size == 1 and result.puppet() == old puppet
 
   joint = puppet.skeleton.joints().last() else :root
@@ -171,12 +173,19 @@ pub fn Studio.coloring_bone(self) -> Size? {
   }
 }
 
-pub fn Studio.is_in_mouse_drag(self) -> Bool { @drag_under_way is some(:by_mouse) }
+// Whether this is part of a drag that began outside the stage.
+fn Studio.is_stray(self, action: Action) -> Bool {
+  action is :drag(_) | :release and not @is_pressed
+}
 
 pub fn Studio.say(edit self, message: Str) { @message = message }
 
 pub fn Studio.act(edit self, action: Action) {
   proved require action.suits(@tool)
+
+  // The mouse does nothing at all, except from a press on the stage until it's let go.
+  claim if action is :drag(_) | :release and not old @is_pressed { identical(self, old self) }
+  claim @is_pressed == (action is :press(_) or (old @is_pressed and action is not :release))
 
   // Undo takes back a waiting root, and that's all that it then does.
   claim if action is :undo { @new_root is none }
@@ -224,12 +233,13 @@ pub fn Studio.act(edit self, action: Action) {
   }
 
   claim @drag_under_way
-    == if continues(old @drag_under_way, action) {
+    == if continues(old @drag_under_way, action) or (old self).is_stray(action) {
       old @drag_under_way
     } else {
       drag_begun_by(action)
     }
 
+  if @is_stray(action) { return }
   @message.clear()
   if not continues(@drag_under_way, action) {
     @history.end_step()
@@ -254,7 +264,7 @@ pub fn Studio.act(edit self, action: Action) {
     :grab => if @is_holding { @is_holding = false } else { @grab() }
     :press(at) => @press(at)
     :drag(at) => @drag(at)
-    :release => @is_holding = false
+    :release => (@is_pressed, @is_holding) = (false, false)
     :outline(outlining) => @act_on_outline(outlining)
     :bones(boning) => @act_on_bones(boning)
     :pose(posing) => @act_on_pose(posing)
@@ -264,6 +274,16 @@ pub fn Studio.act(edit self, action: Action) {
 
   // The page holds still under the mouse, or a drag would run away with it.
   if action is not :press(_) | :drag(_) | :release { @camera.follow(@cursor) }
+}
+
+// A terminal may not say when the button is let go outside its window. So a press outside the stage
+// ends any drag that began on it, and then does what's at that place, if anything.
+pub fn Studio.click_off_stage(edit self, action: Action? = none) {
+  proved require if action is some(chosen) { chosen is :use(_) | :sheet(:select(_)) }
+  claim not @is_pressed
+
+  @act(:release)
+  if action is some(chosen) { @act(chosen) }
 }
 
 fn Studio.use(edit self, tool: Tool) {
@@ -369,7 +389,7 @@ fn Studio.grab(edit self) {
 }
 
 fn Studio.press(edit self, at: Point) {
-  (@cursor, @is_holding) = (at, false)
+  (@cursor, @is_pressed, @is_holding) = (at, true, false)
   match @tool {
     :outline => if @handle_at_cursor() is none { @add_corner() } else { @grab() }
     :bones => if @handle_at_cursor() is none { @add_bone() } else { @grab() }

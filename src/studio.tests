@@ -506,6 +506,9 @@ fn Timeline.play(edit self, deeds: [(Deed, Moves)]) {
       :rename(is_left) => @rename(if is_left { "left" } else { "right" })
       :mouse(pressed_at, path) => {
         @perform(mouse_drag(pressed_at?.point(), path.map(place => place.point())))
+
+        // One from outside the stage doesn't even end a drag by keys, so a command has to.
+        if pressed_at is none { @perform([:fit_view]) }
       }
       :undo => @undo()
       :redo => @redo()

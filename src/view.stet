@@ -67,14 +67,14 @@ fn show_studio(edit studio: Studio) {
     panel.show(studio)
   })
 
+  if ui.is_clicked() { studio.click_off_stage() }
   ui.label(studio.message, style: Style { color: :yellow })
   ui.label(keys.common_legend, style: Style { dim: true })
   ui.on_event(event => {
     match event {
       :key(key, mods) => studio.act(keys.action_for(studio.tool, key, mods) else return false)
-      // The stage isn't told when a drag that came in from outside it is let go outside it.
-      :mouse(mouse) if studio.is_in_mouse_drag() and keys.ends_drag(mouse.act) =>
-        studio.act(:release)
+      // The stage may be gone by the time that its drag is let go.
+      :mouse(mouse) if keys.ends_drag(mouse.act) => studio.act(:release)
       else => return false
     }
 
@@ -87,7 +87,7 @@ fn show_tools(edit studio: Studio, title: Str, has_changes: Bool) {
     for index, tool in Tool.all {
       ui.row(() => {
         ui.label(" {index + 1} {tool.title} ", style: Style { reverse: tool == studio.tool })
-        if ui.is_clicked() { studio.act(:use(tool)) }
+        if ui.is_clicked() { studio.click_off_stage(:use(tool)) }
       })
     }
 

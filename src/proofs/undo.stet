@@ -11,7 +11,7 @@ pub fn undoes_a_drag_by_keys(
   rest: [Action],
 ) -> Bool {
   proved require studio.is_sound() and command.suits(studio.tool)
-  require command is not :step(_) | :leap(_) | :press(_) | :drag(_)
+  require command is not :step(_) | :leap(_) | :press(_) | :drag(_) and not studio.is_stray(command)
   require first is :step(_) | :leap(_)
   require every move in rest { move is :step(_) | :leap(_) }
   claim result
@@ -64,7 +64,7 @@ fn Studio.undoes_to(edit self, before: Puppet) -> Bool {
 
 // Returns whether any move of the drag changed the puppet.
 fn Studio.play_drag(edit self, first: Action, rest: [Action]) -> Bool {
-  proved require @is_sound() and first is :step(_) | :leap(_) | :press(_) | :drag(_)
+  proved require @is_sound() and first is :step(_) | :leap(_) | :press(_)
   proved require not continues(@drag_under_way, first)
   proved require every move in rest { continues(drag_begun_by(first), move) }
   claim @is_sound() and @is_after_drag(old self, has_changed: result)
