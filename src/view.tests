@@ -186,6 +186,24 @@ test "the mouse's other buttons make no difference to a drag" {
   expect clicked.app.studio.puppet() == sleeve()
 }
 
+test "what a click says is still showing once the button is up" {
+  (typed, cell, said) = each(
+    ("N LL JJ HH 2", (33, 14), "That's the root. Now place the other end of the first bone."),
+    ("4", (2, 2), "Only the outline takes paint"),
+  )
+  var tester = Tester.new()
+  expect tester.type_keys(typed + click(cell)).contains(said)
+  expect not tester.type_keys(each("l", click((33, 1)))).contains(said)
+}
+
+test "a pull that's let go out of reach still says so" {
+  expect screen_after(drag((5, 12), (1, 22))).contains("Out of reach, by")
+}
+
+test "a root that's clicked is taken back by u" {
+  expect screen_after("N LL JJ HH 2" + click((33, 14)) + "u").contains("Took back the root.")
+}
+
 test "undoing a clicked root leaves a freehand outline" {
   var tester = Tester.new()
   _ = tester.type_keys("N" + stroke([(10, 5), (40, 5), (40, 18), (10, 18)]))
