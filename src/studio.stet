@@ -187,6 +187,17 @@ pub fn Studio.act(edit self, action: Action) {
   claim if action is :drag(_) | :release and not old @is_pressed { identical(self, old self) }
   claim @is_pressed == (action is :press(_) or (old @is_pressed and action is not :release))
 
+  // Letting go ends the drag, and leaves all else that the click did or said.
+  claim if action is :release {
+    @history.is_same_as(old @history) and identical(self, Studio {
+      ..old self,
+      is_pressed: false,
+      is_holding: @is_holding,
+      history: @history,
+      drag_under_way: @drag_under_way,
+    })
+  }
+
   // Undo takes back a waiting root, and that's all that it then does.
   claim if action is :undo { @new_root is none }
   claim if action is :undo and old @new_root is not none {
