@@ -51,6 +51,7 @@
   are pressed while the mouse's button is down are part of the mouse's drag.
 - A mouse drag ends when the left button is let go, anywhere on the screen. The other buttons do
   nothing. A drag that begins on the stage goes on if it leaves and comes back.
+- Letting go of the button leaves the message as it is, until the next key or click.
 - A drag that begins outside the stage does nothing on it. It doesn't move the cursor, drop a joint or
   end a drag by keys. A press on a tool's name or on a pose in the sheet still chooses that.
 - A root that's waiting for its first bone is half a bone, and isn't a step of its own. Once that

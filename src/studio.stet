@@ -251,7 +251,7 @@ pub fn Studio.act(edit self, action: Action) {
     }
 
   if @is_stray(action) { return }
-  @message.clear()
+  if action is not :release { @message.clear() }
   if not continues(@drag_under_way, action) {
     @history.end_step()
     @drag_under_way = drag_begun_by(action)
