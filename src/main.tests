@@ -1,4 +1,5 @@
 // These tests run the real main on a simulated machine.
+import file_details
 import extra/tui
 import server/scenarios {
   HostProcess, becomes_true, read_file, run_command, start_command, write_file,
@@ -103,6 +104,56 @@ test "a save that fails says so" with scenarios {
     press(running, "s", "Not saved")
     expect screen(running).contains("unsaved")
     press(running, "qs5", "▶ pose 1")
+  })
+}
+
+fn set_mode(path: Path, mode: Int) {
+  scenarios.main_host().edit_disk(disk => with Fs, Disk, FileInfo, FileControl = edit disk {
+    file_details.chmod(path, mode) catch e { panic("{e}") }
+  })
+}
+
+test "a folder that can't be written is pointed out at the start, until a save succeeds"
+    with scenarios {
+  folder = "class/".repeat(each(0, 30)) + "newt"
+  path = system.any_path(folder)
+  scenarios.run(main, autostart: false, () => {
+    write_file("{folder}/notes", "This folder is the teacher's.")
+    set_mode(path, 0o555)
+    running = start(folder)
+    press(running, "", "Can't save here: access is denied")
+    expect screen(running).contains("(can't save)") and not screen(running).contains("(unsaved)")
+    press(running, "KK", "(can't save) (unsaved)")
+    press(running, "s", "Not saved: access is denied")
+    expect screen(running).contains("(can't save) (unsaved)")
+
+    set_mode(path, 0o755)
+    press(running, "s", "Saved")
+    expect not screen(running).contains("(can't save)")
+      and not screen(running).contains("(unsaved)")
+  })
+}
+
+fn on_disk() -> (Map<Text, List<u8>>, Map<Text, Bool>) {
+  scenarios.main_host().edit_disk(disk => (copy disk.files, copy disk.folders))
+}
+
+test "starting and quitting leaves the disk as it was, with no warning" with scenarios {
+  scenarios.run(main, autostart: false, () => {
+    if each(false, true) {
+      write_file("newt/puppet.json", storage.encode(Puppet.blank()))
+    }
+
+    before = on_disk()
+    windows = List.filled_by(each(1, 3), _ => start("newt"))
+    for running in windows {
+      press(running, "", "q quit")
+      expect not screen(running).contains("an't save")
+      running.type_text("q")
+      expect running.wait_for_exit(1s) == 0
+    }
+
+    expect on_disk() == before
   })
 }
 
