@@ -1,8 +1,9 @@
 # Notes
 
 ## Open questions
-- Should the program warn at the start if it can't write in the puppet's folder? Today she finds out
-  at `s`. There's no other place to save, and after Ctrl-C it says that her changes are lost.
+- May the check at the start leave empty folders above the puppet's? Given `class/week/newt` with no
+  `class`, it has to make all three to find out, and may remove only `newt`. I kept the warning, so
+  `class/week` stays. Otherwise it needs access beyond the puppet's folder, or can't warn there.
 - Should the sheet's small pictures share one scale, as sheet.svg's frames do? Today a wide pose is
   drawn smaller, by a tenth in one of the gecko's, so its bones look shorter. One scale would shrink
   them all.
@@ -66,6 +67,12 @@
 - The frames of sheet.svg share one scale. On the screen, the sheet's small pictures are at the rest
   pose's scale, unless that would cut one off.
 - The current pose is saved too, so posing counts as an unsaved change.
+- If the folder can't be made or written at the start, or puppet.json is read-only, the puppet still
+  opens, and the first message is "Can't save here: " and the reason. The title has "(can't save)"
+  until puppet.json has been saved, and `s` still tries. No path hides that or "(unsaved)" on 80 columns.
+- Finding that out writes a hidden file and removes it, along with the puppet's folder if it was new.
+- A puppet.json that can't be read, even because its folder can't be entered, stops the program at
+  the start, with the reason.
 - Saving asks first if something else has changed puppet.json. It always replaces sheet.svg.
 - After Ctrl-C, a closed terminal, or SIGHUP, SIGINT, SIGQUIT or SIGTERM, unsaved changes go into a
   new folder, `unsaved-1` and so on, inside the puppet's. It can be opened like any other.

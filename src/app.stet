@@ -13,6 +13,8 @@ pub data App {
   // The puppet as it was last opened or saved, and what its file held then.
   saved: Frozen<Puppet>,
   on_disk: Contents,
+  // The folder couldn't be written at the start, and no save has succeeded since.
+  cannot_save: Bool = false,
   question: Question? = none,
   typed_name: Text = "",
 }
@@ -21,8 +23,18 @@ pub fn App.new(take puppet: Puppet, take on_disk: Contents = none) -> App {
   App { saved: Frozen.of(puppet), studio: Studio.new(puppet), on_disk }
 }
 
-// A folder that has no puppet starts with the gecko.
 pub fn App.open(folder: Path) -> App {
+  var app = App.load(folder)
+  storage.check_can_save(folder) catch e {
+    app.cannot_save = true
+    app.studio.say("Can't save here: {e.reason}")
+  }
+
+  app
+}
+
+// A folder that has no puppet starts with the gecko.
+fn App.load(folder: Path) -> App {
   on_disk = storage.read_puppet(folder)
   if on_disk is some(bytes) { return App.new(storage.decode(bytes.value), on_disk) }
   var app = App.new(gecko())
@@ -40,8 +52,10 @@ pub fn App.ask_for_name(edit self) {
 // Returns whether both files were saved. If they weren't, it says why or asks what to do.
 pub fn App.save(edit self, folder: Path) -> Bool {
   // Her work counts as saved only once the write has succeeded.
-  claim if result or @saved != old @saved {
-    storage.save_puppet(folder, (old @studio).puppet(), _) returned _ and not @has_changes()
+  claim if result or @saved != old @saved or @cannot_save != old @cannot_save {
+    storage.save_puppet(folder, (old @studio).puppet(), _) returned _
+      and not @has_changes()
+      and not @cannot_save
   }
 
   claim @studio.puppet() == (old @studio).puppet()
@@ -56,7 +70,7 @@ pub fn App.save(edit self, folder: Path) -> Bool {
     return false
   }
 
-  @saved = Frozen.of(@studio.puppet())
+  (@saved, @cannot_save) = (Frozen.of(@studio.puppet()), false)
   storage.save_sheet(folder, @saved.value) catch e {
     @studio.say("The puppet is saved, but its picture isn't: {explained(e)}")
     return false

@@ -39,16 +39,16 @@ test "the start warns just if saving would fail, gives the reason, and leaves th
   set_up(each(Deepest.all), each(Obstacle.all))
   (files, was_there) = (copy Fs.files, Fs.is_folder(folder))
   var app = App.open(folder)
-  first_message = copy app.studio.message
+  (first_message, was_marked) = (copy app.studio.message, app.cannot_save)
   expect Fs.files == files and Fs.is_folder(folder) == was_there
   expect app.studio.puppet()
     == if files.has("{folder}/puppet.json") { Puppet.blank() } else { gecko() }
 
   app.studio.act(:sheet(:keep))
   if app.save(folder) {
-    expect not first_message.contains("Can't save")
+    expect not first_message.contains("Can't save") and not was_marked
   } else {
-    reason = app.studio.message.trim_prefix("Not saved: ").cut('(').0
-    expect first_message.starts_with("Can't save here: {reason}")
+    reason = app.studio.message.trim_prefix("Not saved: ").cut('(').0.trim()
+    expect first_message == "Can't save here: {reason}" and was_marked and app.cannot_save
   }
 }

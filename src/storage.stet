@@ -35,9 +35,48 @@ pub fn decode(bytes: [u8]) -> Puppet {
   puppet
 }
 
+// There's no puppet in a folder that can't exist, as when a file has its name. But one that can't
+// be read may be there, so that's a failure.
 pub fn read_puppet(folder: Path) -> Contents {
-  bytes = io.read("{folder}/puppet.json") catch io.Error { reason: :missing, .. } { return none }
+  bytes = io.read("{folder}/puppet.json") catch e {
+    if e.reason is :missing | :not_folder | :invalid { return none }
+    fail e
+  }
+
   Frozen.of(bytes)
+}
+
+// Fails as a save would, if the folder can't be made or written. The folder is left as it was, but
+// any that had to be made above it stay, since the program has no right to remove those.
+pub fn check_can_save(folder: Path) {
+  // Another window that's starting may just have removed the folder that it made.
+  try_folder(folder) catch io.Error { reason: :missing, .. } { try_folder(folder) }
+  _ = io.open_to_write(
+    "{folder}/puppet.json",
+    create: false,
+  ) catch io.Error { reason: :missing, .. } {
+    return
+  }
+}
+
+fn try_folder(folder: Path) {
+  if io.exists(folder) { return try_writing(folder) }
+  {
+    io.make_folders(folder)
+    try_writing(folder)
+  } catch e {
+    _ = io.remove_folder_if_empty(folder) catch _ { false }
+    fail e
+  }
+
+  _ = io.remove_folder_if_empty(folder)
+}
+
+// Only a real write finds a full disk.
+fn try_writing(folder: Path) {
+  trial: Path = "{folder}/.trial-{Random.below(1 << 60)}"
+  io.save(trial, "trial", durable: false)
+  io.remove(trial)
 }
 
 // Saves the puppet, unless the file holds something other than `expected`, and returns what it

@@ -11,7 +11,7 @@ import ./studio { Studio, Tool }
 
 // This runs again after every event, so the state changes only inside a handler.
 pub fn show(edit app: App, folder: Path) {
-  show_tools(edit app.studio, folder.display(), app.has_changes())
+  show_top_row(edit app, folder.display())
   show_studio(edit app.studio)
   if ui.is_pressed(:char('n')) { app.ask_for_name() }
   if ui.is_pressed(:char('s')) { _ = app.save(folder) }
@@ -82,17 +82,18 @@ fn show_studio(edit studio: Studio) {
   })
 }
 
-fn show_tools(edit studio: Studio, title: Str, has_changes: Bool) {
+fn show_top_row(edit app: App, title: Str) {
   ui.row(() => {
     for index, tool in Tool.all {
       ui.row(() => {
-        ui.label(" {index + 1} {tool.title} ", style: Style { reverse: tool == studio.tool })
-        if ui.is_clicked() { studio.click_off_stage(:use(tool)) }
+        ui.label(" {index + 1} {tool.title} ", style: Style { reverse: tool == app.studio.tool })
+        if ui.is_clicked() { app.studio.click_off_stage(:use(tool)) }
       })
     }
 
     ui.label("{title} ", align: :right, width: :fill)
-    if has_changes { ui.label("(unsaved) ") }
+    if app.cannot_save { ui.label("(can't save) ") }
+    if app.has_changes() { ui.label("(unsaved) ") }
   })
 }
 
