@@ -57,6 +57,15 @@ test "a bone isn't seen through a corner of another leg" {
   expect percents_at(spot(100, 180), legs, skeleton) == [100, 0, 0]
 }
 
+test "the tip of a star sees the bone in its middle, and not a nearer one that's outside" {
+  star = [spot(0, -180), spot(120, 180), spot(-180, -60), spot(180, -60), spot(-120, 180)]
+  var skeleton = Skeleton.new()
+  skeleton.add(bone(:root, spot(0, -20)))
+  skeleton.add(bone(:root, spot(150, -150)))
+  skeleton.add(bone(:tip(1), spot(60, -180)))
+  expect percents_at(spot(0, -180), star, skeleton)[2] == 0
+}
+
 test "an outline that has no bone inside it is tied to the nearest" {
   expect percents_at(spot(200, 0), [spot(200, 0), spot(210, 0), spot(200, 9)], arm())[1] > 50
 }

@@ -265,6 +265,18 @@ test "the bones on the screen lie where the pose puts them" (angles: [Angle; 24]
   }
 }
 
+test "a bone in the middle of a star isn't outside it, but one between its legs is" {
+  var tester = Tester.new()
+  _ = tester.type_keys("NKKK JJJJJJLL KKKKHHHHH LLLLLL JJJJHHHHH ")
+  expect tester.app.studio.puppet().corners.map(corner => (corner.x, corner.y))
+    == [(0, -180), (120, 180), (-180, -60), (180, -60), (-120, 180)]
+
+  (typed, tip, outside) = each(("KK ", -120, "0"), ("JJ ", 120, "1"))
+  screen = tester.type_keys("2LLKKK " + typed)
+  expect tester.app.studio.figure().joints() == [point(0.0, 0.0), point(0.0, F64(tip))]
+  expect screen.lines().any(line => line.contains("Bones outside") and line.ends_with(outside))
+}
+
 test "a pinch is marked" {
   expect not screen_after("").contains("×") and screen_after("KKK").contains("×")
 }
