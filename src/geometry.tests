@@ -36,3 +36,47 @@ test "a line is enclosed just if no part of it is outside" (leaf: [Column; 5], i
     }
   }
 }
+
+// On this grid, outlines cross themselves, go round twice and run back along their own sides.
+type GridLine = Int where 0 <= it <= 3
+type Tangle = List<(GridLine, GridLine)> where it.size <= 10
+
+// Two places where sides meet a line are at least 1/324 of it apart, so so many samples miss no
+// stretch between them.
+const samples = 331
+
+// Whether the outline passes through or goes round a place, which is in parts of `1 / samples`.
+fn is_on_body(tangle: Tangle, x: Int, y: Int) -> Bool {
+  var laps = 0
+  for index, corner in tangle {
+    next = tangle[(index + 1) % tangle.size]
+    (x1, y1) = (corner.0 * samples - x, corner.1 * samples - y)
+    (x2, y2) = (next.0 * samples - x, next.1 * samples - y)
+    turn = x1 * y2 - x2 * y1
+    if turn == 0 and x1 * x2 + y1 * y2 <= 0 { return true }
+    if x1 <= 0 < x2 and turn > 0 { laps += 1 }
+    if x2 <= 0 < x1 and turn < 0 { laps -= 1 }
+  }
+
+  laps != 0
+}
+
+test "a line is enclosed just if all of it is on the body, however tangled" (tangle: Tangle) {
+  shape = Polygon.new(tangle.map(((x, y)) => point(F64(x), F64(y))))
+  grid = List.filled_by(16, i => (i / 4, i % 4))
+  for index, from in grid {
+    for to in grid[index..] {
+      is_inside = every step in 0..=samples {
+        is_on_body(
+          tangle,
+          from.0 * samples + (to.0 - from.0) * step,
+          from.1 * samples + (to.1 - from.1) * step,
+        )
+      }
+
+      (start, end) = (on_page(from, false), on_page(to, false))
+      expect shape.encloses(Segment { from: start, to: end }) == is_inside
+      expect shape.encloses(Segment { from: end, to: start }) == is_inside
+    }
+  }
+}
