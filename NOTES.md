@@ -4,11 +4,9 @@
 - May the check at the start leave empty folders above the puppet's? Given `class/week/newt` with no
   `class`, it has to make all three to find out, and may remove only `newt`. I kept the warning, so
   `class/week` stays. Otherwise it needs access beyond the puppet's folder, or can't warn there.
-- Should the sheet's small pictures share one scale, as sheet.svg's frames do? Today a wide pose is
-  drawn smaller, by a tenth in one of the gecko's, so its bones look shorter. One scale would shrink
-  them all.
-- Is a place that the outline goes round twice inside it? The middle of a five-pointed star is filled
-  on the screen, but a bone there counts as outside.
+- Is a bone inside if it crosses a line where two sides touch, as between legs that are pressed
+  together? Such an outline doesn't cross itself, so the ticket says that nothing changes, but it also
+  says that only a bone that's off the visible body is red. I kept that, so it's inside, for tying too.
 
 ## Rules that must always hold
 1. No pose makes a bone longer or shorter, or pulls it off its joint. This is a rule about posing:
@@ -20,18 +18,22 @@
 5. My work isn't lost: what I save is what I open, and any change can be undone.
 6. Undoing a drag gives back exactly the puppet that I had just before its first move, with its
    sheet, limits and paint.
-7. Undo and redo pass through every step that I made, one at a time and in order.
+7. Undo and redo pass through every step that I made, one at a time and in order, and give back
+   each puppet exactly.
 8. One `u` never takes back more than the last thing that I did, finished or not.
 9. Placing a root and taking it back leaves my puppet, and all that I can undo and redo, just as
    they were.
 10. The mouse changes my drawing, bones, pose or paint only if I pressed it on the stage.
+11. A bone is red only if part of it is off the body that I see.
 
 ## Other rules
 - The page is 2,000 units square, and a dotted line shows its edge. A pose may reach beyond it, but
   the root can be carried at most 1,000 units along each axis.
 - There's one outline, which is always closed, and one skeleton. Both are edited in the rest pose.
-- A bone may lie outside the outline. The Bones tool draws it in red. One that only touches the
-  outline, or lies along it, is inside.
+- Inside is what the screen fills in the rest pose, including a place that the outline goes round
+  twice. A bone is inside if all of it lies there or on the outline, even if it crosses a line that's
+  filled on both sides. Tying uses the same meaning. Any other bone is allowed, and the Bones tool
+  draws it in red.
 - A new bone turns 75° each way. Limits move in steps of 5°, up to 180°, and always allow the rest pose.
 - Tightening a limit changes the poses in the sheet that were beyond it, and says how many.
 - Angles are whole tenths of a degree, so a limb that's over about 1,000 units long may stop a unit or

@@ -68,6 +68,12 @@ pub fn Segment.x_at(self, y: F64) -> F64? {
   @from.x + (y - @from.y) / (@to.y - @from.y) * (@to.x - @from.x)
 }
 
+// What passing the segment adds to the count of laps around a place, which is 1 if it runs
+// downward.
+pub fn Segment.winding(self) -> Int {
+  if @to.y > @from.y { 1 } else { -1 }
+}
+
 pub type Polygon { pub readonly edges: List<Segment> }
 
 pub fn Polygon.new(points: [Point]) -> Polygon {
@@ -76,14 +82,15 @@ pub fn Polygon.new(points: [Point]) -> Polygon {
   Polygon { edges }
 }
 
+// Inside is wherever the edges go round, however many times, which is what the screen fills.
 pub fn Polygon.contains(self, at: Point) -> Bool {
-  @edges.count(edge => edge.x_at(at.y) is some(x) and x > at.x) % 2 == 1
+  @edges.sum(edge => if edge.x_at(at.y) is some(x) and x > at.x { edge.winding() } else { 0 }) != 0
 }
 
 // The edges themselves count as inside. A segment can leave by a corner without crossing an edge,
 // so each stretch between the corners that it passes is tried.
 pub fn Polygon.encloses(self, segment: Segment) -> Bool {
-  if @edges.any(edge => edge.crosses(segment)) { return false }
+  if @edges.any(edge => edge.crosses(segment)) { return @stays_inside_across_edges(segment) }
   corners = @edges.filter_map(edge => segment.part_at(edge.from))
   var start = 0.0
   for end in corners.sorted_by(part => part) + [1.0] {
@@ -95,7 +102,53 @@ pub fn Polygon.encloses(self, segment: Segment) -> Bool {
   true
 }
 
-fn Polygon.has_on_edge(self, at: Point) -> Bool { @edges.any(edge => edge.distance_to(at) < 1e-9) }
+// A tangle may be crossed hundreds of times, which is too many stretches to try one by one.
+fn Polygon.stays_inside_across_edges(self, segment: Segment) -> Bool {
+  @gaps_beside(segment).all(((start, end)) => {
+    @has_on_edge(segment.from.mix(segment.to, (start + end) / 2.0))
+  })
+}
+
+// The edges that have the outside on one side, all the way along. To cross one is to leave.
+pub fn Polygon.rims(self) -> List<Segment> {
+  @edges.filter(edge => {
+    @gaps_beside(edge).has((0.0, 1.0))
+      or @gaps_beside(Segment { from: edge.to, to: edge.from }).has((0.0, 1.0))
+  })
+}
+
+// The stretches of a segment, from 0 to 1 along it, that have the outside just to their right. Each
+// ends at the next edge or corner, so an edge lies along either all of it or none.
+fn Polygon.gaps_beside(self, segment: Segment) -> List<(F64, F64)> {
+  along = segment.to - segment.from
+
+  // Along the segment's whole line, each edge that's passed adds a lap or takes one away.
+  var laps = 0, cuts: List<(F64, Int)> = [(1.0, 0)]
+  for edge in @edges {
+    (from, to) = (along.cross(edge.from - segment.from), along.cross(edge.to - segment.from))
+    if from != 0.0 and (from > 0.0) == (to > 0.0) { continue }
+    change = if to > 0.0 { 1 } else if from > 0.0 { -1 } else { 0 }
+    meeting = if from == 0.0 { edge.from } else { edge.from.mix(edge.to, from / (from - to)) }
+    part = along.dot(meeting - segment.from) / along.length_squared()
+    if part <= 0.0 { laps += change } else if part < 1.0 { cuts.push((part, change)) }
+  }
+
+  var gaps = List<(F64, F64)>(), start = 0.0
+  for (end, change) in cuts.sorted_by(cut => cut.0) {
+    if laps == 0 and start < end { gaps.push((start, end)) }
+    laps += change
+    start = end
+  }
+
+  gaps
+}
+
+// Most edges are ruled out by their line, which is much quicker than finding their distance.
+fn Polygon.has_on_edge(self, at: Point) -> Bool {
+  @edges.any(
+    edge => (edge.to - edge.from).cross(at - edge.from).abs() < 1.0 and edge.distance_to(at) < 1e-9
+  )
+}
 
 test "a line across a notch isn't inside the shape" {
   notched = Polygon.new([

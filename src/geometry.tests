@@ -27,6 +27,7 @@ test "a line is enclosed just if no part of it is outside" (leaf: [Column; 5], i
   top = List.filled_by(5, x => on_page((x, -leaf[x].above), is_upright))
   bottom = List.filled_by(5, x => on_page((x, leaf[x].below), is_upright))
   shape = Polygon.new(top + bottom.reversed())
+  expect shape.rims() == shape.edges
   grid = List.filled_by(7 * 9, i => (i / 9 - 1, i % 9 - 4))
   for index, from in grid {
     for to in grid[index + 1..] {
@@ -63,6 +64,7 @@ fn is_on_body(tangle: Tangle, x: Int, y: Int) -> Bool {
 
 test "a line is enclosed just if all of it is on the body, however tangled" (tangle: Tangle) {
   shape = Polygon.new(tangle.map(((x, y)) => point(F64(x), F64(y))))
+  rims = shape.rims()
   grid = List.filled_by(16, i => (i / 4, i % 4))
   for index, from in grid {
     for to in grid[index..] {
@@ -77,6 +79,9 @@ test "a line is enclosed just if all of it is on the body, however tangled" (tan
       (start, end) = (on_page(from, false), on_page(to, false))
       expect shape.encloses(Segment { from: start, to: end }) == is_inside
       expect shape.encloses(Segment { from: end, to: start }) == is_inside
+      if is_inside {
+        expect not rims.any(rim => rim.crosses(Segment { from: start, to: end }))
+      }
     }
   }
 }

@@ -47,9 +47,8 @@ fn nearest_level(outline: [Point], levels: [F64], to: Point) -> F64 {
 fn covered_dots(canvas: Canvas, shape: Polygon) -> List<Int> {
   var covered = List.filled(canvas.columns * canvas.rows, 0)
   for y in 0..4 * canvas.rows {
-    var crossings = shape.edges.filter_map(edge => {
-      (try edge.x_at(F64(y) + 0.5), if edge.to.y > edge.from.y { 1 } else { -1 })
-    })
+    var crossings =
+      shape.edges.filter_map(edge => { (try edge.x_at(F64(y) + 0.5), edge.winding()) })
 
     crossings.sort_by(crossing => crossing.0)
 

@@ -19,8 +19,9 @@ pub fn tie(spots: [Spot], corners: [Spot], skeleton: Skeleton) -> List<Weights> 
   bone_count = skeleton.bones.size
   if bone_count == 0 { return List.filled(spots.size, Weights.untied()) }
   body = Polygon.new(corners.map(corner => corner.point()))
+  rims = body.rims()
   bones = List.filled_by(bone_count, bone => skeleton.segment(bone))
-  var pulls = spots.map(at => pulls_on(at.point(), bones, body))
+  var pulls = spots.map(at => pulls_on(at.point(), bones, body, rims))
   for _ in 0..smoothing_passes { pulls = smoothed(pulls) }
 
   List.filled_by(spots.size, index => {
@@ -34,8 +35,8 @@ fn strength(pull: F64) -> Size {
 
 // Each bone's pull on a point, which add up to 1. A bone that's near only across a gap, as a leg is
 // to the hand beside it, has none, unless the point can't see any bone from inside the body.
-fn pulls_on(at: Point, bones: [Segment], body: Polygon) -> List<F64> {
-  var pulls = pulls_among(at, bones, bone => is_in_sight(at, bone, body))
+fn pulls_on(at: Point, bones: [Segment], body: Polygon, rims: [Segment]) -> List<F64> {
+  var pulls = pulls_among(at, bones, bone => is_in_sight(at, bone, body, rims))
   if pulls.sum() == 0.0 { pulls = pulls_among(at, bones, _ => true) }
   total = pulls.sum()
   pulls.map(pull => pull / total)
@@ -56,12 +57,15 @@ fn pulls_among(at: Point, bones: [Segment], counts: fn(Segment) -> Bool) -> List
   pulls
 }
 
-fn is_in_sight(at: Point, bone: Segment, body: Polygon) -> Bool {
+fn is_in_sight(at: Point, bone: Segment, body: Polygon, rims: [Segment]) -> Bool {
   seen = bone.nearest_to(at)
   if (seen - at).length() <= 2.0 { return true }
 
   // Rounding may have put the point just outside its own side, so the line starts a little way in.
-  body.encloses(Segment { from: at + (seen - at).normalize_or_zero() * 2.0, to: seen })
+  line = Segment { from: at + (seen - at).normalize_or_zero() * 2.0, to: seen }
+
+  // The rims settle most lines quickly, and stop one that leaves by too little to measure.
+  not rims.any(rim => rim.crosses(line)) and body.encloses(line)
 }
 
 fn smoothed(pulls: [List<F64>]) -> List<List<F64>> {

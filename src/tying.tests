@@ -74,3 +74,22 @@ test "any outline can be tied, however tangled" (corners: List<(i8, i8)>) {
   drawn = corners.map(((x, y)) => spot(x, y))
   for weights in tie(trace_outline(drawn), drawn, arm()) { expect weights.percents.sum() == 100 }
 }
+
+// On a grid, many lines of sight graze a corner, so the least change in what counts as inside shows
+// here. The total is what the program gave while any crossing counted as leaving.
+test "outlines that don't cross themselves are tied as they always were" {
+  comb = [(0, 0), (1, 2), (2, 0), (3, 3), (4, 1), (6, 0), (6, 6), (4, 4), (3, 6), (2, 3), (0, 5)]
+  corners = comb[..].map(((x, y)) => spot(60 * x, 60 * y))
+  var total = 0
+  for place in 0..49 {
+    var skeleton = Skeleton.new()
+    skeleton.move_joint(:root, spot(180, 240))
+    skeleton.add(bone(:root, spot(place % 7 * 60, place / 7 * 60)))
+    skeleton.add(bone(:root, spot(300, 180)))
+    for index, weights in tie(trace_outline(corners), corners, skeleton) {
+      total += index * weights.percents[0]
+    }
+  }
+
+  expect total == 35_576_224
+}
