@@ -236,6 +236,8 @@ pub fn Studio.act(edit self, action: Action) {
       old @history,
       joins: continues(old @drag_under_way, action) and (old @history).is_in_step(),
     )
+  } by {
+    cases action
   }
 
   // Whatever `continues` says, a command or a click never joins the step before it.
