@@ -73,6 +73,7 @@
   opens, and the first message is "Can't save here: " and the reason. The title has "(can't save)"
   until puppet.json has been saved, and `s` still tries. No path hides that or "(unsaved)" on 80 columns.
 - Finding that out writes a hidden file and removes it, along with the puppet's folder if it was new.
+  Two windows that start at the same instant may leave a new folder there, empty.
 - A puppet.json that can't be read, even because its folder can't be entered, stops the program at
   the start, with the reason.
 - Saving asks first if something else has changed puppet.json. It always replaces sheet.svg.
