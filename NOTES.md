@@ -1,12 +1,7 @@
 # Notes
 
 ## Open questions
-- May the check at the start leave empty folders above the puppet's? Given `class/week/newt` with no
-  `class`, it has to make all three to find out, and may remove only `newt`. I kept the warning, so
-  `class/week` stays. Otherwise it needs access beyond the puppet's folder, or can't warn there.
-- Is a bone inside if it crosses a line where two sides touch, as between legs that are pressed
-  together? Such an outline doesn't cross itself, so the ticket says that nothing changes, but it also
-  says that only a bone that's off the visible body is red. I kept that, so it's inside, for tying too.
+None.
 
 ## Rules that must always hold
 1. No pose makes a bone longer or shorter, or pulls it off its joint. This is a rule about posing:
@@ -25,6 +20,10 @@
    they were.
 10. The mouse changes my drawing, bones, pose or paint only if I pressed it on the stage.
 11. A bone is red only if part of it is off the body that I see.
+12. A pinned joint is never more than 1 unit from its pin, however long I pose.
+13. No pull or turn moves a pin, except a pull on that very joint.
+14. No pin ever stretches a bone, takes a joint past its limits, or keeps `r` from restoring my
+    drawing exactly.
 
 ## Other rules
 - The page is 2,000 units square, and a dotted line shows its edge. A pose may reach beyond it, but
@@ -32,13 +31,29 @@
 - There's one outline, which is always closed, and one skeleton. Both are edited in the rest pose.
 - Inside is what the screen fills in the rest pose, including a place that the outline goes round
   twice. A bone is inside if all of it lies there or on the outline, even if it crosses a line that's
-  filled on both sides. Tying uses the same meaning. Any other bone is allowed, and the Bones tool
-  draws it in red.
+  filled on both sides, as between legs that are pressed together. Tying uses the same meaning. Any
+  other bone is allowed, and the Bones tool draws it in red.
 - A new bone turns 75° each way. Limits move in steps of 5°, up to 180°, and always allow the rest pose.
 - Tightening a limit changes the poses in the sheet that were beyond it, and says how many.
 - Angles are whole tenths of a degree, so a limb that's over about 1,000 units long may stop a unit or
   two from its target, and say that it's out of reach.
 - A pulled limb tries to reach by itself before the body leans in. Pulling the root carries the puppet.
+- Any joint but the root can be pinned, to exactly where it is, even if that's off the page.
+- To keep the pins, only the bones that lead to a pinned joint or to the pulled one bend. A limb holds
+  its pin by itself before the body helps, and stays still if nothing disturbs it. The root moves only
+  when it's carried.
+- A pull gets about as near as the pins and limits allow. "Out of reach, by N." is followed by "A pin
+  holds it back." if the same pull, from the same pose, would have come a unit nearer with no pins.
+- Pulling a pinned joint takes its pin to where the joint ends up.
+- A turn goes its whole way if the other bones can keep the pins. Otherwise nothing changes, and it
+  says "A pin holds it back."
+- `r`, taking a pose, changing a limit and editing the bones aren't held back by pins. If they move a
+  pinned joint, its pin goes to where the joint now is. Removing a branch removes its pins.
+- Pins are part of the puppet, but not of the sheet's poses or pictures. Each `p` or `P` that changes
+  them is a step to undo, and an unsaved change.
+- A file with no pins in it opens with none. One is refused if it has a pin on no joint, two on one
+  joint, or one that's over 1 unit from its joint.
+- With ten pins among 100 bones and 4,000 points, a key answers within a quarter of a second.
 - A point is tied to the nearest bones that it can see from inside the body, or to the nearest of all
   if it can see none. Unpainted points are tied again whenever the outline or the skeleton changes.
 - Paint stays through those changes, except on a side of the outline whose points have moved.
@@ -64,8 +79,8 @@
   click places a root afresh, and the next `u` undoes the step before. `U` doesn't bring the root back.
 - A waiting root is also dropped by `x`, `N`, choosing a tool, or a `U` that redoes a step.
 - Undo goes back to the start of the session, has no limit, and isn't saved. A pull, a turn, a limit,
-  a name or a change to the sheet takes no memory for the skin. A dab takes it for the points that it
-  changes, and 8 bytes for each of the others. A step that ties the skin again may copy all of it.
+  a name, a pin or a change to the sheet takes no memory for the skin. A dab takes it for the points that
+  it changes, and 8 bytes for each of the others. A step that ties the skin again may copy all of it.
 - The frames of sheet.svg share one scale. On the screen, the sheet's small pictures are at the rest
   pose's scale, unless that would cut one off.
 - The current pose is saved too, so posing counts as an unsaved change.
@@ -73,7 +88,8 @@
   opens, and the first message is "Can't save here: " and the reason. The title has "(can't save)"
   until puppet.json has been saved, and `s` still tries. No path hides that or "(unsaved)" on 80 columns.
 - Finding that out writes a hidden file and removes it, along with the puppet's folder if it was new.
-  Two windows that start at the same instant may leave a new folder there, empty.
+  Folders that had to be made above that one stay, empty. Two windows that start at the same instant
+  may leave a new folder there too.
 - A puppet.json that can't be read, even because its folder can't be entered, stops the program at
   the start, with the reason.
 - Saving asks first if something else has changed puppet.json. It always replaces sheet.svg.
