@@ -3,6 +3,8 @@ part removal, proofs/removal
 
 import json { Json }
 import ./geometry { Point, Polygon, Spot }
+import ./pins { Pins, are_held, taken_along }
+import ./placement { Placement, place }
 import ./pose { Pose }
 import ./reach { reach }
 import ./skeleton { Bone, Joint, Limits, Skeleton, all_but, usual_limits }
@@ -18,12 +20,14 @@ pub type Puppet {
   pub readonly skin: Skin,
   pub readonly pose: Pose,
   pub readonly sheet: List<KeptPose>,
+  pub readonly pins: Pins = Map(),
 }
   // With the claim on Weights, this says that each point's influences add up to 100%.
   claim is_tied(@skin, @skeleton.bones.size), "each point needs a percent for each bone"
   claim @pose.fits(@skeleton), "the pose needs an angle for each bone, within its limits"
   claim every kept in @sheet { kept.pose.fits(@skeleton) },
     "a pose in the sheet doesn't fit the bones"
+  claim every bone, _ in @pins { bone < @skeleton.bones.size }, "a pin is on no joint"
   // A blank puppet's skin follows its corners, and so does that of one that's opened.
   claim every pub method {
     if (old self).follows_corners() { @follows_corners() }
@@ -38,6 +42,10 @@ fn is_tied(skin: Skin, bone_count: Int) -> Bool {
 pub fn Puppet.follows_corners(self) -> Bool {
   @skin.map(point => point.at) == trace_outline(@corners)
 }
+
+pub fn Puppet.holds_pins(self) -> Bool { are_held(@pins, @placed()) }
+
+fn Puppet.placed(self) -> List<Placement> { place(@skeleton, @pose) }
 
 pub fn Puppet.blank() -> Puppet {
   claim result.follows_corners()
@@ -130,11 +138,13 @@ pub fn Puppet.add_bone(
 }
 
 pub fn Puppet.move_joint(edit self, joint: Joint, to: Spot) {
-  claim identical(self, Puppet { ..old self, skeleton: @skeleton, skin: @skin })
+  claim identical(self, Puppet { ..old self, skeleton: @skeleton, skin: @skin, pins: @pins })
   claim keeps_painted(old @skin, @skin)
   claim @skeleton.spot_of(joint) == to
 
+  before = @placed()
   @skeleton.move_joint(joint, to)
+  @pins = taken_along(@pins, before, @placed())
   @skin = retied(@skin, @corners, @skeleton)
 }
 
@@ -148,9 +158,11 @@ pub fn Puppet.set_limits(edit self, bone: Size, limits: Limits) {
     @sheet[slot].name == was.name and @sheet[slot].pose.stops_at(limits, bone, was.pose)
   }
 
+  before = @placed()
   @skeleton.set_limits(bone, limits)
   @pose = @pose.restrained(@skeleton)
   for edit kept in @sheet { kept.pose = kept.pose.restrained(@skeleton) }
+  @pins = taken_along(@pins, before, @placed())
 }
 
 pub fn Puppet.rename_bone(edit self, bone: Size, name: Str) { @skeleton.rename(bone, name) }
@@ -181,23 +193,54 @@ pub fn Puppet.tie_afresh(edit self) {
   @skin = retied(Frozen.of(bare), @corners, @skeleton)
 }
 
-pub fn Puppet.pull(edit self, joint: Joint, target: Point) {
-  claim identical(self, Puppet { ..old self, pose: @pose })
+// Pins the joint at the end of this bone to where it is, or frees it if it's pinned.
+pub fn Puppet.toggle_pin(edit self, bone: Size) {
+  claim identical(self, Puppet { ..old self, pins: @pins })
 
-  @pose = reach(@skeleton, @pose, joint, target)
+  if @pins.swap_remove(bone) is none { @pins[bone] = @placed()[bone].tip }
+}
+
+pub fn Puppet.free_pins(edit self) {
+  claim identical(self, Puppet { ..old self, pins: @pins }) and @pins.is_empty()
+
+  @pins.clear()
+}
+
+// A pinned joint that this moves takes its pin along.
+fn Puppet.set_pose(edit self, take pose: Pose) {
+  require pose.fits(@skeleton)
+
+  before = @placed()
+  @pose = pose
+  @pins = taken_along(@pins, before, @placed())
+}
+
+// A pin on the pulled joint goes along with it, and the others hold.
+pub fn Puppet.pull(edit self, joint: Joint, target: Point) {
+  claim identical(self, Puppet { ..old self, pose: @pose, pins: @pins })
+
+  pose = reach(@skeleton, @pose, joint, target)
+  (before, after) = (@placed(), place(@skeleton, pose))
+  if not are_held(@pins.filter((bone, _) => joint != :tip(bone)), after) { return }
+  @pose = pose
+  if joint is :tip(bone) and @pins.has(bone) and after[bone].tip != before[bone].tip {
+    @pins[bone] = after[bone].tip
+  }
 }
 
 pub fn Puppet.turn(edit self, bone: Size, change: Int) {
   claim identical(self, Puppet { ..old self, pose: @pose })
 
-  @pose.angles[bone] = @skeleton.bones[bone].limits.restrain(@pose.angles[bone] + change)
+  var turned = copy @pose
+  turned.angles[bone] = @skeleton.bones[bone].limits.restrain(@pose.angles[bone] + change)
+  if are_held(@pins, place(@skeleton, turned)) { @pose = turned }
 }
 
 pub fn Puppet.return_to_rest(edit self) {
-  claim identical(self, Puppet { ..old self, pose: @pose })
+  claim identical(self, Puppet { ..old self, pose: @pose, pins: @pins })
   claim @pose.is_rest()
 
-  @pose = @rest_pose()
+  @set_pose(@rest_pose())
 }
 
 pub fn Puppet.keep_pose(edit self, name: Str) {
@@ -208,9 +251,9 @@ pub fn Puppet.keep_pose(edit self, name: Str) {
 }
 
 pub fn Puppet.take_pose(edit self, slot: Size) {
-  claim identical(self, Puppet { ..old self, pose: @sheet[slot].pose })
+  claim identical(self, Puppet { ..old self, pose: @sheet[slot].pose, pins: @pins })
 
-  @pose = @sheet[slot].pose
+  @set_pose(@sheet[slot].pose)
 }
 
 pub fn Puppet.remove_pose(edit self, slot: Size) { _ = @sheet.remove(slot) }

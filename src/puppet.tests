@@ -217,3 +217,65 @@ test "corners that are piled on one spot keep their own paint" {
   puppet.set_corners(List.filled(4, spot(0, 0)), edited: 1)
   expect paint_at(puppet, spot(0, 0)) == [none, none, 1, none]
 }
+
+fn Puppet.joint_at(self, bone: Size) -> Point { @placed()[bone].tip.point() }
+
+test "a joint is pinned just where it is, even off the page, and freed again" {
+  var puppet = sleeve()
+  puppet.pull(:root, point(1000.0, 0.0))
+  puppet.turn(1, 123)
+  free = copy puppet
+  puppet.toggle_pin(1)
+  expect puppet.pins.keys() == [1] and puppet.pins[1].point() == puppet.joint_at(1)
+  if each(false, true) { puppet.toggle_pin(1) } else { puppet.free_pins() }
+  expect puppet == free
+}
+
+test "a pin goes along with a joint that anything but posing moves, and holds nothing back" {
+  var free = forked(), pinned = forked()
+  for bone in [1, 4] { pinned.toggle_pin(bone) }
+  change = each(0..6)
+  (free, pinned) = (changed(free, change), changed(pinned, change))
+  expect pinned.pins.keys() == [1, 4]
+    and pinned.pins.all((bone, pin) => pin.point() == free.joint_at(bone))
+  pinned.free_pins()
+  expect pinned == free
+}
+
+fn changed(take puppet: Puppet, change: Int) -> Puppet {
+  match change {
+    0 => puppet.return_to_rest()
+    1 => puppet.take_pose(0)
+    2 => puppet.set_limits(2, Limits { least: 0, most: 0 })
+    3 => puppet.move_joint(:tip(4), spot(90, 90))
+    4 => puppet.move_joint(:root, spot(-200, 0))
+    else => puppet.add_bone("finger", :tip(4), spot(60, -30))
+  }
+
+  puppet
+}
+
+test "a pin that's a little off its joint stays there while the joint doesn't move" {
+  var puppet = forked()
+  puppet.toggle_pin(3)
+  puppet.turn(3, 20)
+  expect puppet.pins[3].point() != puppet.joint_at(3)
+  expect changed(puppet, each(2, 3, 5)).pins == puppet.pins
+}
+
+fn Puppet.pins_by_name(self) -> Map<Text, Point> {
+  Map.of_pairs(@pins.map((bone, pin) => (copy @skeleton.bones[bone].name, pin.point())))
+}
+
+test "removing a branch removes its pins, and the others stay on their own joints" {
+  var puppet = forked()
+  for bone in 0..5 {
+    if each(false, true) { puppet.toggle_pin(bone) }
+  }
+
+  had = puppet.pins_by_name()
+  puppet.remove_branch(each(0..5))
+  expect puppet.holds_pins()
+  expect puppet.pins_by_name()
+    == had.filter((name, _) => puppet.skeleton.bones.any(bone => bone.name == name))
+}

@@ -1,7 +1,8 @@
 // Removing a branch of the skeleton, which renumbers the bones that are left.
 part of puppet
 
-// Removes a bone and all that it carries. Paint that named them passes to the bone's parent.
+// Removes a bone and all that it carries, with their pins. Paint that named them passes to the
+// bone's parent.
 pub fn Puppet.remove_branch(edit self, top: Size) {
   require top < @skeleton.bones.size
   claim @is_part_of(old self, numbers_left(old @skeleton, top, from: 0))
@@ -103,6 +104,7 @@ fn Puppet.remove_leaf(edit self, leaf: Size, heir: Size?) {
   @skin = Frozen.of(@skin.map(point => Frozen.of(without_leaf(point, leaf, heir))))
   @skeleton.remove_leaf(leaf)
   @pose = @pose.without_bone(leaf)
+  @pins = pins.without_bone(@pins, leaf)
   for edit kept in @sheet { kept.pose = kept.pose.without_bone(leaf) }
 }
 

@@ -18,18 +18,22 @@ pub proof fn reads_back(puppet: Puppet) { claim json.try_decode<Puppet>(encode(p
 
 // No puppet that the program can make is refused when it's opened again.
 pub proof fn opens_as_saved(puppet: Puppet) {
-  require puppet.follows_corners()
+  require puppet.follows_corners() and puppet.holds_pins()
   claim decode(encode(puppet)) == puppet
 }
 
 // Reading tests the claims of Puppet and its parts, so no file can bring in a puppet that breaks
 // them.
 pub fn decode(bytes: [u8]) -> Puppet {
-  claim if succeeds { result.follows_corners() }
+  claim if succeeds { result.follows_corners() and result.holds_pins() }
 
   puppet = json.decode<Puppet>(bytes) catch e { fail Damaged { reason: "{e}" } }
   if not puppet.follows_corners() {
     fail Damaged { reason: "the skin's points don't follow the corners" }
+  }
+
+  if not puppet.holds_pins() {
+    fail Damaged { reason: "a pin is over 1 unit from its joint" }
   }
 
   puppet

@@ -5,6 +5,7 @@ import ./helpers { sleeve }
 fn worked_on() -> Puppet {
   var puppet = sleeve()
   puppet.turn(1, 123)
+  puppet.toggle_pin(0)
   puppet.keep_pose("\"wave\" ☺")
   _ = Dab { brush: :more, bone: 0, center: point(120.0, 24.0), radius: 30.0 }.paint(edit puppet)
   puppet
@@ -16,7 +17,17 @@ expect decode(encode(Puppet.blank())) == Puppet.blank()
 // The program wrote this before its versions shared their points.
 const earlier_file = `{"corners":[{"x":0,"y":0},{"x":24,"y":0}],"skeleton":{"root":{"x":0,"y":0},"bones":[{"name":"bone 1","start":"root","tip":{"x":24,"y":0},"limits":{"least":-750,"most":750}},{"name":"bone 2","start":{"tip":0},"tip":{"x":48,"y":0},"limits":{"least":-750,"most":750}}]},"skin":[{"at":{"x":0,"y":0},"weights":{"percents":[90,10]},"is_painted":true},{"at":{"x":12,"y":0},"weights":{"percents":[83,17]},"is_painted":true},{"at":{"x":24,"y":0},"weights":{"percents":[76,24]},"is_painted":true},{"at":{"x":12,"y":0},"weights":{"percents":[83,17]},"is_painted":true}],"pose":{"angles":[0,50],"shift":{"x":0,"y":0}},"sheet":[{"name":"pose 1","pose":{"angles":[0,50],"shift":{"x":0,"y":0}}}]}`
 
-expect encode(decode(earlier_file)) == earlier_file
+// It has no pins, and all else is read as it was written.
+expect encode(decode(earlier_file)) == earlier_file.trim_suffix("}") + `,"pins":[]}`
+
+// The pin on the sleeve's elbow, as it's saved.
+const elbow_pin = `[0,{"x":1200000000,"y":0}]`
+
+test "a file may have a pin that's up to 1 unit from its joint" {
+  moved = each(`[0,{"x":1210000000,"y":0}]`, `[0,{"x":1194000000,"y":-8000000}]`)
+  text = encode(worked_on()).replace(elbow_pin, moved)
+  expect text.contains(moved) and encode(decode(text)) == text
+}
 
 test "a file that breaks a rule is refused" {
   (good, bad) = each(
@@ -36,6 +47,12 @@ test "a file that breaks a rule is refused" {
     (`{"tip":0}`, `{"tip":1}`),
     (`"corners":[{"x":-12`, `"corners":[{"x":-13`),
     (`"x":252`, `"x":1001`),
+    (elbow_pin, `[2,{"x":1200000000,"y":0}]`),
+    (elbow_pin, `[-1,{"x":0,"y":0}]`),
+    (elbow_pin, "{elbow_pin},{elbow_pin}"),
+    (elbow_pin, `[0,{"x":1210000001,"y":0}]`),
+    (elbow_pin, `[0,{"x":1194000000,"y":-8000001}]`),
+    (elbow_pin, `[0,{"x":-9223372036854775808,"y":9223372036854775807}]`),
   )
   text = encode(worked_on())
   expect text.contains(good)
