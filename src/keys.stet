@@ -65,6 +65,8 @@ table tool_action(tool: Tool, key: Key) -> Action? {
   :bones or :pose    | :char('{')                          => :pose(:move_limit(:clockwise, :counterclockwise))
   :bones or :pose    | :char('}')                          => :pose(:move_limit(:clockwise, :clockwise))
   :pose              | :char('r')                          => :pose(:rest)
+  :pose              | :char('p')                          => :pose(:toggle_pin)
+  :pose              | :char('P')                          => :pose(:free_pins)
   :bones or :pose    | :char('c')                          => :toggle_coloring
   :paint             | :char(' ')                          => :paint(:dab(:more))
   :paint             | :char('x')                          => :paint(:dab(:less))
@@ -105,6 +107,8 @@ pub table legend(tool: Tool) -> List<(Str, Str)> {
     ("[ ]", "lower limit"),
     (`{ }`, "upper limit"),
     ("c", "color by bone"),
+    ("p", "pin or free it"),
+    ("P", "free all pins"),
     ("r", "rest pose"),
     ("a", "add to the sheet"),
   ]

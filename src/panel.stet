@@ -22,6 +22,7 @@ pub fn show(studio: Studio) {
       :pose => {
         bone_details(studio)
         pinch_count(studio)
+        detail("Pinned joints", "{studio.puppet().pins.size}")
       }
       :paint => paint_details(studio)
       :sheet => sheet_details(studio)

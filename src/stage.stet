@@ -54,16 +54,27 @@ pub fn draw(studio: Studio, take canvas: Canvas) -> Canvas {
 
       stage.bones(studio, figure)
       stage.pinches(studio, figure)
+      stage.pins(studio, figure)
     }
     :paint => {
       stage.bones(studio, figure)
       stage.pinches(studio, figure)
+      stage.pins(studio, figure)
       stage.brush(studio, figure)
     }
     :sheet => panic("the sheet has a view of its own")
   }
 
   stage.mark(studio.cursor, if studio.is_holding { '╋' } else { '┼' }, cursor_ink)
+
+  // The cursor sits on a joint that's held, where it would hide that `p` had done anything.
+  if studio.tool is :pose
+      and studio.is_holding
+      and studio.bone() is some(bone)
+      and studio.puppet().pins.has(bone) {
+    stage.mark(figure.joint(:tip(bone)), '■', selected_ink)
+  }
+
   stage.canvas
 }
 
@@ -132,6 +143,16 @@ fn Stage.bones(edit self, studio: Studio, figure: Figure) {
   for joint in studio.puppet().skeleton.joints() {
     ink = if joint == studio.joint { selected_ink } else { bone_ink }
     @mark(figure.joint(joint), if joint is :root { '◆' } else { 'o' }, ink)
+  }
+}
+
+fn Stage.pins(edit self, studio: Studio, figure: Figure) {
+  for bone, _ in studio.puppet().pins {
+    @mark(
+      figure.joint(:tip(bone)),
+      '■',
+      if studio.bone() == bone { selected_ink } else { bone_ink },
+    )
   }
 }
 

@@ -534,3 +534,59 @@ test "undo and redo pass through every step while a skeleton is begun" (
   timeline.play(deeds)
   timeline.undo_and_redo_all()
 }
+
+// Presses Tab until the joint at the end of this bone is selected, or with no name, the root.
+fn Studio.tab_to(edit self, name: Str = "") {
+  bone = @puppet().skeleton.bones.find_where(each => each.name == name)
+  expect (bone is none) == name.is_empty()
+  @type_keys("\t")
+  while @bone() != bone { @type_keys("\t") }
+}
+
+const fingers: List<Text> = ["left finger", "right finger"]
+const feet: List<Text> = fingers + ["left toe", "right toe"]
+
+fn gecko_pinned_at(names: [Text]) -> Studio {
+  var studio = Studio.new(gecko())
+  for name in names {
+    studio.tab_to(name)
+    studio.type_keys("p")
+  }
+
+  studio
+}
+
+// Each pinned joint's name, and where its pin is.
+fn Studio.pins(self) -> Map<Text, Point> {
+  bones = @puppet().skeleton.bones
+  Map.of_pairs(@puppet().pins.map((bone, pin) => (copy bones[bone].name, pin.point())))
+}
+
+test "p pins the selected joint or frees it, and P frees them all" {
+  expect after("p").pins() == Map.of_pairs([("lower", point(240.0, 0.0))])
+  expect after("p\t\tpp").puppet() == after("p").puppet()
+  expect after("p\t\tp").pins().size == 2 and after("p\t\tpP").puppet() == sleeve()
+}
+
+test "the root can't be pinned" {
+  studio = after(each("\tp", "N3p"))
+  expect studio.message == "Select a bone first, with Tab." and studio.pins().is_empty()
+}
+
+test "each p or P that changes the pins is one step" {
+  expect after("p\t\tpPPu").puppet() == after("p\t\tp").puppet()
+  expect after("p\t\tpPuu").puppet() == after("p").puppet()
+  expect after("HJpHJuu").puppet() == after("HJ").puppet()
+  expect after("Pu").message == "There's nothing to undo."
+}
+
+test "removing a leg removes its pin, and undo brings both back" {
+  var studio = gecko_pinned_at(feet)
+  (before, had) = (copy studio.puppet(), studio.pins())
+  studio.type_keys("2")
+  studio.tab_to("left thigh")
+  studio.type_keys("x")
+  expect studio.pins() == had.filter((name, _) => name != "left toe") and studio.pins().size == 3
+  studio.type_keys("u")
+  expect studio.puppet() == before
+}

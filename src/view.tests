@@ -277,6 +277,32 @@ test "a bone in the middle of a star isn't outside it, but one between its legs 
   expect screen.lines().any(line => line.contains("Bones outside") and line.ends_with(outside))
 }
 
+test "the Pose and Paint tools draw each pinned joint, and the others draw none" {
+  (tool, count) = each(("3", 2), ("4", 2), ("1", 0), ("2", 0), ("a5", 0))
+  expect screen_after("p\t\tp\t" + tool).count("■") == count
+}
+
+test "a pin is drawn where its joint is, even while that's held" {
+  marks = marks_on_stage(screen_after(""))
+  held = marks.filter(mark => mark.0 == '╋').map(mark => mark.1)
+  pinned = marks_on_stage(screen_after(each("p", "p\t"))).filter(mark => mark.0 == '■')
+  expect held.size == 1 and pinned.map(mark => mark.1) == held
+  expect not screen_after(each("pp", "pP", "pu")).contains("■")
+}
+
+test "the Pose tool's panel counts the pins, and has room for all its numbers and keys" {
+  (typed, count) = each(("", "0"), ("p\t\tp", "2"), ("p\t", "1"))
+  screen = screen_after(typed)
+  expect screen.lines().any(line => line.contains("Pinned joints") and line.ends_with(count))
+  expect screen.contains("Pinched points") and screen.contains("q quit")
+  expect screen.contains("p     pin or free it") and screen.contains("P     free all pins")
+  for (_, help) in keys.legend(:pose) { expect screen.contains(help) }
+}
+
+test "a pin is an unsaved change" {
+  expect screen_after("p").contains("(unsaved)") and not screen_after("P").contains("(unsaved)")
+}
+
 test "a pinch is marked" {
   expect not screen_after("").contains("×") and screen_after("KKK").contains("×")
 }
@@ -306,7 +332,7 @@ test "bones and poses can be named, and the letters aren't taken as commands" {
   expect screen_after("\tn").contains("Select a bone or a pose")
 }
 
-const command_keys = "12345  \r\thjklHJKLxxuUN+-f,.[]\{}rcabpt"
+const command_keys = "12345  \r\thjklHJKLxxuUN+-f,.[]\{}rcabpPt"
 
 fn input_for(choice: u8, column: Int, row: Int) -> Text {
   if choice % 5 == 4 {
@@ -323,7 +349,7 @@ test "no keys or clicks break the studio, and undo takes them all back" (
   for (choice, column, row) in steps {
     _ = tester.type_keys(input_for(choice, column % 60, row % 16))
     puppet = tester.app.studio.puppet()
-    expect puppet.pose.fits(puppet.skeleton)
+    expect puppet.pose.fits(puppet.skeleton) and puppet.holds_pins()
     expect puppet.skin.map(each => each.at) == skin.trace_outline(puppet.corners)
   }
 

@@ -17,6 +17,7 @@ const every_kind: List<Work> = [
   Work { name: "turns", first: "", keys: [".", ","], step_count: 500 },
   Work { name: "pulls", first: "", keys: ["hf", "lf"] },
   Work { name: "limits", first: "", keys: ["[", "]"] },
+  Work { name: "pins", first: "", keys: ["p", "P"] },
   Work { name: "names", first: "", keys: ["na\rf", "nb\rf"] },
   Work { name: "changes to the sheet", first: "5", keys: ["a", "x"] },
   Work { name: "dabs", first: "4\t", keys: [" ", "x"], step_count: 500 },

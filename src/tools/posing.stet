@@ -1,4 +1,4 @@
-// The Pose tool: pulling joints, turning bones and setting their limits.
+// The Pose tool: pulling joints, turning bones, setting their limits and pinning them.
 part of studio
 
 // A sense of turning, as it looks on the screen.
@@ -12,6 +12,8 @@ pub type PoseAction =
   // Moves the limit on the first side, in the second sense.
   | move_limit(Sense, Sense)
   | rest
+  | toggle_pin
+  | free_pins
 
 const turn_step = 5 * degree
 
@@ -20,6 +22,8 @@ fn Studio.act_on_pose(edit self, action: PoseAction) {
     :turn(sense) => @turn(sense)
     :move_limit(side, sense) => @move_limit(side, sense)
     :rest => @change_pose(puppet => puppet.return_to_rest())
+    :toggle_pin => @toggle_pin()
+    :free_pins => @history.change(puppet => puppet.free_pins())
   }
 }
 
@@ -41,6 +45,11 @@ fn Studio.turn(edit self, sense: Sense) {
   before = @puppet().pose.angles[bone]
   @change_pose(puppet => puppet.turn(bone, sense.sign * turn_step))
   if @puppet().pose.angles[bone] == before { @say("The joint is at its limit.") }
+}
+
+fn Studio.toggle_pin(edit self) {
+  bone = @bone() else return @say("Select a bone first, with Tab.")
+  @history.change(puppet => puppet.toggle_pin(bone))
 }
 
 fn Studio.move_limit(edit self, side: Sense, sense: Sense) {
