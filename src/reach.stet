@@ -21,8 +21,14 @@ const random_starts = 16
 const slight_curl = 0.25  // in radians, at each joint
 
 // Pulling the root carries the whole puppet. Pulling any other joint turns the bones that lead
-// to it.
-pub fn reach(skeleton: Skeleton, from: Pose, joint: Joint, target: Point) -> Pose {
+// to it. In a hurry, only the limb by itself and the whole chain are tried from other bends.
+pub fn reach(
+  skeleton: Skeleton,
+  from: Pose,
+  joint: Joint,
+  target: Point,
+  is_hurried: Bool = false,
+) -> Pose {
   require from.fits(skeleton), joint.is_among(skeleton.bones.size)
   claim result.fits(skeleton)
 
@@ -30,7 +36,7 @@ pub fn reach(skeleton: Skeleton, from: Pose, joint: Joint, target: Point) -> Pos
     return Pose { ..copy from, shift: Spot.clamped(target - skeleton.root.point()) }
   }
 
-  proposed = propose(skeleton, from, joint, target).restrained(skeleton)
+  proposed = propose(skeleton, from, joint, target, is_hurried).restrained(skeleton)
   is_nearer = miss(skeleton, proposed, joint, target) < miss(skeleton, from, joint, target)
   if is_nearer { proposed } else { from }
 }
@@ -49,7 +55,7 @@ data Chain { links: List<Link>, target: Point, first_free: Size }
 
 data Attempt { turns: List<F64>, miss: F64 }
 
-fn propose(skeleton: Skeleton, from: Pose, joint: Joint, target: Point) -> Pose {
+fn propose(skeleton: Skeleton, from: Pose, joint: Joint, target: Point, is_hurried: Bool) -> Pose {
   bones = skeleton.chain_to(joint).reversed()
   links = bones.map(index => {
     (bone, segment) = (skeleton.bones[index], skeleton.segment(index))
@@ -63,9 +69,14 @@ fn propose(skeleton: Skeleton, from: Pose, joint: Joint, target: Point) -> Pose 
   root = skeleton.root.point() + from.shift.point()
   var chain = Chain { links, target: target - root, first_free: 0 }
   var turns = bones.map(bone => radians(from.angles[bone]))
-  for first_free in limb_starts(skeleton, bones) {
+  for stage, first_free in limb_starts(skeleton, bones) {
     chain.first_free = first_free
-    best = chain.solve(turns)
+    best = if is_hurried and stage > 0 and first_free > 0 {
+      chain.gentlest(turns)
+    } else {
+      chain.solve(turns)
+    }
+
     turns = best.turns
     if best.miss < near_enough { break }
   }
@@ -84,7 +95,7 @@ fn propose(skeleton: Skeleton, from: Pose, joint: Joint, target: Point) -> Pose 
 
 // A limb tries by itself before the body leans in to help. Returns where in `bones` each try
 // begins: at the last fork, at earlier forks that at least double the limb, and then at the root.
-fn limb_starts(skeleton: Skeleton, bones: [Size]) -> List<Size> {
+pub fn limb_starts(skeleton: Skeleton, bones: [Size]) -> List<Size> {
   var starts = List<Size>(), limb_size = 0
   for link in reverse 1..bones.size {
     is_fork = skeleton.branch_count(skeleton.bones[bones[link]].start) > 1
