@@ -178,7 +178,7 @@ pub fn Linkage.at_whole_roots(self, stance: Stance) -> List<Stance> {
     held.descend(held.stance(values), firm)
   })
 
-  around.sorted_by(each => @energy(each, soft))
+  around.sorted_by(each => @energy(each))
 }
 
 // Makes every angle whole. Each free bone makes up for what's rounded off those before it.

@@ -52,6 +52,21 @@ test "a pose is still saved after the next pull is undone" with scenarios {
   })
 }
 
+test "pins are saved, and still hold when the puppet is opened again" with scenarios {
+  scenarios.run(main, autostart: false, () => {
+    first = start("newt")
+    press(first, "p\t" + "\t".repeat(8) + "\t\t\t\tp".repeat(3) + "\t".repeat(5) + "llls", "Saved")
+    first.type_text("q")
+    expect first.wait_for_exit(1s) == 0
+    carried = saved_in("newt")
+    expect carried.pose.shift.x == 39 and carried.pins.keys().sorted() == [11, 15, 19, 23]
+
+    press(start("newt"), "\thhhs", "Saved")
+    back = saved_in("newt")
+    expect back.pose.shift.x == 0 and back.pose.shift.y == 0 and back.pins == carried.pins
+  })
+}
+
 test "a root can be taken back when there's nothing else to undo" with scenarios {
   scenarios.run(main, autostart: false, () => {
     first = start("square")

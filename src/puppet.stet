@@ -3,10 +3,10 @@ part removal, proofs/removal
 
 import json { Json }
 import ./geometry { Point, Polygon, Spot }
+import ./holding
 import ./pins { Pins, are_held, taken_along }
 import ./placement { Placement, place }
 import ./pose { Pose }
-import ./reach { reach }
 import ./skeleton { Bone, Joint, Limits, Skeleton, all_but, usual_limits }
 import ./skin { Skin, SkinPoint, retraced, trace_outline }
 import ./tying { tie }
@@ -215,25 +215,30 @@ fn Puppet.set_pose(edit self, take pose: Pose) {
   @pins = taken_along(@pins, before, @placed())
 }
 
-// A pin on the pulled joint goes along with it, and the others hold.
-pub fn Puppet.pull(edit self, joint: Joint, target: Point) {
+// A pin on the pulled joint goes along with it, and the others hold. Returns whether they held the
+// joint back.
+pub fn Puppet.pull(edit self, joint: Joint, target: Point) -> ignorable Bool {
   claim identical(self, Puppet { ..old self, pose: @pose, pins: @pins })
 
-  pose = reach(@skeleton, @pose, joint, target)
-  (before, after) = (@placed(), place(@skeleton, pose))
-  if not are_held(@pins.filter((bone, _) => joint != :tip(bone)), after) { return }
-  @pose = pose
-  if joint is :tip(bone) and @pins.has(bone) and after[bone].tip != before[bone].tip {
-    @pins[bone] = after[bone].tip
+  others = @pins.filter((bone, _) => joint != :tip(bone))
+  pulled = holding.pull(@skeleton, others, @pose, joint, target)
+  before = @placed()
+  @pose = pulled.pose
+  if joint is :tip(bone) and @pins.has(bone) and @placed()[bone].tip != before[bone].tip {
+    @pins[bone] = @placed()[bone].tip
   }
+
+  pulled.is_held_back
 }
 
-pub fn Puppet.turn(edit self, bone: Size, change: Int) {
+// Returns whether the pins held the bone back, which leaves the pose as it was.
+pub fn Puppet.turn(edit self, bone: Size, change: Int) -> ignorable Bool {
   claim identical(self, Puppet { ..old self, pose: @pose })
 
-  var turned = copy @pose
-  turned.angles[bone] = @skeleton.bones[bone].limits.restrain(@pose.angles[bone] + change)
-  if are_held(@pins, place(@skeleton, turned)) { @pose = turned }
+  var wanted = copy @pose
+  wanted.angles[bone] = @skeleton.bones[bone].limits.restrain(@pose.angles[bone] + change)
+  @pose = holding.hold(@skeleton, @pins, @pose, :tip(bone), wanted) else return true
+  false
 }
 
 pub fn Puppet.return_to_rest(edit self) {

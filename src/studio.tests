@@ -1,8 +1,10 @@
 // These tests type keys at a studio, with no screen.
+import random
 import extra/tui { Key }
 import ./geometry { spot }
 import ./helpers { paint_point, percents_at, sleeve }
 import ./keys
+import ./plain_figure
 import ./sample { gecko }
 import ./weights { Weights }
 
@@ -589,4 +591,180 @@ test "removing a leg removes its pin, and undo brings both back" {
   expect studio.pins() == had.filter((name, _) => name != "left toe") and studio.pins().size == 3
   studio.type_keys("u")
   expect studio.puppet() == before
+}
+
+fn Studio.bone_named(self, name: Str) -> Size {
+  @puppet().skeleton.bones.find_where(bone => bone.name == name) else panic("there's no {name}")
+}
+
+fn Studio.angle_of(self, name: Str) -> Int { @puppet().pose.angles[@bone_named(name)] }
+
+// How far a joint is from a place, by the plain model. With no name, it's the root.
+fn Studio.distance(self, name: Str, from: Point) -> F64 {
+  joints = plain_figure.joints(@puppet(), @puppet().pose)
+  (joints[if name.is_empty() { 0 } else { @bone_named(name) + 1 }] - from).length()
+}
+
+// The pins are just where they were, and each joint is within a unit of its own.
+fn Studio.keeps(self, pins: Map<Text, Point>) -> Bool {
+  @pins() == pins and pins.all((name, at) => @distance(name, at) < 1.001)
+}
+
+// N, if the message is "Out of reach, by N. A pin holds it back."
+fn Studio.held_back_by(self) -> Int {
+  expect @message.starts_with("Out of reach, by ") and @message.ends_with(". A pin holds it back.")
+  @message.words().get(4)?.trim_suffix(".").to_int() else panic("it has no number")
+}
+
+fn planted_feet() -> Map<Text, Point> {
+  Map.of_pairs([
+    ("left finger", point(204.0, -226.0)),
+    ("right finger", point(204.0, 226.0)),
+    ("left toe", point(-144.0, -226.0)),
+    ("right toe", point(-144.0, 226.0)),
+  ])
+}
+
+test "the legs keep the feet planted by themselves while the root is carried" {
+  var studio = gecko_pinned_at(feet)
+  studio.tab_to()
+  studio.type_keys("lll")
+  expect studio.puppet().pose.shift == spot(39, 0) and studio.keeps(planted_feet())
+  expect studio.message == "" and studio.puppet().pose.angles[..8].all(angle => angle == 0)
+  studio.type_keys("u")
+  expect studio.puppet().pose.is_rest() and studio.keeps(planted_feet())
+  studio.type_keys("u")
+  expect studio.pins().size == 3
+}
+
+test "the root stops where the hind legs run out, and the feet never creep" {
+  var studio = gecko_pinned_at(feet), rng = random.new(1)
+  studio.tab_to()
+  studio.type_keys("LLL")
+  expect 49 <= studio.puppet().pose.shift.x <= 53 and 142 <= studio.held_back_by() <= 146
+  expect studio.keeps(planted_feet()) and studio.angle_of("chest") == 0
+  for _ in 0..500 {
+    studio.type_keys(if rng.chance(0.5) { "H" } else { "L" })
+    expect studio.keeps(planted_feet())
+  }
+}
+
+test "one finger stays while the body leans in to help the other" {
+  var studio = gecko_pinned_at(["left finger"])
+  studio.tab_to("right finger")
+  if each(false, true) {
+    studio.type_keys("L")
+    expect studio.distance("right finger", point(269.0, 226.0)) < 1.0 and studio.message == ""
+  } else {
+    studio.type_keys("J")
+    expect 16 <= studio.held_back_by() <= 20
+  }
+
+  expect studio.keeps(planted_feet().filter((name, _) => name == "left finger"))
+  for name in [
+    "hips", "left hip", "left thigh", "left shin", "left toe", "right hip", "right thigh",
+    "right shin", "right toe",
+  ] {
+    expect studio.angle_of(name) == 0
+  }
+}
+
+test "a pin goes along with a pull on its own joint, with r, and with a pose from the sheet" {
+  var studio = after("pK", gecko())
+  stepped = studio.pins()
+  expect (stepped["right finger"] - point(204.0, 161.0)).length() < 1.0 and studio.keeps(stepped)
+  studio.tab_to()
+  studio.type_keys("ll")
+  expect studio.keeps(stepped) and studio.puppet().pose.shift == spot(26, 0)
+  added = copy studio.puppet().pose
+  studio.type_keys("ar")
+  expect studio.puppet().pose.is_rest() and studio.pins()["right finger"] == point(204.0, 226.0)
+  studio.type_keys("5\r")
+  expect studio.puppet().pose == added
+  expect (studio.pins()["right finger"] - point(204.0, 161.0)).length() < 1.0
+}
+
+test "a pin goes where its joint ends up, and not to the cursor, and the other pins hold" {
+  var studio = gecko_pinned_at(feet)
+  studio.type_keys("JJJ")
+  var expected = planted_feet()
+  expected["right toe"] = studio.figure().joint(studio.joint)
+  expect studio.keeps(expected) and studio.held_back_by() > 100
+  expect expected["right toe"] != planted_feet()["right toe"]
+}
+
+test "a pull that the limits stop doesn't blame a pin" {
+  expect after("pL").message == "Out of reach, by 30."
+    and after("\t\tp\tL").message == "Out of reach, by 30."
+}
+
+test "the arms keep the fingers while the chest turns" {
+  var studio = gecko_pinned_at(fingers)
+  pins = studio.pins()
+  studio.tab_to("chest")
+  studio.type_keys("..")
+  expect studio.angle_of("chest") == 10 * degree and studio.keeps(pins) and studio.message == ""
+  turned = copy studio.puppet()
+  studio.type_keys("P")
+  expect studio.puppet().pose == turned.pose and studio.pins().is_empty()
+  studio.type_keys("u")
+  expect studio.puppet() == turned
+}
+
+test "a pinned chest can't be turned, but the root swings round it" {
+  var studio = gecko_pinned_at(["chest"])
+  studio.type_keys(".")
+  expect studio.message == "A pin holds it back." and studio.puppet().pose.is_rest()
+  studio.tab_to()
+  studio.type_keys("J")
+  expect studio.distance("", point(39.0, 42.0)) <= 3.0 and studio.angle_of("chest") < -23 * degree
+  expect studio.keeps(Map.of_pairs([("chest", point(130.0, 0.0))]))
+  studio.type_keys("u")
+  expect studio.puppet().pose.is_rest() and studio.pins().size == 1
+  studio.type_keys("u")
+  expect studio.puppet() == gecko()
+}
+
+test "a pinned bone that's at its limit says so" {
+  expect after(".".repeat(15) + "p.").message == "The joint is at its limit."
+}
+
+// Whether anything has moved the joint that this bone hangs from, or turned the bone that ends
+// there.
+fn is_disturbed(bone: Size, before: Puppet, after: Puppet) -> Bool {
+  before.pose.shift != after.pose.shift
+    or before.skeleton.chain_to(before.skeleton.bones[bone].start)
+      .any(above => before.pose.angles[above] != after.pose.angles[above])
+}
+
+type GeckoBone = Size where it < 24
+type PinnedBones = List<GeckoBone> where it.size <= 6
+type PosingKey = Size where it < 10
+type Posings = List<(GeckoBone?, PosingKey)> where it.size <= 12
+
+test "posing keeps the pins, and bends only the bones that it has to" (
+  pinned: PinnedBones,
+  posings: Posings,
+) {
+  (skeleton, keys) = (copy gecko().skeleton, "hjklHJKL,.")
+  var studio = gecko_pinned_at(pinned.map(bone => copy skeleton.bones[bone].name))
+  for (moved, key) in posings {
+    studio.tab_to(if moved is some(bone) { skeleton.bones[bone].name } else { "" })
+    (before, is_turn) = (copy studio.puppet(), key >= 8)
+    var pins = studio.pins()
+    studio.type_keys(keys[key..key + 1])
+    now = studio.puppet()
+    if moved is some(bone) and not is_turn and before.pins.has(bone) {
+      pins[skeleton.bones[bone].name] = now.pins[bone].point()
+    }
+
+    expect studio.keeps(pins)
+    expect moved is none or now.pose.shift == before.pose.shift
+    leading = skeleton.chain_to(studio.joint)
+    holding = before.pins.keys().flat_map(bone => skeleton.chain_to(:tip(bone)))
+    for bone, angle in now.pose.angles {
+      if angle == before.pose.angles[bone] or leading.has(bone) { continue }
+      expect holding.has(bone) and is_disturbed(bone, before, now)
+    }
+  }
 }

@@ -16,6 +16,7 @@ pub type PoseAction =
   | free_pins
 
 const turn_step = 5 * degree
+const held_back = "A pin holds it back."
 
 fn Studio.act_on_pose(edit self, action: PoseAction) {
   match action {
@@ -35,15 +36,19 @@ fn Studio.change_pose(edit self, apply: fn(edit Puppet)) {
 
 fn Studio.pull(edit self) {
   (joint, target) = (@joint, @cursor)
-  @history.change(puppet => puppet.pull(joint, target))
+  var is_held_back = false
+  @history.change(puppet => is_held_back = puppet.pull(joint, target))
   distance = miss(@puppet().skeleton, @puppet().pose, joint, target)
   if distance >= 1.0 { @say("Out of reach, by {distance.to_fixed(0)}.") }
+  if is_held_back { @message.add(" {held_back}") }
 }
 
 fn Studio.turn(edit self, sense: Sense) {
   bone = @bone() else return @say("Select a bone first, with Tab.")
   before = @puppet().pose.angles[bone]
-  @change_pose(puppet => puppet.turn(bone, sense.sign * turn_step))
+  var is_held_back = false
+  @change_pose(puppet => is_held_back = puppet.turn(bone, sense.sign * turn_step))
+  if is_held_back { return @say(held_back) }
   if @puppet().pose.angles[bone] == before { @say("The joint is at its limit.") }
 }
 
