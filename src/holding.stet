@@ -15,7 +15,7 @@ const max_tries = 48
 const max_roundings = 16
 const slight_curl = 3 * degree
 
-// A joint that's this far from its pin or its target is being pulled on.
+// Pins are so firm that a joint this far from its own is holding a pull back.
 const strained_gap = 0.002
 
 // Less energy than this isn't worth a jump to another bend.
@@ -42,7 +42,15 @@ pub fn pull(skeleton: Skeleton, pins: Pins, from: Pose, joint: Joint, target: Po
   var search = Search.new(skeleton, pins, from, joint)
   search.linkage.pull_on(Pull { link: link_to(joint), target })
   found = search.run(from, enough: max(near_enough, free_miss + near_enough / 2.0)) else from
-  pose = if search.miss(found) < search.miss(from) { found } else { from }
+  var pose = if search.miss(found) < search.miss(from) { found } else { from }
+
+  // Finding how far the root can go may have bent more of the body than it takes to stand there.
+  if joint is :root
+      and hold(skeleton, pins, from, joint, Pose { ..copy from, shift: pose.shift })
+        is some(gentler) {
+    pose = gentler
+  }
+
   Pulled { is_held_back: search.miss(pose) >= free_miss + 1.0, pose }
 }
 
@@ -118,7 +126,8 @@ fn Search.goals(self) -> List<Joint> {
 }
 
 fn Search.strained(self, stance: Stance) -> List<Joint> {
-  @goals().filter(joint => @linkage.gap(stance, link_to(joint)) > strained_gap)
+  allowed = if @linkage.pull is none { near_enough } else { strained_gap }
+  @goals().filter(joint => @linkage.gap(stance, link_to(joint)) > allowed)
 }
 
 // Frees the next stretch of the bones that lead to each of these joints. Returns false if they were

@@ -4,7 +4,7 @@ import ./helpers { arm, bone, fork }
 import ./placement { joint_point }
 import ./rotation { radians }
 import ./sample { gecko }
-import ./skeleton { Angle }
+import ./skeleton { Angle, Limits }
 
 // A skeleton in a pose, with pins where that puts some of its joints.
 data Rig { skeleton: Skeleton, pose: Pose, pins: Pins }
@@ -171,4 +171,15 @@ test "a turn is kept whole, or refused" {
   wanted = copy straight.pose
   wanted.angles[index] = 300
   expect hold(straight.skeleton, straight.pins, straight.pose, :tip(index), wanted) is none
+}
+
+test "each end of the gecko's body bends only if its own legs can't keep their feet" {
+  shift = point(F64(13 * each(-4..=4)), F64(13 * each(0..=4)))
+  var rig = Rig.new(copy gecko().skeleton, [11, 15, 19, 23])
+  _ = rig.pull(:root, rig.at(:root) + shift)
+  for (body, feet) in [(0, [15, 23]), (3, [11, 19])] {
+    var stiff = Rig.new(copy rig.skeleton, feet[..].map(foot => Size(foot)))
+    stiff.skeleton.set_limits(body, Limits { least: 0, most: 0 })
+    if stiff.pull(:root, rig.at(:root)) == 0.0 { expect rig.pose.angles[body] == 0 }
+  }
 }
