@@ -53,6 +53,14 @@ pub fn Player.peak_memory(self) -> Int {
   1024 * (line.words().get(1)?.to_int() else panic("the peak isn't a number"))
 }
 
+// How long the program has spent running so far. Only Linux says, in hundredths of a second.
+pub fn Player.processor_time(self) -> Duration {
+  stat = io.read_text("/proc/{Exec.pid(@child)}/stat")
+  fields = (stat.cut_last(')').1 else panic("it has no name")).words().list()
+  ticks = fields[11..13].sum(field => field.to_int() else panic("a time isn't a number"))
+  Duration.from_ms(10 * ticks)
+}
+
 pub fn Player.quit(take self) {
   terminal = Exec.stream(@child, :input) else panic("it has no terminal")
   terminal.add("q".bytes)
