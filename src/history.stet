@@ -20,7 +20,7 @@ pub spec fn History.position(self) -> Int { @past.size }
 pub spec fn History.is_in_step(self) -> Bool { @is_mid_step }
 
 pub spec fn History.is_same_as(self, before: History) -> Bool {
-  @versions() == before.versions() and @position() == before.position()
+  identical(@versions(), before.versions()) and @position() == before.position()
 }
 
 // If the puppet has changed, it's now the newest version. It comes right after the one that was
@@ -28,16 +28,16 @@ pub spec fn History.is_same_as(self, before: History) -> Bool {
 pub spec fn History.records_change_from(self, before: History, joins: Bool) -> Bool {
   if @present == before.present { return @is_same_as(before) }
   kept = if joins { before.position() } else { before.position() + 1 }
-  @position() == kept and @versions() == before.versions()[..kept] + [@present]
+  @position() == kept and identical(@versions(), before.versions()[..kept] + [@present])
 }
 
 pub spec fn History.is_one_step_after(self, before: History) -> Bool {
-  @past == before.past + [before.present] and @future.is_empty()
+  identical(@past, before.past + [before.present]) and @future.is_empty()
 }
 
 // All that undo could go back to is still there, as far as the first version.
 pub spec fn History.keeps_past_of(self, before: History) -> Bool {
-  before.past.is_prefix_of(@versions()) and @versions()[0] == before.versions()[0]
+  before.past.is_prefix_of(@versions()) and identical(@versions()[0], before.versions()[0])
 }
 
 pub fn History.new(take puppet: Puppet) -> History {
@@ -69,7 +69,7 @@ pub fn History.end_step(edit self) {
 // Returns false if there's nothing to undo.
 pub fn History.undo(edit self) -> Bool {
   claim result == ((old self).position() > 0)
-  claim @versions() == (old self).versions() and not @is_in_step()
+  claim identical(@versions(), (old self).versions()) and not @is_in_step()
   claim @position() == (old self).position() - if result { 1 } else { 0 }
 
   earlier = @past.pop() else return false
@@ -81,7 +81,7 @@ pub fn History.undo(edit self) -> Bool {
 // Returns false if there's nothing to redo.
 pub fn History.redo(edit self) -> Bool {
   claim result == ((old self).position() < (old self).versions().size - 1)
-  claim @versions() == (old self).versions()
+  claim identical(@versions(), (old self).versions())
   claim @position() == (old self).position() + if result { 1 } else { 0 }
 
   later = @future.pop() else return false

@@ -3,7 +3,7 @@
 import random
 import ./geometry { Point }
 import ./linkage { Linkage, Pull, Stance, link_to }
-import ./pins { Pins, are_held }
+import ./pins { Pins, are_held, holds }
 import ./placement { place }
 import ./pose { Pose }
 import ./reach { limb_starts, miss, near_enough, reach }
@@ -30,6 +30,8 @@ pub data Pulled { pose: Pose, is_held_back: Bool }
 // Brings the joint as near to the target as the pins allow.
 pub fn pull(skeleton: Skeleton, pins: Pins, from: Pose, joint: Joint, target: Point) -> Pulled {
   require from.fits(skeleton), joint.is_among(skeleton.bones.size)
+  claim result.pose.fits(skeleton)
+  claim if holds(pins, skeleton, from) { holds(pins, skeleton, result.pose) }
 
   is_hurried = not pins.is_empty() and skeleton.chain_to(joint).size > long_chain
   free = reach(skeleton, from, joint, target, is_hurried)
@@ -58,14 +60,19 @@ pub fn pull(skeleton: Skeleton, pins: Pins, from: Pose, joint: Joint, target: Po
 // the other bones to keep the pins, and returns none if they can't.
 pub fn hold(skeleton: Skeleton, pins: Pins, from: Pose, moved: Joint, wanted: Pose) -> Pose? {
   require from.fits(skeleton), wanted.fits(skeleton)
+  claim if result is some(pose) {
+    pose.fits(skeleton) and if holds(pins, skeleton, from) { holds(pins, skeleton, pose) }
+  }
 
   if moves_no_pin(skeleton, pins, from, wanted) { return wanted }
   var search = Search.new(skeleton, pins, from, moved)
   if moved is :tip(bone) { search.linkage.lock(link_to(moved), wanted.angles[bone]) }
-  search.run(wanted) else if are_held(pins, place(skeleton, wanted)) { wanted } else { none }
+  search.run(wanted) else if are_held(pins, skeleton, wanted) { wanted } else { none }
 }
 
 fn moves_no_pin(skeleton: Skeleton, pins: Pins, from: Pose, to: Pose) -> Bool {
+  claim if result and holds(pins, skeleton, from) { holds(pins, skeleton, to) }
+
   (before, after) = (place(skeleton, from), place(skeleton, to))
   pins.all((bone, _) => before[bone].tip == after[bone].tip)
 }
@@ -84,11 +91,17 @@ fn Search.new(skeleton: Skeleton, pins: Pins, from: Pose, moved: Joint) -> Searc
   Search { skeleton, pins, from, moved, linkage: Linkage.of(skeleton, pins), rng: random.new(1) }
 }
 
+spec fn Search.allows(self, pose: Pose) -> Bool {
+  pose.fits(@skeleton) and holds(@pins, @skeleton, pose)
+}
+
 // Returns the first pose that keeps the pins and misses by less than `enough`, or else the nearest.
 // The limbs try by themselves, and then those that are strained get more and more of the body.
 fn Search.run(edit self, start: Pose, enough: F64 = near_enough) -> Pose? {
+  claim if result is some(pose) and pose != @from and @from.fits(@skeleton) { @allows(pose) }
+
   var stance = @linkage.stance_in(start)
-  var best: Pose? = if @linkage.pull is none { none } else { start }
+  var best: Pose? = if @linkage.pull is none { none } else { @from }
   _ = @loosen(@goals())
   loop {
     var failures = 0
@@ -188,6 +201,8 @@ fn Search.free_links_to(self, joint: Joint) -> List<Size> {
 // A pose near the stance that keeps the pins. The nearest angles may not, when a long bone moves
 // its tip by more than a unit from one to the next, so it then rounds up and down at random.
 fn Search.rounded(edit self, stance: Stance) -> Pose? {
+  claim if result is some(pose) and @from.fits(@skeleton) { @allows(pose) }
+
   near = @linkage.at_whole_roots(stance)
   for attempt in 0..max_roundings {
     whole = @linkage.rounded(near[attempt % near.size], value => {
@@ -195,7 +210,7 @@ fn Search.rounded(edit self, stance: Stance) -> Pose? {
     })
 
     pose = @calmed(whole.pose(@skeleton))
-    if are_held(@pins, place(@skeleton, pose)) { return pose }
+    if are_held(@pins, @skeleton, pose) { return pose }
   }
 
   none
@@ -204,6 +219,8 @@ fn Search.rounded(edit self, stance: Stance) -> Pose? {
 // Gives each limb its old angles, unless it leads to the moved joint or hangs from a bone that has
 // moved.
 fn Search.calmed(self, take pose: Pose) -> Pose {
+  claim if (old pose).fits(@skeleton) and @from.fits(@skeleton) { result.fits(@skeleton) }
+
   leading = @skeleton.chain_to(@moved)
   var calm = pose, is_still = List<Bool>()
   for index, bone in @skeleton.bones {

@@ -165,7 +165,7 @@ test "a turn is kept whole, or refused" {
   wanted.angles[index] += 50
   pose = hold(rig.skeleton, rig.pins, rig.pose, :tip(index), wanted) else panic("it can turn")
   expect pose.angles[index] == wanted.angles[index] and pose.shift == spot(0, 0)
-  expect are_held(rig.pins, place(rig.skeleton, pose))
+  expect are_held(rig.pins, rig.skeleton, pose)
 
   straight = Rig.new(snake(4, 50), [3])
   wanted = copy straight.pose

@@ -1,7 +1,9 @@
 // Where a pose puts each bone: forward kinematics.
+part proofs/placement
+
 import ./geometry { Point, Spot, point }
 import ./pose { Pose }
-import ./rotation { Rotation, unit }
+import ./rotation { Rotation, rotation_by, unit }
 import ./skeleton { Bone, Joint, Skeleton }
 
 // A position in fine units.
@@ -64,6 +66,42 @@ pub spec fn is_still(placed: Placement) -> Bool {
     and is_at(placed.start, placed.pivot)
 }
 
+// Where a bone's tip is, in fine units, and how far the bone has turned on the page.
+pub spec data End { x: Int, y: Int, heading: Int }
+
+// A number that's no bone's gives the root.
+pub spec fn end_of(skeleton: Skeleton, pose: Pose, index: Int) -> End {
+  decreases max(index + 1, 0)
+
+  if not (0 <= index < skeleton.bones.size and index < pose.angles.size) {
+    return End {
+      x: (skeleton.root.x + pose.shift.x) * unit,
+      y: (skeleton.root.y + pose.shift.y) * unit,
+      heading: 0,
+    }
+  }
+
+  bone = skeleton.bones[index]
+  parent = if bone.start is :tip(number) { number } else { -1 }
+  (start, pivot) = (
+    end_of(skeleton, pose, parent),
+    if parent < 0 { skeleton.root } else { skeleton.bones[parent].tip },
+  )
+  heading = start.heading + pose.angles[index]
+  (rotation, x, y) = (rotation_by(heading), bone.tip.x - pivot.x, bone.tip.y - pivot.y)
+  End {
+    x: start.x + rotation.cos * x - rotation.sin * y,
+    y: start.y + rotation.sin * x + rotation.cos * y,
+    heading,
+  }
+}
+
+pub spec fn End.is_at(self, position: Fine) -> Bool { @x == position.x and @y == position.y }
+
+spec fn ends_at(placed: Placement, end: End) -> Bool {
+  end.is_at(placed.tip) and end.heading == placed.heading
+}
+
 proof fn turning_keeps_length(cos: Int, sin: Int, x: Int, y: Int) {
   require (unit - 1) * (unit - 1) <= squared(cos, sin) <= unit * unit
   claim squared(cos * x - sin * y, sin * x + cos * y) >= squared(x, y) * (unit - 1) * (unit - 1)
@@ -74,7 +112,9 @@ proof fn turning_keeps_length(cos: Int, sin: Int, x: Int, y: Int) {
 
 fn place_bone(pivot: Spot, tip: Spot, start: Fine, heading: Int) -> Placement {
   claim keeps_length(result, pivot, tip) and lies_at_heading(result, pivot, tip)
-  claim result.start == start and result.heading == heading
+  claim result.start == start
+    and result.heading == heading
+    and result.rotation == rotation_by(heading)
   claim if heading == 0 and is_at(start, pivot) { is_still(result) and is_at(result.tip, tip) }
 
   rotation = Rotation.by(heading)
@@ -102,6 +142,7 @@ pub fn place(skeleton: Skeleton, pose: Pose) -> List<Placement> {
     if skeleton.bones[i].start is :root { result[i].start == posed_root(skeleton, pose) }
   }
 
+  claim every i in 0..result.size { ends_at(result[i], end_of(skeleton, pose, i)) }
   claim if pose.is_rest() {
     every i in 0..result.size {
       is_still(result[i]) and is_at(result[i].tip, skeleton.bones[i].tip)

@@ -4,8 +4,8 @@ part removal, proofs/removal
 import json { Json }
 import ./geometry { Point, Polygon, Spot }
 import ./holding
-import ./pins { Pins, are_held, taken_along }
-import ./placement { Placement, place }
+import ./pins { Pins, are_held, holds, taken_along }
+import ./placement { Placement, end_of, ends_stay, place }
 import ./pose { Pose }
 import ./skeleton { Bone, Joint, Limits, Skeleton, all_but, usual_limits }
 import ./skin { Skin, SkinPoint, retraced, trace_outline }
@@ -32,6 +32,10 @@ pub type Puppet {
   claim every pub method {
     if (old self).follows_corners() { @follows_corners() }
   }
+  // So it is with the pins: nothing ever leaves a pinned joint more than 1 unit from its own.
+  claim every pub method {
+    if (old self).is_on_pins() { @is_on_pins() }
+  }
 
 pub Puppet is Json { is_saved = true }
 
@@ -43,12 +47,32 @@ pub fn Puppet.follows_corners(self) -> Bool {
   @skin.map(point => point.at) == trace_outline(@corners)
 }
 
-pub fn Puppet.holds_pins(self) -> Bool { are_held(@pins, @placed()) }
+pub spec fn Puppet.is_on_pins(self) -> Bool { holds(@pins, @skeleton, @pose) }
+
+pub fn Puppet.holds_pins(self) -> Bool {
+  claim result == @is_on_pins()
+
+  are_held(@pins, @skeleton, @pose)
+}
+
+// The bone's pin is where it was, unless the joint has moved, and then it's exactly there.
+spec fn Puppet.takes_pin_along(self, before: Puppet, bone: Size) -> Bool {
+  (was, now) = (end_of(before.skeleton, before.pose, bone), end_of(@skeleton, @pose, bone))
+  if before.pins.has(bone) and (now.x != was.x or now.y != was.y) {
+    @pins.get(bone) is some(pin) and now.is_at(pin)
+  } else {
+    @pins.get(bone) == before.pins.get(bone)
+  }
+}
+
+spec fn Puppet.takes_pins_along(self, before: Puppet) -> Bool {
+  every bone: Size { @takes_pin_along(before, bone) }
+}
 
 fn Puppet.placed(self) -> List<Placement> { place(@skeleton, @pose) }
 
 pub fn Puppet.blank() -> Puppet {
-  claim result.follows_corners()
+  claim result.follows_corners() and result.pins.is_empty()
 
   Puppet {
     corners: [],
@@ -116,6 +140,7 @@ pub fn Puppet.add_bone(
   require start.is_among(@skeleton.bones.size)
   claim @corners == old @corners and @skeleton.root == (old @skeleton).root
   claim @skeleton.bones == (old @skeleton).bones + [Bone { name, start, tip, limits }]
+  claim identical(@pins, old @pins)
   claim @pose.adds_to(old @pose) and @sheet.size == (old @sheet).size
   claim every slot, was in old @sheet {
     @sheet[slot].name == was.name and @sheet[slot].pose.adds_to(was.pose)
@@ -135,12 +160,19 @@ pub fn Puppet.add_bone(
   @skin = retied(Frozen.of(widened), @corners, @skeleton)
   @pose.angles.push(0)
   for edit kept in @sheet { kept.pose.angles.push(0) }
+  proof ends_stay(
+    old @skeleton,
+    old @pose,
+    @skeleton,
+    @pose,
+    range_list(0, @skeleton.bones.size - 1),
+  )
 }
 
 pub fn Puppet.move_joint(edit self, joint: Joint, to: Spot) {
   claim identical(self, Puppet { ..old self, skeleton: @skeleton, skin: @skin, pins: @pins })
   claim keeps_painted(old @skin, @skin)
-  claim @skeleton.spot_of(joint) == to
+  claim @skeleton.spot_of(joint) == to and @takes_pins_along(old self)
 
   before = @placed()
   @skeleton.move_joint(joint, to)
@@ -153,6 +185,7 @@ pub fn Puppet.set_limits(edit self, bone: Size, limits: Limits) {
   claim @corners == old @corners and @skin == old @skin and @skeleton.root == (old @skeleton).root
   claim @skeleton.bones
     == (old @skeleton).bones.with_item_at(bone, Bone { ..(old @skeleton).bones[bone], limits })
+  claim @takes_pins_along(old self)
   claim @pose.stops_at(limits, bone, old @pose) and @sheet.size == (old @sheet).size
   claim every slot, was in old @sheet {
     @sheet[slot].name == was.name and @sheet[slot].pose.stops_at(limits, bone, was.pose)
@@ -165,7 +198,10 @@ pub fn Puppet.set_limits(edit self, bone: Size, limits: Limits) {
   @pins = taken_along(@pins, before, @placed())
 }
 
-pub fn Puppet.rename_bone(edit self, bone: Size, name: Str) { @skeleton.rename(bone, name) }
+pub fn Puppet.rename_bone(edit self, bone: Size, name: Str) {
+  @skeleton.rename(bone, name)
+  proof ends_stay(old @skeleton, @pose, @skeleton, @pose, range_list(0, @skeleton.bones.size))
+}
 
 // Gives new weights to the points that have these numbers. It takes a whole dab at once, since each
 // call makes a new list of points.
@@ -196,6 +232,9 @@ pub fn Puppet.tie_afresh(edit self) {
 // Pins the joint at the end of this bone to where it is, or frees it if it's pinned.
 pub fn Puppet.toggle_pin(edit self, bone: Size) {
   claim identical(self, Puppet { ..old self, pins: @pins })
+  claim @pins.has(bone) != (old @pins).has(bone)
+  claim if @pins.get(bone) is some(pin) { end_of(@skeleton, @pose, bone).is_at(pin) }
+  claim every other: Size { other == bone or @pins.get(other) == (old @pins).get(other) }
 
   if @pins.swap_remove(bone) is none { @pins[bone] = @placed()[bone].tip }
 }
@@ -209,6 +248,8 @@ pub fn Puppet.free_pins(edit self) {
 // A pinned joint that this moves takes its pin along.
 fn Puppet.set_pose(edit self, take pose: Pose) {
   require pose.fits(@skeleton)
+  claim identical(self, Puppet { ..old self, pose: old pose, pins: @pins })
+  claim @takes_pins_along(old self)
 
   before = @placed()
   @pose = pose
@@ -219,6 +260,11 @@ fn Puppet.set_pose(edit self, take pose: Pose) {
 // joint back.
 pub fn Puppet.pull(edit self, joint: Joint, target: Point) -> ignorable Bool {
   claim identical(self, Puppet { ..old self, pose: @pose, pins: @pins })
+  claim every bone: Size {
+    joint == :tip(bone) or @pins.get(bone) == (old @pins).get(bone)
+  }
+
+  claim if joint is :tip(bone) { @takes_pin_along(old self, bone) }
 
   others = @pins.filter((bone, _) => joint != :tip(bone))
   pulled = holding.pull(@skeleton, others, @pose, joint, target)
@@ -234,6 +280,7 @@ pub fn Puppet.pull(edit self, joint: Joint, target: Point) -> ignorable Bool {
 // Returns whether the pins held the bone back, which leaves the pose as it was.
 pub fn Puppet.turn(edit self, bone: Size, change: Int) -> ignorable Bool {
   claim identical(self, Puppet { ..old self, pose: @pose })
+  claim if result { @pose == old @pose }
 
   var wanted = copy @pose
   wanted.angles[bone] = @skeleton.bones[bone].limits.restrain(@pose.angles[bone] + change)
@@ -243,7 +290,7 @@ pub fn Puppet.turn(edit self, bone: Size, change: Int) -> ignorable Bool {
 
 pub fn Puppet.return_to_rest(edit self) {
   claim identical(self, Puppet { ..old self, pose: @pose, pins: @pins })
-  claim @pose.is_rest()
+  claim @pose.is_rest() and @takes_pins_along(old self)
 
   @set_pose(@rest_pose())
 }
@@ -257,6 +304,7 @@ pub fn Puppet.keep_pose(edit self, name: Str) {
 
 pub fn Puppet.take_pose(edit self, slot: Size) {
   claim identical(self, Puppet { ..old self, pose: @sheet[slot].pose, pins: @pins })
+  claim @takes_pins_along(old self)
 
   @set_pose(@sheet[slot].pose)
 }

@@ -25,6 +25,7 @@ pub fn Puppet.remove_branch(edit self, top: Size) {
     }
   }
 
+  proof ends_stay(@skeleton, @pose, old @skeleton, old @pose, numbers_left(old @skeleton, top, 0))
   @skin = retied(@skin, @corners, @skeleton)
 }
 
@@ -35,11 +36,15 @@ spec fn numbers_left(skeleton: Skeleton, top: Int, from: Int) -> [Int] {
     + range_list(from, skeleton.bones.size).filter(bone => not skeleton.is_in_branch(bone, top))
 }
 
-// It has the bones that had these numbers, each with its parent, and its angle in every pose.
+// It has the bones that had these numbers, each with its parent, its pin, and its angle in every
+// pose.
 spec fn Puppet.is_part_of(self, whole: Puppet, numbers: [Int]) -> Bool {
   @corners == whole.corners
     and @skeleton.is_part_of(whole.skeleton, numbers)
     and @pose.is_part_of(whole.pose, numbers)
+    and (every i, number in numbers {
+      0 <= number < whole.skeleton.bones.size and @pins.get(i) == whole.pins.get(number)
+    })
     and @sheet.size == whole.sheet.size
     and every slot, kept in @sheet {
       kept.name == whole.sheet[slot].name and kept.pose.is_part_of(whole.sheet[slot].pose, numbers)
@@ -102,9 +107,9 @@ fn Puppet.remove_leaf(edit self, leaf: Size, heir: Size?) {
   }
 
   @skin = Frozen.of(@skin.map(point => Frozen.of(without_leaf(point, leaf, heir))))
+  @pins = pins.without_bone(@pins, leaf, @skeleton.bones.size)
   @skeleton.remove_leaf(leaf)
   @pose = @pose.without_bone(leaf)
-  @pins = pins.without_bone(@pins, leaf)
   for edit kept in @sheet { kept.pose = kept.pose.without_bone(leaf) }
 }
 

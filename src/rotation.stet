@@ -25,11 +25,13 @@ type Rotations = List<Rotation>
 
 // The clockwise rotation by so many tenths of a degree.
 pub fn Rotation.by(angle: Int) -> Rotation {
-  claim result.turns_by(angle)
+  claim result == rotation_by(angle) and result.turns_by(angle)
   claim if angle == 0 { result.cos == unit and result.sin == 0 }
 
   rotations[angle.floor_mod(full_turn)]
 }
+
+pub spec fn rotation_by(angle: Int) -> Rotation { rotations[angle.floor_mod(full_turn)] }
 
 // Its cosine and sine are the angle's, to within two parts in ten million.
 pub spec fn Rotation.turns_by(self, angle: Int) -> Bool {

@@ -216,7 +216,7 @@ pub fn Studio.act(edit self, action: Action) {
   }
 
   // Undo and redo go through the same versions, one at a time, and stop only at the ends.
-  claim if action is :undo | :redo { @history.versions() == (old @history).versions() }
+  claim if action is :undo | :redo { identical(@history.versions(), (old @history).versions()) }
   claim if action is :undo {
     @history.position()
       == if old @new_root is none {
@@ -238,6 +238,14 @@ pub fn Studio.act(edit self, action: Action) {
     )
   } by {
     cases action
+  }
+
+  // A drag's step is under way from its first change.
+  claim if action is :step(_) | :leap(_) | :press(_) | :drag(_)
+      and not (old self).is_stray(action) {
+    @history.is_in_step()
+      == ((continues(old @drag_under_way, action) and (old @history).is_in_step())
+        or @history.present != (old @history).present)
   }
 
   // Whatever `continues` says, a command or a click never joins the step before it.

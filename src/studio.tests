@@ -760,6 +760,17 @@ test "posing keeps the pins, and bends only the bones that it has to" (
 
     expect studio.keeps(pins)
     expect moved is none or now.pose.shift == before.pose.shift
+    if moved is some(bone) and is_turn {
+      var free = copy before
+      free.free_pins()
+      free.turn(bone, if key == 8 { -5 * degree } else { 5 * degree })
+      expect if studio.message == "A pin holds it back." {
+        now == before
+      } else {
+        now.pose.angles[bone] == free.pose.angles[bone]
+      }
+    }
+
     leading = skeleton.chain_to(studio.joint)
     holding = before.pins.keys().flat_map(bone => skeleton.chain_to(:tip(bone)))
     for bone, angle in now.pose.angles {
