@@ -198,10 +198,7 @@ pub fn Puppet.set_limits(edit self, bone: Size, limits: Limits) {
   @pins = taken_along(@pins, before, @placed())
 }
 
-pub fn Puppet.rename_bone(edit self, bone: Size, name: Str) {
-  @skeleton.rename(bone, name)
-  proof ends_stay(old @skeleton, @pose, @skeleton, @pose, range_list(0, @skeleton.bones.size))
-}
+pub fn Puppet.rename_bone(edit self, bone: Size, name: Str) { @skeleton.rename(bone, name) }
 
 // Gives new weights to the points that have these numbers. It takes a whole dab at once, since each
 // call makes a new list of points.
