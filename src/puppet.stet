@@ -244,7 +244,7 @@ pub fn Puppet.free_pins(edit self) {
 
 // A pinned joint that this moves takes its pin along.
 fn Puppet.set_pose(edit self, take pose: Pose) {
-  require pose.fits(@skeleton)
+  proved require pose.fits(@skeleton)
   claim identical(self, Puppet { ..old self, pose: old pose, pins: @pins })
   claim @takes_pins_along(old self)
 
