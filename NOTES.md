@@ -44,6 +44,8 @@ None.
   when it's carried.
 - A pull gets about as near as the pins and limits allow. "Out of reach, by N." is followed by "A pin
   holds it back." if the same pull, from the same pose, would have come a unit nearer with no pins.
+- In the Pose tool, a pinned joint that's held shows as `■` even under the cursor. `p` and `P` say
+  nothing, and leave the cursor where it is.
 - Pulling a pinned joint takes its pin to where the joint ends up.
 - A turn goes its whole way if the other bones can keep the pins. Otherwise nothing changes, and it
   says "A pin holds it back."

@@ -134,3 +134,11 @@ test "any skeleton's sheet is drawn as it's posed, at one scale" (
 
   expect_true_to_the_poses(puppet)
 }
+
+test "the picture shows no pins" {
+  var puppet = sleeve()
+  puppet.keep_pose("first")
+  bare = svg(puppet)
+  puppet.toggle_pin(1)
+  expect svg(puppet) == bare
+}
