@@ -1,4 +1,3 @@
-import arrays
 import ./geometry { point, spot, turned }
 import ./helpers { arm, bone, fork }
 import ./placement { joint_point }
@@ -101,7 +100,7 @@ fn loss_on_pinned_snake(angles: [Angle; 3], x: i8, y: i8) -> F64 {
 test "a pinned snake's joint nearly always gets as near as trying every angle does" {
   var rng = random.new(1), missed = 0
   for _ in 0..1000 {
-    angles: [Angle; 3] = arrays.map([0; 3], _ => Angle(rng.between(-900, 900)))
+    angles: [Angle; 3] = [rng.between(-900, 900), rng.between(-900, 900), rng.between(-900, 900)]
     (x, y) = (i8(rng.between(-128, 127)), i8(rng.between(-128, 127)))
     if loss_on_pinned_snake(angles, x, y) >= 1.0 { missed += 1 }
   }
