@@ -1,7 +1,10 @@
 # Notes
 
 ## Open questions
-None.
+- What should `m` do when a bone's limits don't allow the opposite of its twin's angle, or of its own?
+  The ticket doesn't say, and rule 2 outranks it. For now that bone stops at its limit, the others are
+  mirrored, and the message is the usual one. A second `m` then doesn't give the first pose back, but
+  `u` does.
 
 ## Rules that must always hold
 1. No pose makes a bone longer or shorter, or pulls it off its joint. This is a rule about posing:
@@ -24,6 +27,8 @@ None.
 13. No pull or turn moves a pin, except a pull on that very joint.
 14. No pin ever stretches a bone, takes a joint past its limits, or keeps `r` from restoring my
     drawing exactly.
+15. Mirroring changes nothing but the current pose, and the pins of the joints that it moves.
+16. One `u` gives back exactly what I had before `m`.
 
 ## Other rules
 - The page is 2,000 units square, and a dotted line shows its edge. A pose may reach beyond it, but
@@ -49,13 +54,23 @@ None.
 - Pulling a pinned joint takes its pin to where the joint ends up.
 - A turn goes its whole way if the other bones can keep the pins. Otherwise nothing changes, and it
   says "A pin holds it back."
-- `r`, taking a pose, changing a limit and editing the bones aren't held back by pins. If they move a
-  pinned joint, its pin goes to where the joint now is. Removing a branch removes its pins.
+- `r`, `m`, taking a pose, changing a limit and editing the bones aren't held back by pins. If they move
+  a pinned joint, its pin goes to where the joint now is. Removing a branch removes its pins.
 - Pins are part of the puppet, but not of the sheet's poses or pictures. Each `p` or `P` that changes
   them is a step to undo, and an unsaved change.
 - A file with no pins in it opens with none. One is refused if it has a pin on no joint, two on one
   joint, or one that's over 1 unit from its joint.
 - With ten pins among 100 bones and 4,000 points, a key answers within a quarter of a second.
+- Two bones are twins if their names are the same, except that one begins with "left " and the other
+  with "right ". Capitals don't matter in those two words, but do in the rest. If more than one bone
+  fits either name, none of them has a twin. Where the bones lie makes no difference.
+- In the Pose tool, `m` gives each bone the opposite of the angle that its twin had, or with no twin,
+  of its own, as far as its limits allow. The root stays where it is, and a pin never passes to a twin.
+  The same joint stays selected, and if it's held, the cursor goes with it.
+- `m` says "Mirrored the pose, with 8 pairs of twins." or "1 pair", even if nothing changed. With no
+  twins it says `Mirrored the pose. Name bones like "left arm" and "right arm" to swap them.`, and with
+  no bones, "There are no bones yet."
+- An `m` that changes the pose is one step to undo, and an unsaved change. One that doesn't is neither.
 - A point is tied to the nearest bones that it can see from inside the body, or to the nearest of all
   if it can see none. Unpainted points are tied again whenever the outline or the skeleton changes.
 - Paint stays through those changes, except on a side of the outline whose points have moved.
@@ -81,8 +96,9 @@ None.
   click places a root afresh, and the next `u` undoes the step before. `U` doesn't bring the root back.
 - A waiting root is also dropped by `x`, `N`, choosing a tool, or a `U` that redoes a step.
 - Undo goes back to the start of the session, has no limit, and isn't saved. A pull, a turn, a limit,
-  a name, a pin or a change to the sheet takes no memory for the skin. A dab takes it for the points that
-  it changes, and 8 bytes for each of the others. A step that ties the skin again may copy all of it.
+  a name, a pin, a mirroring or a change to the sheet takes no memory for the skin. A dab takes it for the
+  points that it changes, and 8 bytes for each of the others. A step that ties the skin again may copy
+  all of it.
 - The frames of sheet.svg share one scale. On the screen, the sheet's small pictures are at the rest
   pose's scale, unless that would cut one off.
 - The current pose is saved too, so posing counts as an unsaved change.
