@@ -2,6 +2,7 @@
 // stretch a bone.
 import ./geometry { Spot, spot }
 import ./skeleton { Angle, Limits, Skeleton }
+import ./twins { find_twins }
 
 pub data Pose { angles: List<Angle>, shift: Spot }
 
@@ -26,6 +27,17 @@ pub fn Pose.restrained(self, skeleton: Skeleton) -> Pose {
 
   angles = List.filled_by(@angles.size, i => skeleton.bones[i].limits.restrain(@angles[i]))
   Pose { angles, shift: @shift }
+}
+
+// Gives each bone the opposite of its twin's angle, or with no twin, of its own. Its limits needn't
+// mirror its twin's, so it may stop short at one.
+pub fn Pose.mirrored(self, skeleton: Skeleton) -> Pose {
+  require @angles.size == skeleton.bones.size
+  claim result.fits(skeleton)
+
+  twins = find_twins(skeleton)
+  angles = List.filled_by(@angles.size, bone => Angle(-@angles[twins[bone] else bone]))
+  Pose { angles, shift: @shift }.restrained(skeleton)
 }
 
 // It's `before` with one more bone, which is at rest.

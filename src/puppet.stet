@@ -292,6 +292,13 @@ pub fn Puppet.return_to_rest(edit self) {
   @set_pose(@rest_pose())
 }
 
+pub fn Puppet.mirror(edit self) {
+  claim identical(self, Puppet { ..old self, pose: @pose, pins: @pins })
+  claim @takes_pins_along(old self)
+
+  @set_pose(@pose.mirrored(@skeleton))
+}
+
 pub fn Puppet.keep_pose(edit self, name: Str) {
   claim identical(self, Puppet { ..old self, sheet: @sheet })
   claim @sheet == old @sheet + [KeptPose { name, pose: @pose }]

@@ -1,5 +1,8 @@
 import ./geometry { point, spot }
 import ./helpers { fork, paint_point, percents_at, sleeve }
+import ./plain_figure
+import ./sample { gecko }
+import ./skeleton { Angle }
 import ./weights { Percent }
 
 test "the skin is tied whether the outline or the bones come first" {
@@ -234,7 +237,7 @@ test "a joint is pinned just where it is, even off the page, and freed again" {
 test "a pin goes along with a joint that anything but posing moves, and holds nothing back" {
   var free = forked(), pinned = forked()
   for bone in [1, 4] { pinned.toggle_pin(bone) }
-  change = each(0..6)
+  change = each(0..7)
   (free, pinned) = (changed(free, change), changed(pinned, change))
   expect pinned.pins.keys() == [1, 4]
     and pinned.pins.all((bone, pin) => pin.point() == free.joint_at(bone))
@@ -249,7 +252,8 @@ fn changed(take puppet: Puppet, change: Int) -> Puppet {
     2 => puppet.set_limits(2, Limits { least: 0, most: 0 })
     3 => puppet.move_joint(:tip(4), spot(90, 90))
     4 => puppet.move_joint(:root, spot(-200, 0))
-    else => puppet.add_bone("finger", :tip(4), spot(60, -30))
+    5 => puppet.add_bone("finger", :tip(4), spot(60, -30))
+    else => puppet.mirror()
   }
 
   puppet
@@ -278,4 +282,53 @@ test "removing a branch removes its pins, and the others stay on their own joint
   expect puppet.holds_pins()
   expect puppet.pins_by_name()
     == had.filter((name, _) => puppet.skeleton.bones.any(bone => bone.name == name))
+}
+
+test "mirroring swaps the twins' angles, reverses them all, and changes nothing else" {
+  var puppet = forked()
+  puppet.pull(:root, point(7.0, 9.0))
+  before = copy puppet
+  puppet.mirror()
+  expect puppet.pose == Pose { angles: [-20, -21, -22, -24, -23], shift: spot(7, 9) }
+  puppet.mirror()
+  expect puppet == before
+}
+
+test "a mirrored bone stops at its own limit, whether or not it has a twin" {
+  var puppet = forked()
+  puppet.set_limits(0, Limits { least: 0, most: 750 })
+  puppet.set_limits(3, Limits { least: -10, most: 750 })
+  puppet.mirror()
+  expect puppet.pose.angles == [0, -21, -22, -10, -23]
+}
+
+test "a pin that's a little off its joint stays there if mirroring doesn't move the joint" {
+  var puppet = forked()
+  puppet.return_to_rest()
+  puppet.add_bone("tail", :root, spot(0, 10))
+  puppet.turn(5, 100)
+  puppet.turn(3, 20)
+  puppet.turn(4, -20)
+  puppet.toggle_pin(3)
+  puppet.pins[3].x += 1
+  before = copy puppet
+  puppet.mirror()
+  expect puppet.pins[3].point() != puppet.joint_at(3)
+  expect puppet.pose != before.pose and puppet.pins == before.pins
+}
+
+test "a mirrored gecko is its own reflection, and mirroring again gives it back" (
+  angles: [Angle; 24],
+) {
+  var puppet = gecko()
+  for bone, angle in angles { puppet.turn(bone, angle) }
+  before = copy puppet
+  puppet.mirror()
+  joints = plain_figure.joints(puppet, puppet.pose)
+  for was in plain_figure.joints(before, before.pose) {
+    expect joints.any(now => (now - point(was.x, -was.y)).length() < 0.001)
+  }
+
+  puppet.mirror()
+  expect puppet == before
 }
