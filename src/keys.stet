@@ -65,6 +65,7 @@ table tool_action(tool: Tool, key: Key) -> Action? {
   :bones or :pose    | :char('{')                          => :pose(:move_limit(:clockwise, :counterclockwise))
   :bones or :pose    | :char('}')                          => :pose(:move_limit(:clockwise, :clockwise))
   :pose              | :char('r')                          => :pose(:rest)
+  :pose              | :char('m')                          => :pose(:mirror)
   :pose              | :char('p')                          => :pose(:toggle_pin)
   :pose              | :char('P')                          => :pose(:free_pins)
   :bones or :pose    | :char('c')                          => :toggle_coloring
@@ -110,6 +111,7 @@ pub table legend(tool: Tool) -> List<(Str, Str)> {
     ("p", "pin or free it"),
     ("P", "free all pins"),
     ("r", "rest pose"),
+    ("m", "mirror the pose"),
     ("a", "add to the sheet"),
   ]
   :paint   => [

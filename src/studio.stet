@@ -13,6 +13,7 @@ import ./pose { Pose }
 import ./puppet { Puppet }
 import ./reach { miss }
 import ./skeleton { Joint, Limits, degree }
+import ./twins { pair_count }
 
 // A tool that builds the puppet shows it at rest, and the others show it in its pose.
 pub table Tool | title: Str | is_for_building: Bool {

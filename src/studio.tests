@@ -779,3 +779,102 @@ test "posing keeps the pins, and bends only the bones that it has to" (
     }
   }
 }
+
+// The name and angle of each bone that isn't at rest.
+fn Studio.bent_bones(self) -> List<(Text, Int)> {
+  var bent = List<(Text, Int)>()
+  for bone, angle in @puppet().pose.angles {
+    if angle != 0 { bent.push((@puppet().skeleton.bones[bone].name, angle)) }
+  }
+
+  bent
+}
+
+test "m gives a bone the opposite of its twin's angle, and another m gives the pose back" {
+  studio = after("..m", gecko())
+  expect studio.bent_bones() == [("left finger", -10 * degree)]
+  expect studio.message == "Mirrored the pose, with 8 pairs of twins."
+  expect studio.selected_name() == "right finger"
+  expect gecko_after("..mm") == gecko_after("..")
+}
+
+test "m takes the cursor along with a held joint, and is one step that leaves the sheet" {
+  expect after("KK", gecko()).distance("right finger", point(204.0, 96.0)) < 1.0
+  studio = after("KKm", gecko())
+  expect studio.distance("left finger", point(204.0, -96.0)) < 1.0
+  for part in ["shoulder", "upper arm", "forearm", "finger"] {
+    expect studio.angle_of("right {part}") == 0
+  }
+
+  expect studio.cursor == point(204.0, 226.0) and studio.is_holding
+  expect gecko_after("KKmu") == gecko_after("KK") and gecko_after("KKmuu") == gecko()
+  expect gecko_after("KKmHHu") == studio.puppet()
+  expect gecko_after("KKam").sheet == gecko_after("KKa").sheet
+}
+
+test "m leaves the cursor if no joint is held" {
+  studio = after("KK m", gecko())
+  expect studio.puppet() == gecko_after("KKm") and studio.cursor == after("KK", gecko()).cursor
+}
+
+test "m reverses a bone that has no twin, and leaves the root where it is" {
+  var studio = Studio.new(gecko())
+  for (name, typed) in [("chest", ".."), ("tail 4", ",,,"), ("", "jjm")] {
+    studio.tab_to(name)
+    studio.type_keys(typed)
+  }
+
+  expect studio.bent_bones() == [("chest", -10 * degree), ("tail 4", 15 * degree)]
+  expect studio.distance("", point(30.0, 26.0)) == 0.0
+  expect studio.distance("head", point(291.0, -20.0)) < 1.0
+}
+
+test "a pin goes along with its own joint when the pose is mirrored, and not to the twin" {
+  var studio = after("pKm", gecko())
+  expect studio.keeps(Map.of_pairs([("right finger", point(204.0, 226.0))]))
+  expect studio.distance("left finger", point(204.0, -161.0)) < 1.0
+  studio.type_keys("u")
+  expect studio.puppet() == gecko_after("pK")
+  expect studio.distance("right finger", point(204.0, 161.0)) < 1.0
+  expect (studio.pins()["right finger"] - point(204.0, 161.0)).length() < 1.0
+}
+
+test "m goes by the names that the bones have now" {
+  (renamed, name, bent, pairs) = each(
+    ("left finger", "LEFT finger", "LEFT finger", 8),
+    ("left finger", "claw", "right finger", 7),
+    ("tail 4", "left finger", "right finger", 7),
+  )
+  var studio = Studio.new(gecko())
+  studio.tab_to(renamed)
+  studio.rename(name)
+  studio.tab_to("right finger")
+  studio.type_keys("..m")
+  expect studio.bent_bones() == [(bent, -10 * degree)]
+  expect studio.message == "Mirrored the pose, with {pairs} pairs of twins."
+}
+
+test "m says when there are no bones, no twins, or just one pair" {
+  expect after("N3m", gecko()).message == "There are no bones yet."
+  var studio = after("N3m2 L L 3..m", gecko())
+  expect studio.bent_bones() == [("bone 2", -10 * degree)]
+  expect studio.message
+    == `Mirrored the pose. Name bones like "left arm" and "right arm" to swap them.`
+
+  // A bone's twin may even be its parent.
+  studio.rename("left arm")
+  studio.tab_to("bone 1")
+  studio.rename("right arm")
+  studio.type_keys("m")
+  expect studio.bent_bones() == [("right arm", 10 * degree)]
+  expect studio.message == "Mirrored the pose, with 1 pair of twins."
+}
+
+test "m stops a bone at its limit, and u still gives the pose back" {
+  past_the_twins_limit = "}}" + ".".repeat(14)
+  expect after(past_the_twins_limit, gecko()).bent_bones() == [("right finger", 70 * degree)]
+  studio = after(past_the_twins_limit + "m", gecko())
+  expect studio.bent_bones() == [("left finger", -60 * degree)]
+  expect studio.message == "Mirrored the pose, with 8 pairs of twins."
+  expect gecko_after(past_the_twins_limit + "mu") == gecko_after(past_the_twins_limit)
+}

@@ -303,6 +303,31 @@ test "a pin is an unsaved change" {
   expect screen_after("p").contains("(unsaved)") and not screen_after("P").contains("(unsaved)")
 }
 
+test "the panel lists m, which is an unsaved change unless nothing changed" {
+  expect screen_after("").contains("m     mirror the pose")
+  screen = screen_after("m")
+  expect screen.contains("Mirrored the pose, with 8 pairs of twins.")
+  expect screen.lines()[0] == screen_after("").lines()[0]
+  expect screen_after("mu").contains("There's nothing to undo.")
+
+  var bent = gecko()
+  bent.turn(0, 100)
+  var tester = Tester.new(puppet: bent)
+  expect tester.type_keys("m").contains("(unsaved)")
+  expect not tester.type_keys("u").contains("(unsaved)")
+}
+
+test "the whole of what m says fits on the screen" {
+  expect screen_after("N2 L L 3m")
+    .contains(`Mirrored the pose. Name bones like "left arm" and "right arm" to swap them.`)
+}
+
+test "m does nothing in the other tools" {
+  typed = "KK" + each("1", "2", "4", "5")
+  var plain = Tester.new(), pressed = Tester.new()
+  expect pressed.type_keys(typed + "m") == plain.type_keys(typed) and pressed.app == plain.app
+}
+
 test "a pinch is marked" {
   expect not screen_after("").contains("×") and screen_after("KKK").contains("×")
 }
@@ -332,7 +357,7 @@ test "bones and poses can be named, and the letters aren't taken as commands" {
   expect screen_after("\tn").contains("Select a bone or a pose")
 }
 
-const command_keys = "12345  \r\thjklHJKLxxuUN+-f,.[]\{}rcabpPt"
+const command_keys = "12345  \r\thjklHJKLxxuUN+-f,.[]\{}rcabpPtm"
 
 fn input_for(choice: u8, column: Int, row: Int) -> Text {
   if choice % 5 == 4 {

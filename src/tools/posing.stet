@@ -1,4 +1,4 @@
-// The Pose tool: pulling joints, turning bones, setting their limits and pinning them.
+// The Pose tool: pulling joints, turning bones, setting their limits, pinning them and mirroring.
 part of studio
 
 // A sense of turning, as it looks on the screen.
@@ -12,6 +12,7 @@ pub type PoseAction =
   // Moves the limit on the first side, in the second sense.
   | move_limit(Sense, Sense)
   | rest
+  | mirror
   | toggle_pin
   | free_pins
 
@@ -23,6 +24,7 @@ fn Studio.act_on_pose(edit self, action: PoseAction) {
     :turn(sense) => @turn(sense)
     :move_limit(side, sense) => @move_limit(side, sense)
     :rest => @change_pose(puppet => puppet.return_to_rest())
+    :mirror => @mirror()
     :toggle_pin => @toggle_pin()
     :free_pins => @history.change(puppet => puppet.free_pins())
   }
@@ -50,6 +52,17 @@ fn Studio.turn(edit self, sense: Sense) {
   @change_pose(puppet => is_held_back = puppet.turn(bone, sense.sign * turn_step))
   if is_held_back { return @say(held_back) }
   if @puppet().pose.angles[bone] == before { @say("The joint is at its limit.") }
+}
+
+fn Studio.mirror(edit self) {
+  if @puppet().bone_count() == 0 { return @say("There are no bones yet.") }
+  @change_pose(puppet => puppet.mirror())
+  pairs = pair_count(@puppet().skeleton)
+  if pairs == 0 {
+    return @say(`Mirrored the pose. Name bones like "left arm" and "right arm" to swap them.`)
+  }
+
+  @say("Mirrored the pose, with {pairs.with_noun("pair")} of twins.")
 }
 
 fn Studio.toggle_pin(edit self) {
