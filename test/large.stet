@@ -78,6 +78,10 @@ fn main() {
   player.press("3" + "L".repeat(5), "Out of reach")
   curled = checked(save_after(edit player, "K".repeat(10) + "H".repeat(20)), 100)
   check(curled.pose.angles.count(angle => angle != 0) > 10, "a pull bends the spine")
+  mirrored = checked(save_after(edit player, "m"), 100)
+  check(mirrored.pose.angles == curled.pose.angles.map(angle => -angle), "m curls it the other way")
+  check(Saved { ..mirrored, pose: curled.pose } == curled, "m changes only the pose")
+  check(checked(save_after(edit player, "u"), 100) == curled, "undo takes m back")
   check(save_after(edit player, "r") == drawn, "the rest pose restores the drawing")
 
   // The pose is brought back and kept, the tail is painted, and the first corner is moved.

@@ -18,6 +18,7 @@ const every_kind: List<Work> = [
   Work { name: "pulls", first: "", keys: ["hf", "lf"] },
   Work { name: "limits", first: "", keys: ["[", "]"] },
   Work { name: "pins", first: "", keys: ["p", "P"] },
+  Work { name: "mirrorings", first: ".", keys: ["m"] },
   Work { name: "names", first: "", keys: ["na\rf", "nb\rf"] },
   Work { name: "changes to the sheet", first: "5", keys: ["a", "x"] },
   Work { name: "dabs", first: "4\t", keys: [" ", "x"], step_count: 500 },

@@ -64,8 +64,9 @@ fn measure(leg_size: Int) {
   var player = Player.start(folder)
   player.press("aL", "Out of reach")
 
-  // The tail is pulled, then the root is carried, and then the first bone is turned.
-  slowest = play(edit player, "JJJJHHHHHHKKKKKKKK\tlJJJJHHHH\t..,,,,")
+  // The tail is pulled, then the root is carried, and then the first bone is turned. Last,
+  // the pose is mirrored, and undoing that has to put every pin back.
+  slowest = play(edit player, "JJJJHHHHHHKKKKKKKK\tlJJJJHHHH\t..,,,,mu")
   Console.print("with legs of {leg_size} bones, the slowest key took {slowest}")
   if slowest > max_time_per_key { panic("a key took {slowest}") }
 
