@@ -2,7 +2,7 @@
 // stretch a bone.
 import ./geometry { Spot, spot }
 import ./skeleton { Angle, Limits, Skeleton }
-import ./twins { find_twins }
+import ./twins { are_twins, find_twins }
 
 pub data Pose { angles: List<Angle>, shift: Spot }
 
@@ -33,11 +33,46 @@ pub fn Pose.restrained(self, skeleton: Skeleton) -> Pose {
 // mirror its twin's, so it may stop short at one.
 pub fn Pose.mirrored(self, skeleton: Skeleton) -> Pose {
   require @angles.size == skeleton.bones.size
-  claim result.fits(skeleton)
+  claim result.fits(skeleton) and result.mirrors(self, skeleton)
 
   twins = find_twins(skeleton)
   angles = List.filled_by(@angles.size, bone => Angle(-@angles[twins[bone] else bone]))
   Pose { angles, shift: @shift }.restrained(skeleton)
+}
+
+pub spec fn Pose.mirrors(self, before: Pose, skeleton: Skeleton) -> Bool {
+  count = skeleton.bones.size
+  @shift == before.shift
+    and @angles.size == count
+    and before.angles.size == count
+    and every bone in 0..count {
+      limits = skeleton.bones[bone].limits
+      every source in 0..count {
+        if takes_angle_from(skeleton, bone, source) {
+          @angles[bone] == max(limits.least, min(-before.angles[source], limits.most))
+        }
+      }
+    }
+}
+
+// `source` is the bone's twin, or the bone itself if it has none.
+spec fn takes_angle_from(skeleton: Skeleton, bone: Int, source: Int) -> Bool {
+  are_twins(skeleton, bone, source)
+    or (source == bone
+      and every other in 0..skeleton.bones.size { not are_twins(skeleton, bone, other) })
+}
+
+// Mirroring loses nothing of a pose, so long as twins' limits mirror each other, and a bone with no
+// twin turns as far each way.
+pub proof fn mirroring_twice_gives_it_back(pose: Pose, skeleton: Skeleton) {
+  require pose.fits(skeleton)
+  require every i, bone in skeleton.bones {
+    every j, source in skeleton.bones {
+      if takes_angle_from(skeleton, i, j) { bone.limits.least == -source.limits.most }
+    }
+  }
+
+  claim pose.mirrored(skeleton).mirrored(skeleton) == pose
 }
 
 // It's `before` with one more bone, which is at rest.

@@ -294,7 +294,7 @@ pub fn Puppet.return_to_rest(edit self) {
 
 pub fn Puppet.mirror(edit self) {
   claim identical(self, Puppet { ..old self, pose: @pose, pins: @pins })
-  claim @takes_pins_along(old self)
+  claim @pose.mirrors(old @pose, @skeleton) and @takes_pins_along(old self)
 
   @set_pose(@pose.mirrored(@skeleton))
 }

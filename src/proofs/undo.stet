@@ -34,6 +34,16 @@ pub fn undoes_a_drag_by_mouse(take studio: Studio, at: Point, rest: [Action]) ->
   studio.undoes_to(before)
 }
 
+// Whatever came before `m` is left alone when that's undone, even a drag that was under way.
+pub fn undoes_a_mirroring(take studio: Studio) -> Bool {
+  proved require studio.is_sound() and studio.tool is :pose
+  claim result
+
+  before = copy studio.puppet()
+  studio.act(:pose(:mirror))
+  studio.puppet() == before or studio.undoes_to(before)
+}
+
 // A root is placed, and is still waiting after each of `rest`, which may be any actions at all.
 pub fn takes_back_a_root(take studio: Studio, placing: Action, rest: [Action]) -> ProofOnly<Bool> {
   proved require studio.is_sound() and studio.tool is :bones and placing.suits(:bones)
