@@ -878,3 +878,16 @@ test "m stops a bone at its limit, and u still gives the pose back" {
   expect studio.message == "Mirrored the pose, with 8 pairs of twins."
   expect gecko_after(past_the_twins_limit + "mu") == gecko_after(past_the_twins_limit)
 }
+
+test "the two halves of README.md's walk are each other's reflections" {
+  var studio = after("L", gecko())
+  studio.tab_to("left toe")
+  studio.type_keys("Lama")
+  [first, second] = studio.puppet().sheet else panic("the sheet should have both halves")
+  halves = [first, second].map(kept => plain_figure.joints(studio.puppet(), kept.pose))
+  for (stepped, twin) in [("right finger", "left finger"), ("left toe", "right toe")] {
+    was = halves[0][studio.bone_named(stepped) + 1]
+    expect was.x > planted_feet()[stepped].x + 60.0
+    expect (halves[1][studio.bone_named(twin) + 1] - point(was.x, -was.y)).length() < 0.001
+  }
+}
