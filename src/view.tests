@@ -369,6 +369,7 @@ fn input_for(choice: u8, column: Int, row: Int) -> Text {
 
 test "no keys or clicks break the studio, and undo takes them all back" (
   steps: List<(u8, u8, u8)>,
+  ends_with_root: Bool,
 ) {
   var tester = Tester.new((60, 16), sleeve())
   for (choice, column, row) in steps {
@@ -378,6 +379,8 @@ test "no keys or clicks break the studio, and undo takes them all back" (
     expect puppet.skin.map(each => each.at) == skin.trace_outline(puppet.corners)
   }
 
+  // Random keys seldom leave a root waiting.
+  if ends_with_root { _ = tester.type_keys("N2 ") }
   last = copy tester.app.studio.puppet()
 
   // A waiting root isn't a step, so there will be no redo for it.
