@@ -1,0 +1,58 @@
+# Reviews
+
+## 2027-01-09, at 82e319f
+Everything here was seen in the built program, on a terminal of 80 by 24 unless it says otherwise.
+
+### Bugs
+**1. Unsaved work is lost if the terminal closes, or SIGTERM comes, while the program is behind on its keys.**
+- Input: open the puppet that `centipede(1)` makes in test/pinned.stet, with 4,000 points, 100 bones and
+  ten pins. Press `a` to add a pose, and `2` and Enter to pick up a joint. Send `jk` 30 times at once,
+  and SIGTERM a second later.
+- Right: the changes are in `unsaved-1`, as NOTES.md's last rule and its rule 5 say.
+- Seen, both times: "stopped: the grace period after a signal ran out". There's no `unsaved-1`, so all
+  that was done since the last save is gone, including the pose that was added before the slow keys.
+- Holding the keys does it too. After 3 or 4 seconds of `j` and `k` at 30 a second, the screen is frozen
+  for many seconds, which is when a student would close the window. Closing it or sending SIGTERM then
+  lost the work in 4 tries of 9, on this puppet and another of its size. Ctrl-C kept the work, but took
+  up to 18 s. With 2,000 points, 7 tries lost nothing.
+
+**2. A file named `unsaved-1` in the puppet's folder loses the unsaved work.** That's an unlikely file.
+- Input: `mkdir newt; touch newt/unsaved-1; tmp/main newt`, then `K` and Ctrl-C.
+- Right: the changes go into a new folder, `unsaved-2`, by NOTES.md's last rule.
+- Seen: `your unsaved changes are lost: "newt/unsaved-1": it isn't a folder`, though `s` works there.
+
+**3. Keys that edit a large puppet take longer than NOTES.md allows.** It's slight, but see bug 1.
+- Input: the outline of bug 1, with ten straight limbs that spread evenly from a root at (0, 0). Each has
+  ten bones of 60 units, and a pin at its end. Press `2`, Enter and `j`, or `1x`, or `4t`.
+- Right: "With ten pins among 100 bones and 4,000 points, a key answers within a quarter of a second."
+- Seen: 0.36 to 0.44 s of processor time for each. On bug 1's puppet, `j` takes 0.26 s. The Pose tool's
+  keys all took under 0.1 s, so if the rule means only those, it's the note that's wrong.
+
+### For the owner to decide
+README.md or NOTES.md names each of these, so they aren't counted as bugs.
+- **Should `m` say when a bone stops short?** On a new gecko, Tab to the left upper arm and press `]` 8
+  times. Tab to the right upper arm, and press `.` 11 times, which turns it to 55°. `mm` leaves it at
+  15°, and the message is the usual one. The two halves of a walk then differ with no warning.
+- **Is it all right that pins now and then refuse a place where the joint has just been?** On a new
+  gecko, pin both toes and both fingers. Tab to the root and type `lhlKJKjkkhkh`, then Tab to the chest
+  and type `hl`. The cursor is back where the chest was, but it says "Out of reach, by 3. A pin holds it
+  back." That happened in about 20 of 18,000 moves there and back, by at most 7 units.
+- **Should saving ask before it replaces a sheet.svg that it didn't write?** One that the student has
+  touched up, or that was in the folder already, is replaced without a word.
+- **Should there be somewhere else to save?** In a folder that can't be made, the start warns, but work
+  that's done anyway can't be kept. `s` fails, and Ctrl-C says "your unsaved changes are lost".
+- **Should `s` end a drag by keys?** `K`, `s`, `K`, `u` takes back both `K`s, to a pose from before the save.
+
+### Tried, with nothing found
+- 278 sessions of about 500 random keys, clicks, drags and names, in windows from 1 by 1 to 200 by 60.
+  None crashed. Each time the pins held, sheet.svg was well-formed, the saved file opened, and undoing
+  everything gave back the first puppet exactly.
+- 350 random skeletons with lopsided limits and clashing names, and no pins. A joint that was pulled
+  away and back always reached, and `m` matched a separate model of the ticket.
+- README.md's walk and its pinch. Keys that are typed or pasted into a name, and pasted outside one.
+- Files that are empty or cut short, or have a doubled or far-off pin, bad percents, a bone of no length
+  or escape codes in a name. The bad ones are refused with a reason, and the odd ones work.
+- Two windows on one folder. Links to the folder and within it work, and a link out of it is refused.
+- Ctrl-C, also in a dialog, and SIGTERM, SIGHUP and a closed terminal, while the program is idle.
+
+Folders and files without permission weren't tried, since the review ran as root.
