@@ -56,3 +56,58 @@ README.md or NOTES.md names each of these, so they aren't counted as bugs.
 - Ctrl-C, also in a dialog, and SIGTERM, SIGHUP and a closed terminal, while the program is idle.
 
 Folders and files without permission weren't tried, since the review ran as root.
+
+## 2027-01-09, a second look, at 8485bc5
+The code hasn't changed since the review above, so its bugs and questions stand. Everything here was
+seen in the built program, at 80 by 24 unless it says otherwise.
+
+### Bugs
+**4. A second Ctrl-C loses the unsaved work, if it comes just after the screen has closed.** That's a
+few milliseconds, but a student who keeps pressing Ctrl-C at a frozen screen can hit it.
+- Input: open bug 1's puppet, press `a2` and Enter, and send `jkjkj` at once. While it's busy, hold
+  Ctrl-C, at 30 a second, until the program ends. For a quick case, press `Ka` on a new gecko, and send
+  Ctrl-C every millisecond.
+- Right: the changes are in `unsaved-1`, by NOTES.md's last rule and its rule 5. One Ctrl-C kept them
+  in 20 tries of 20.
+- Seen: it dies of SIGINT and says nothing. `unsaved-1` has no puppet.json, and is empty or has only a
+  hidden file. That happened in 10 tries of 100 on bug 1's puppet, and in 20 of 20 in the quick case.
+  On a snake of the same size it was 20 of 100, or 1 of 100 at five presses a second.
+- SIGHUP within 3 ms of one Ctrl-C also lost the gecko's changes, in 3 tries of 12. Holding Ctrl-C at 30
+  a second while the program was idle lost nothing in 200 tries. A slow disk wasn't tried.
+
+**More on bug 3.** A furry outline is slower still. Take 1,000 corners, evenly round a circle, that are
+655 and 700 units from its center in turn. With bug 3's limbs and no pins, `j` in the Bones tool and `t`
+each took over 0.8 s.
+
+### For the owner to decide
+README.md or NOTES.md allows each of these, so they aren't counted as bugs.
+- **Should the start say that there's an `unsaved-1`?** In a new folder, press `N`, draw, and close the
+  terminal. The work is kept, but only the closed terminal was told where. The next start shows a new
+  gecko with its usual greeting, and README.md never names `unsaved-1`, so the work looks lost.
+- **Should `s` ask before a new creature replaces a saved one?** Open a saved puppet, press `N`, which
+  the screen calls "new", draw, and press `s` and `q`. The first puppet and its sheet are gone for good,
+  and nothing warned of that.
+- **Should moving a corner say when it wipes out paint?** Draw a box of 360 by 60 with two bones, and
+  paint it. In the Outline tool, pick up a corner and type `jk`. The outline is as it was, but 16 of my
+  33 painted points lost their paint, with no message. `u` brings it back.
+- **Should `u` on a new bone select the joint that it started from, as `x` does?** On a new gecko, type
+  `2`, Tab, Tab, `KL` and Space, to branch from the chest. Press `u`, and then `l` and Space to try
+  again. That bone hangs from the right finger, though the yellow joint does show it beforehand.
+- **Should the Paint tool have a way to show all of a point's bones?** It has room for seven. In a box
+  of 600 by 200 with a spine of 20 bones, the seven add up to 95%, and the list ends in "5…".
+
+### Tried, with nothing found
+- 1,200 random skeletons with pins, with bones of 1 to over 2,000 units, limits of 0° to 180°, joints on
+  one spot, and outlines of 0 to 8 corners. Each got about 460 random keys. None panicked, and each
+  saved pin was on its joint by a separate model.
+- 7,400 turns there and back on pinned geckos. Two were refused on the way back, and both had stopped at
+  a limit on the way there, so the way back was to a new angle.
+- The Pose tool's keys on snakes and a comb of 100 bones, with ten pins and 4,000 points: under 0.1 s.
+- The folder removed, moved, replaced or relinked while in use, and puppet.json cut short while in use.
+  A puppet's folder inside another's, `.`, `..`, and names with spaces or bytes that aren't UTF-8.
+- Files and folders that are read-only or can't be read or listed, and a limit on a file's size. Each
+  did as NOTES.md says. The program ran as root, but without the right to ignore a file's mode.
+- Under a shell: closing the terminal, and Ctrl-Z followed by `fg`, `kill`, `exit` or closing it. Also
+  SIGTERM or SIGHUP twice, and SIGTERM and then SIGHUP. Each kept the work.
+- Long names with wide, right-to-left and XML's own characters, and terminals with 256, 16 or no colors.
+  With none, the Paint tool's numbers are all that shows an influence.
