@@ -8,6 +8,7 @@ import sockets { FakeSignals }
 import system { FakeDisk, FakeEnv, FakeLog, FakeStdin, FakeStdout }
 import unix { FakeTerminal }
 import ./puppet { Puppet }
+import ./sample { gecko }
 
 fn screen(running: HostProcess) -> Text {
   var pane = tui.Pane.new(80, 24, 0)
@@ -99,6 +100,67 @@ test "two windows on one folder don't overwrite each other without asking" with 
     expect saved_in("newt").sheet.size == kept
     press(asked, "y", "Saved")
     expect saved_in("newt").sheet.size == replaced
+  })
+}
+
+// The dialog breaks its line here.
+const replacing_question = "This new creature will replace the saved"
+
+fn files_in(folder: Str) -> List<Text?> {
+  ["puppet.json", "sheet.svg"].map(name => read_file("{folder}/{name}"))
+}
+
+test "a new creature replaces the saved puppet only once she has agreed" with scenarios {
+  scenarios.run(main, autostart: false, () => {
+    running = start("newt")
+    press(running, "Kas", "Saved")
+    before = files_in("newt")
+    press(
+      running,
+      "N",
+      "Here's a blank page. Saving it replaces the saved puppet. Press u to go back.",
+    )
+
+    press(running, " LL JJ s", replacing_question)
+    expect screen(running).contains("puppet and its sheet.")
+    expect screen(running).contains("Replace it?")
+    running.type_text("\x1b")
+    expect becomes_true(5s, () => not screen(running).contains("Replace it?"))
+    expect files_in("newt") == before and screen(running).contains("(unsaved)")
+
+    press(running, "sy", "Saved")
+    expect saved_in("newt").corners.size == 3 and saved_in("newt").bone_count() == 0
+    press(running, "HH ", "(unsaved)")
+    press(running, "s", "Saved")
+    expect saved_in("newt").corners.size == 4
+  })
+}
+
+test "a new creature in an empty folder is saved without a question" with scenarios {
+  scenarios.run(main, autostart: false, () => {
+    running = start("newt")
+    press(running, "N", "Here's a blank page. Press u to get the puppet back.")
+    press(running, " LL JJ s", "Saved")
+  })
+}
+
+test "saving asks unless N has been undone, even from the Quit dialog" with scenarios {
+  (keys, answer) =
+    each(("Nu3as", "Saved"), ("NuUs", replacing_question), ("Nqs", replacing_question))
+  scenarios.run(main, autostart: false, () => {
+    write_file("newt/puppet.json", storage.encode(gecko()))
+    press(start("newt"), keys, answer)
+    expect saved_in("newt").corners == gecko().corners
+  })
+}
+
+test "Ctrl-C keeps a blank page apart from the saved puppet" with scenarios {
+  scenarios.run(main, autostart: false, () => {
+    write_file("newt/puppet.json", storage.encode(gecko()))
+    running = start("newt")
+    running.type_text("N\x03")
+    expect running.wait_for_exit(5s) == 130
+    expect saved_in("newt") == gecko() and saved_in("newt/unsaved-1") == Puppet.blank()
   })
 }
 
