@@ -5,6 +5,10 @@
   The ticket doesn't say, and rule 2 outranks it. For now that bone stops at its limit, the others are
   mirrored, and the message is the usual one. A second `m` then doesn't give the first pose back, but
   `u` does.
+- Should saving also ask after undoing an `N` whose creature has been saved? `N`, drawing, `sy`, `u` back
+  to the earlier puppet and `s` replaces the new creature with the earlier one. The ticket asks only about
+  an `N` since the last save, so for now nothing asks. `U` brings the creature back until I change
+  something else or quit.
 
 ## Rules that must always hold
 1. No pose makes a bone longer or shorter, or pulls it off its joint. This is a rule about posing:
@@ -29,6 +33,7 @@
     drawing exactly.
 15. Mirroring changes nothing but the current pose, and the pins of the joints that it moves.
 16. One `u` gives back exactly what I had before `m`.
+17. A new creature never replaces a saved puppet unless I agreed to it.
 
 ## Other rules
 - The page is 2,000 units square, and a dotted line shows its edge. A pose may reach beyond it, but
@@ -111,5 +116,14 @@
 - A puppet.json that can't be read, even because its folder can't be entered, stops the program at
   the start, with the reason.
 - Saving asks first if something else has changed puppet.json. It always replaces sheet.svg.
+- If the folder has a puppet.json, `N` says "Here's a blank page. Saving it replaces the saved puppet.
+  Press u to go back." Otherwise it says "Here's a blank page. Press u to get the puppet back."
+- Saving also asks "Replace it?" if the folder has a puppet.json, and an `N` was pressed or redone since
+  opening or the last save, and hasn't been undone. Its words are "This new creature will replace the
+  saved puppet and its sheet." If something else has changed the file too, only that is asked about. If
+  it does so while this question is up, `y` leads to that one.
+- An `N` on a page that's blank already is no step of its own. It's undone and redone with the step
+  before it.
+- Saving from the Quit dialog asks the same questions. `y` then saves, and doesn't quit.
 - After Ctrl-C, a closed terminal, or SIGHUP, SIGINT, SIGQUIT or SIGTERM, unsaved changes go into a
   new folder, `unsaved-1` and so on, inside the puppet's. It can be opened like any other.

@@ -4,9 +4,9 @@ import io
 import ./puppet { Puppet }
 import ./sample { gecko }
 import ./storage { ChangedElsewhere, Contents }
-import ./studio { Studio }
+import ./studio { Action, Studio }
 
-pub type Question = name | overwrite | quit
+pub type Question = name | overwrite | replace_with_new | quit
 
 pub data App {
   studio: Studio,
@@ -44,13 +44,23 @@ fn App.load(folder: Path) -> App {
 
 pub fn App.has_changes(self) -> Bool { @studio.puppet() != @saved.value }
 
+pub fn App.act(edit self, action: Action, folder: Path) {
+  proved require action.suits(@studio.tool)
+
+  @studio.act(action)
+  if action is :clear_page and storage.may_have_puppet(folder) {
+    @studio.say("Here's a blank page. Saving it replaces the saved puppet. Press u to go back.")
+  }
+}
+
 pub fn App.ask_for_name(edit self) {
   if @studio.selected_name() is none { return @studio.say("Select a bone or a pose to name.") }
   (@question, @typed_name) = (:name, "")
 }
 
 // Returns whether both files were saved. If they weren't, it says why or asks what to do.
-pub fn App.save(edit self, folder: Path) -> Bool {
+// `has_agreed` says that she has just agreed to replace the saved puppet.
+pub fn App.save(edit self, folder: Path, has_agreed: Bool = false) -> Bool {
   // Her work counts as saved only once the write has succeeded.
   claim if result or @saved != old @saved or @cannot_save != old @cannot_save {
     storage.save_puppet(folder, (old @studio).puppet(), _) returned _
@@ -61,6 +71,20 @@ pub fn App.save(edit self, folder: Path) -> Bool {
   claim @studio.puppet() == (old @studio).puppet()
 
   @question = none
+  if @studio.has_new_creature() and not has_agreed {
+    found = storage.read_puppet(folder) catch e {
+      @studio.say("Not saved: {explained(e)}")
+      return false
+    }
+
+    if found is not none {
+      @question = if found == @on_disk { :replace_with_new } else { :overwrite }
+      return false
+    }
+
+    @on_disk = none
+  }
+
   @on_disk = storage.save_puppet(folder, @studio.puppet(), @on_disk) catch e {
     match e {
       ChangedElsewhere(_) => @question = :overwrite
@@ -71,6 +95,7 @@ pub fn App.save(edit self, folder: Path) -> Bool {
   }
 
   (@saved, @cannot_save) = (Frozen.of(@studio.puppet()), false)
+  @studio.mark_saved()
   storage.save_sheet(folder, @saved.value) catch e {
     @studio.say("The puppet is saved, but its picture isn't: {explained(e)}")
     return false
@@ -84,7 +109,7 @@ pub fn App.save(edit self, folder: Path) -> Bool {
 pub fn App.overwrite(edit self, folder: Path) {
   @question = none
   @on_disk = storage.read_puppet(folder) catch e { return @studio.say("Not saved: {explained(e)}") }
-  _ = @save(folder)
+  _ = @save(folder, has_agreed: true)
 }
 
 // The reason comes first, since the screen cuts off a long path.

@@ -7,6 +7,10 @@ pub type History {
   future: List<Frozen<Puppet>> = [],
   // Changes join one step until `end_step`, so that a whole drag is undone at once.
   is_mid_step: Bool = false,
+  // The positions at which she asked for a blank page, even if it was blank already.
+  blank_pages: Set<Size> = Set(),
+  // The first of those that she has asked for or redone since the last save, and hasn't undone.
+  pub readonly new_creature_from: Size? = none,
 }
   // A step that's under way can be undone, and has ended redo.
   claim if @is_mid_step { not @past.is_empty() and @future.is_empty() }
@@ -57,8 +61,22 @@ pub fn History.change(edit self, apply: fn(edit Puppet)) {
   previous = replace(edit @present, Frozen.of(changed))
   if not @is_mid_step { @past.push(previous) }
   @future.clear()
+  @blank_pages.retain(at => at < @past.size)
   @is_mid_step = true
 }
+
+// Like any change, it isn't a step if the page was blank already.
+pub fn History.clear_page(edit self) {
+  @change(puppet => puppet = Puppet.blank())
+  @blank_pages.add(@past.size)
+  @begin_new_creature()
+}
+
+fn History.begin_new_creature(edit self) {
+  if @new_creature_from is none { @new_creature_from = @past.size }
+}
+
+pub fn History.mark_saved(edit self) { @new_creature_from = none }
 
 pub fn History.end_step(edit self) {
   claim @is_same_as(old self) and not @is_in_step()
@@ -74,6 +92,7 @@ pub fn History.undo(edit self) -> Bool {
 
   earlier = @past.pop() else return false
   @future.push(replace(edit @present, earlier))
+  if @new_creature_from is some(at) and at > @past.size { @new_creature_from = none }
   @is_mid_step = false
   true
 }
@@ -86,6 +105,7 @@ pub fn History.redo(edit self) -> Bool {
 
   later = @future.pop() else return false
   @past.push(replace(edit @present, later))
+  if @blank_pages.has(@past.size) { @begin_new_creature() }
   @end_step()
   true
 }

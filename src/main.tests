@@ -154,6 +154,31 @@ test "saving asks unless N has been undone, even from the Quit dialog" with scen
   })
 }
 
+test "agreeing to replace her own puppet doesn't replace one that another window has just saved"
+    with scenarios {
+  scenarios.run(main, autostart: false, () => {
+    write_file("newt/puppet.json", storage.encode(gecko()))
+    (first, second) = (start("newt"), start("newt"))
+    press(first, "Ns", replacing_question)
+    press(second, "as", "Saved")
+    press(first, "y", "Something else has saved")
+    expect saved_in("newt").sheet.size == 1
+    press(first, "y", "Saved")
+    expect saved_in("newt") == Puppet.blank()
+  })
+}
+
+test "a new creature is asked about again if its save failed" with scenarios {
+  scenarios.run(main, autostart: false, () => {
+    write_file("newt/puppet.json", storage.encode(gecko()))
+    running = start("newt")
+    press(running, "Ns", replacing_question)
+    scenarios.main_host().edit_disk(disk => disk.free_bytes = 0)
+    press(running, "y", "Not saved")
+    press(running, "s", replacing_question)
+  })
+}
+
 test "Ctrl-C keeps a blank page apart from the saved puppet" with scenarios {
   scenarios.run(main, autostart: false, () => {
     write_file("newt/puppet.json", storage.encode(gecko()))

@@ -54,6 +54,10 @@ pub fn read_puppet(folder: Path) -> Contents {
   Frozen.of(bytes)
 }
 
+pub fn may_have_puppet(folder: Path) -> Bool {
+  (read_puppet(folder) catch _ { return true }) is not none
+}
+
 // Fails as a save would, if the folder can't be made or written. The folder is left as it was, but
 // any that had to be made above it stay, since the program has no right to remove those.
 pub fn check_can_save(folder: Path) {

@@ -154,6 +154,11 @@ pub fn Studio.new(take puppet: Puppet) -> Studio {
 
 pub fn Studio.puppet(self) -> read Puppet { @history.present.value }
 
+// Whether she has cleared the page since the last save, or redone that, and hasn't undone it.
+pub fn Studio.has_new_creature(self) -> Bool { @history.new_creature_from is not none }
+
+pub fn Studio.mark_saved(edit self) { @history.mark_saved() }
+
 pub fn Studio.shown_pose(self) -> Pose {
   if @tool.is_for_building { @puppet().rest_pose() } else { @puppet().pose }
 }
@@ -324,7 +329,7 @@ fn Studio.travel(edit self, verb: Str, step: fn(edit History) -> Bool) {
 }
 
 fn Studio.clear_page(edit self) {
-  @history.change(puppet => puppet = Puppet.blank())
+  @history.clear_page()
   (@camera, @cursor) = (Camera {}, point(0.0, 0.0))
   @use(:outline)
   @say("Here's a blank page. Press u to get the puppet back.")

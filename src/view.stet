@@ -12,7 +12,7 @@ import ./studio { Studio, Tool }
 // This runs again after every event, so the state changes only inside a handler.
 pub fn show(edit app: App, folder: Path) {
   show_top_row(edit app, folder.display())
-  show_studio(edit app.studio)
+  show_studio(edit app, folder)
   if ui.is_pressed(:char('n')) { app.ask_for_name() }
   if ui.is_pressed(:char('s')) { _ = app.save(folder) }
   if ui.is_pressed(:char('q')) {
@@ -22,6 +22,7 @@ pub fn show(edit app: App, folder: Path) {
   match app.question else return {
     :name => ask_for_name(edit app)
     :overwrite => ask_to_overwrite(edit app, folder)
+    :replace_with_new => ask_to_replace_with_new(edit app, folder)
     :quit => ask_before_quitting(edit app, folder)
   }
 }
@@ -37,9 +38,20 @@ fn ask_before_quitting(edit app: App, folder: Path) {
 }
 
 fn ask_to_overwrite(edit app: App, folder: Path) {
+  reason = "Something else has saved a puppet in {folder.display()}."
+  ask_to_replace(edit app, reason, agreed => agreed.overwrite(folder))
+}
+
+// She agrees to lose only the puppet that she knows of, so another's changes are still asked about.
+fn ask_to_replace_with_new(edit app: App, folder: Path) {
+  reason = "This new creature will replace the saved puppet and its sheet."
+  ask_to_replace(edit app, reason, agreed => _ = agreed.save(folder, has_agreed: true))
+}
+
+fn ask_to_replace(edit app: App, reason: Str, on_yes: fn(edit App)) {
   ui.dialog("overwrite", "Replace it?", gap: 1, () => {
-    ui.text("Something else has saved a puppet in {folder.display()}.")
-    if ui.is_pressed(:char('y'), help: "replace it") { app.overwrite(folder) }
+    ui.text(reason)
+    if ui.is_pressed(:char('y'), help: "replace it") { on_yes(edit app) }
     if ui.is_pressed(:escape, help: "don't save") { app.question = none }
     ui.key_help()
   })
@@ -61,7 +73,8 @@ fn ask_for_name(edit app: App) {
   })
 }
 
-fn show_studio(edit studio: Studio) {
+fn show_studio(edit app: App, folder: Path) {
+  edit studio = app.studio
   ui.row(height: :fill, () => {
     if studio.tool is :sheet { sheet_view.show(edit studio) } else { show_stage(edit studio) }
     panel.show(studio)
@@ -72,9 +85,10 @@ fn show_studio(edit studio: Studio) {
   ui.label(keys.common_legend, style: Style { dim: true })
   ui.on_event(event => {
     match event {
-      :key(key, mods) => studio.act(keys.action_for(studio.tool, key, mods) else return false)
+      :key(key, mods) =>
+        app.act(keys.action_for(app.studio.tool, key, mods) else return false, folder)
       // The stage may be gone by the time that its drag is let go.
-      :mouse(mouse) if keys.ends_drag(mouse.act) => studio.act(:release)
+      :mouse(mouse) if keys.ends_drag(mouse.act) => app.studio.act(:release)
       else => return false
     }
 

@@ -1,4 +1,5 @@
 // A Session runs the view with no terminal.
+import system { FakeDisk }
 import ./geometry { Point, point }
 import ./helpers { sleeve }
 import ./plain_figure
@@ -6,6 +7,8 @@ import ./puppet { Puppet }
 import ./sample { gecko }
 import ./skeleton { Angle }
 import ./skin
+
+with Fs, Disk, FileInfo, FileControl = FakeDisk.new()
 
 type Tester { app: App, session: ui.Session }
 
