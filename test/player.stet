@@ -1,8 +1,10 @@
 // Runs the built program, PROGRAM, on a terminal of its own, for the scripts in this folder.
 import exec
 import io
+import net
 import settings
 import tasks
+import unix { SignalKind }
 import extra/tui
 
 // The program is stuck if it draws nothing for this long. It handles all the keys that have arrived
@@ -32,18 +34,44 @@ pub fn Player.start(folder: Path? = none) -> Player {
   Player { child, screen: tui.Pane.new(80, 24, 0) }
 }
 
+fn Player.terminal(self) -> net.ConnId {
+  Exec.stream(@child, :input) else panic("it has no terminal")
+}
+
 // Types the keys, and waits for the screen to show the text.
 pub fn Player.press(edit self, keys: Str, expected: Str) {
   @press_until(keys, expected, screen => screen.contains(expected))
 }
 
 pub fn Player.press_until(edit self, keys: Str, expected: Str, is_done: fn(Str) -> Bool) {
-  terminal = Exec.stream(@child, :input) else panic("it has no terminal")
+  terminal = @terminal()
   terminal.add(keys.bytes)
   while not is_done(@screen.frame(0).text()) {
     output = tasks.limit_waits(patience, () => terminal.next()) catch _ { none }
     _ = @screen.push(output else panic("it didn't show {expected}, but {@screen.frame(0).text()}"))
   }
+}
+
+// Types the keys, and doesn't wait.
+pub fn Player.send(self, keys: Str) { @terminal().add(keys.bytes) }
+
+pub fn Player.signal(self, kind: SignalKind) { _ = Exec.signal(@child, kind, false) }
+
+pub fn Player.close_terminal(self) { Net.close(@terminal().into_owner()) }
+
+// Waits this long at most, and reads the terminal meanwhile.
+pub fn Player.wait_for_end(self, limit: Duration) -> exec.StopResult {
+  terminal = Exec.stream(@child, :input)
+  tasks.cancel_when(
+    () => tasks.limit_waits(limit, () => exec.wait_for_end(@child)),
+    () => {
+      if terminal is some(open) {
+        while (open.next() catch _ { none }) is not none {}
+      }
+
+      _ = tasks.sleep(forever)
+    },
+  )
 }
 
 // The most memory that the program has held so far, in bytes. Only Linux says.
@@ -62,7 +90,7 @@ pub fn Player.processor_time(self) -> Duration {
 }
 
 pub fn Player.quit(take self) {
-  terminal = Exec.stream(@child, :input) else panic("it has no terminal")
+  terminal = @terminal()
   terminal.add("q".bytes)
 
   // Read to the end, since it can't end while the terminal's buffer is full.
