@@ -1,13 +1,25 @@
 // Stops the built program while it has unsaved changes, and checks that they're kept.
 import io
+import random
 import tasks
 import unix { SignalKind }
+import extra/tui { Key }
 import ./creatures { centipede, urchin }
 import ./player { Player }
+import /src/keys
 import /src/puppet { Puppet }
 import /src/storage
+import /src/studio { Studio }
 
 type Stop = signal(SignalKind) | close_terminal
+
+const signals_and_closing: List<Stop> = [
+  :signal(:hup),
+  :signal(:int),
+  :signal(:quit),
+  :signal(:term),
+  :close_terminal,
+]
 
 // It has only to finish one key and write one file. The keys that wait would take minutes.
 const time_to_end = 30s
@@ -19,34 +31,63 @@ fn Stop.send_to(self, player: Player) {
   }
 }
 
-// Adds a pose, picks up a joint, and moves that to and fro far faster than the skin can be tied.
-fn stop_while_behind(puppet: Puppet, move_count: Size, stop: Stop) {
-  Console.print("{puppet.skin.size} points, {2 * move_count} keys, and then {stop}")
+// The puppet has to be the one that some of the keys lead to, starting from the first.
+fn check_is_reached(kept: Puppet, take studio: Studio, typed: Str) {
+  for char in typed.chars {
+    if studio.puppet() == kept { return }
+    press(edit studio, char)
+  }
+
+  if studio.puppet() != kept {
+    panic("what's kept isn't the puppet after any number of keys")
+  }
+}
+
+fn press(edit studio: Studio, char: Char) {
+  key: Key = if char == '\r' { :enter } else { :char(char) }
+  if keys.action_for(studio.tool, key, :plain) is some(action) { studio.act(action) }
+}
+
+// Adds a pose and picks up a joint, and then types far faster than the skin can be tied.
+fn stop_while_behind(puppet: Puppet, typed: Str, stop: Stop, delay: Duration = 1s) {
+  Console.print("{puppet.skin.size} points, {typed.size} keys, and {stop} after {delay}")
   io.remove_tree("puppet")
   io.make_folders("puppet")
   io.save("puppet/puppet.json", storage.encode(puppet))
-  var player = Player.start()
+  var player = Player.start(), shown = Studio.new(puppet)
   player.press("", "q quit")
   player.press("a2", "lay a bone")
   player.press("\r", "╋")
-  player.send("jk".repeat(move_count))
-  _ = tasks.sleep(1s)
+  for char in "a2\r".chars { press(edit shown, char) }
+
+  player.send(typed)
+  _ = tasks.sleep(delay)
   stop.send_to(player)
   ending = player.wait_for_end(time_to_end)
   signal = if stop is :signal(kind) { kind } else { SignalKind.hup }
   if ending != :killed(signal.number) { panic("it ended as {ending}") }
 
   kept = storage.decode(io.read("puppet/unsaved-1/puppet.json"))
-  if kept.sheet.size != 1 { panic("the pose that was added is lost") }
+  if kept.sheet.is_empty() { panic("the pose that was added is lost") }
+  check_is_reached(kept, shown, typed)
 }
+
+// Slow and quick changes in every tool. Each ends with the joint held again in the Bones tool.
+const changes: List<Text> = ["j", "l", "1x2\r", "3.2\r", "3m2\r", "4t2\r", "4x2\r", "5a2\r"]
 
 fn main() {
   (long, furry) = (centipede(1), urchin())
-  stops: List<Stop> = [:signal(:term), :signal(:hup), :close_terminal]
-  for stop in stops {
-    stop_while_behind(long, 30, stop)
-    stop_while_behind(furry, 300, stop)
+  var rng = random.new(1)
+  for stop in signals_and_closing {
+    typed = List.filled_by(400, _ => copy changes[rng.below(changes.size)]).join("")
+    stop_while_behind(long, typed, stop, Duration.from_ms(rng.below(1500)))
   }
 
-  for kind in [SignalKind.int, :quit] { stop_while_behind(long, 300, :signal(kind)) }
+  stops: List<Stop> = [:signal(:term), :signal(:hup), :close_terminal]
+  for stop in stops {
+    stop_while_behind(long, "jk".repeat(30), stop)
+    stop_while_behind(furry, "jk".repeat(300), stop)
+  }
+
+  for kind in [SignalKind.int, :quit] { stop_while_behind(long, "jk".repeat(300), :signal(kind)) }
 }
