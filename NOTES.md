@@ -65,7 +65,8 @@
   them is a step to undo, and an unsaved change.
 - A file with no pins in it opens with none. One is refused if it has a pin on no joint, two on one
   joint, or one that's over 1 unit from its joint.
-- With ten pins among 100 bones and 4,000 points, a key answers within a quarter of a second.
+- With ten pins among 100 bones and 4,000 points, a key in the Pose tool answers within a quarter of a
+  second. The other tools' keys may take longer.
 - Two bones are twins if their names are the same, except that one begins with "left " and the other
   with "right ". Capitals don't matter in those two words, but do in the rest. If more than one bone
   fits either name, none of them has a twin. Where the bones lie makes no difference.
