@@ -34,6 +34,8 @@
 15. Mirroring changes nothing but the current pose, and the pins of the joints that it moves.
 16. One `u` gives back exactly what I had before `m`.
 17. A new creature never replaces a saved puppet unless I agreed to it.
+18. Ctrl-C, a closed terminal, SIGHUP, SIGINT, SIGQUIT and SIGTERM never lose work that I saw, if its
+    folder can be written.
 
 ## Other rules
 - The page is 2,000 units square, and a dotted line shows its edge. A pose may reach beyond it, but
@@ -128,3 +130,6 @@
 - Saving from the Quit dialog asks the same questions. `y` then saves, and doesn't quit.
 - After Ctrl-C, a closed terminal, or SIGHUP, SIGINT, SIGQUIT or SIGTERM, unsaved changes go into a
   new folder, `unsaved-1` and so on, inside the puppet's. It can be opened like any other.
+- A signal or a closed terminal lets the key that's under way finish, and drops those that are waiting.
+  So what's kept is the puppet after a whole number of keys, including all that the screen had shown.
+  Ctrl-C waits its turn behind the keys before it. Stopping has no time limit.
