@@ -11,7 +11,7 @@ import /src/puppet { Puppet }
 import /src/storage
 import /src/studio { Studio }
 
-type Stop = signal(SignalKind) | close_terminal
+type Stop = ctrl_c | signal(SignalKind) | close_terminal
 
 const signals_and_closing: List<Stop> = [
   :signal(:hup),
@@ -26,6 +26,7 @@ const time_to_end = 30s
 
 fn Stop.send_to(self, player: Player) {
   match self {
+    :ctrl_c => player.send("\x03") catch _ {}  // It may have ended already.
     :signal(kind) => player.signal(kind)
     :close_terminal => player.close_terminal()
   }
@@ -72,10 +73,49 @@ fn stop_while_behind(puppet: Puppet, typed: Str, stop: Stop, delay: Duration = 1
   check_is_reached(kept, shown, typed)
 }
 
+// Returns once the program has ended.
+fn Stop.repeat_at(self, player: Player) {
+  ending = tasks.cancel_when(
+    () => player.wait_for_end(time_to_end),
+    () => {
+      while tasks.sleep(1ms) is :woke { @send_to(player) }
+    },
+  )
+
+  if ending is :timed_out { panic("it didn't end") }
+}
+
+// What `Kas` saves on a new gecko.
+fn saved_gecko() -> Text {
+  io.remove_tree("puppet")
+  var player = Player.start()
+  player.press("", "q quit")
+  player.press("Kas", "Saved puppet.json and sheet.svg")
+  player.quit()
+  io.read_text("puppet/puppet.json")
+}
+
+fn stop_again_and_again(first: Stop, again: Stop, expected: Str) {
+  io.remove_tree("puppet")
+  var player = Player.start()
+  player.press("", "q quit")
+  player.press("Ka", "Added pose 1")
+  first.send_to(player)
+  again.repeat_at(player)
+  if io.read_text("puppet/unsaved-1/puppet.json") != expected { panic("another puppet was kept") }
+  if io.list_names("puppet") != ["unsaved-1"] { panic("there's more than unsaved-1") }
+}
+
 // Slow and quick changes in every tool. Each ends with the joint held again in the Bones tool.
 const changes: List<Text> = ["j", "l", "1x2\r", "3.2\r", "3m2\r", "4t2\r", "4x2\r", "5a2\r"]
 
 fn main() {
+  expected = saved_gecko()
+  for again in [Stop.ctrl_c, :signal(:hup), :signal(:term)] {
+    Console.print("Ctrl-C, and then {again} every millisecond")
+    for _ in 0..20 { stop_again_and_again(:ctrl_c, again, expected) }
+  }
+
   (long, furry) = (centipede(1), urchin())
   var rng = random.new(1)
   for stop in signals_and_closing {
