@@ -57,7 +57,15 @@ pub fn Player.send(self, keys: Str) { @terminal().add(keys.bytes) }
 
 pub fn Player.signal(self, kind: SignalKind) { _ = Exec.signal(@child, kind, false) }
 
-pub fn Player.close_terminal(self) { Net.close(@terminal().into_owner()) }
+// Presses Ctrl-C, unless the terminal has been closed at either end.
+pub fn Player.interrupt(self) {
+  terminal = Exec.stream(@child, :input) else return
+  terminal.add("\x03".bytes) catch _ {}
+}
+
+pub fn Player.close_terminal(self) {
+  if Exec.stream(@child, :input) is some(terminal) { Net.close(terminal.into_owner()) }
+}
 
 // Waits this long at most, and reads the terminal meanwhile.
 pub fn Player.wait_for_end(self, limit: Duration) -> exec.StopResult {

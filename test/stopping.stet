@@ -26,7 +26,7 @@ const time_to_end = 30s
 
 fn Stop.send_to(self, player: Player) {
   match self {
-    :ctrl_c => player.send("\x03") catch _ {}  // It may have ended already.
+    :ctrl_c => player.interrupt()
     :signal(kind) => player.signal(kind)
     :close_terminal => player.close_terminal()
   }
@@ -49,9 +49,9 @@ fn press(edit studio: Studio, char: Char) {
   if keys.action_for(studio.tool, key, :plain) is some(action) { studio.act(action) }
 }
 
-// Adds a pose and picks up a joint, and then types far faster than the skin can be tied.
-fn stop_while_behind(puppet: Puppet, typed: Str, stop: Stop, delay: Duration = 1s) {
-  Console.print("{puppet.skin.size} points, {typed.size} keys, and {stop} after {delay}")
+// Adds a pose and picks up a joint, and then types far faster than the skin can be tied. `stop` has
+// to end the program.
+fn fall_behind(puppet: Puppet, typed: Str, delay: Duration, stop: fn(Player)) {
   io.remove_tree("puppet")
   io.make_folders("puppet")
   io.save("puppet/puppet.json", storage.encode(puppet))
@@ -63,14 +63,20 @@ fn stop_while_behind(puppet: Puppet, typed: Str, stop: Stop, delay: Duration = 1
 
   player.send(typed)
   _ = tasks.sleep(delay)
-  stop.send_to(player)
-  ending = player.wait_for_end(time_to_end)
-  signal = if stop is :signal(kind) { kind } else { SignalKind.hup }
-  if ending != :killed(signal.number) { panic("it ended as {ending}") }
-
+  stop(player)
   kept = storage.decode(io.read("puppet/unsaved-1/puppet.json"))
   if kept.sheet.is_empty() { panic("the pose that was added is lost") }
   check_is_reached(kept, shown, typed)
+}
+
+fn stop_while_behind(puppet: Puppet, typed: Str, stop: Stop, delay: Duration = 1s) {
+  Console.print("{puppet.skin.size} points, {typed.size} keys, and {stop} after {delay}")
+  fall_behind(puppet, typed, delay, player => {
+    stop.send_to(player)
+    ending = player.wait_for_end(time_to_end)
+    signal = if stop is :signal(kind) { kind } else { SignalKind.hup }
+    if ending != :killed(signal.number) { panic("it ended as {ending}") }
+  })
 }
 
 // Returns once the program has ended.
@@ -110,13 +116,31 @@ fn stop_again_and_again(first: Stop, again: Stop, expected: Str) {
 const changes: List<Text> = ["j", "l", "1x2\r", "3.2\r", "3m2\r", "4t2\r", "4x2\r", "5a2\r"]
 
 fn main() {
+  (long, furry) = (centipede(1), urchin())
+  every_stop = signals_and_closing + [:ctrl_c]
+
+  // A slow key keeps it stopping for a while, and a late SIGINT is apt to kill a program at once.
+  for first in every_stop {
+    Console.print("{first} during a slow key, and then SIGINT every millisecond")
+    fall_behind(furry, "jk".repeat(300), 50ms, player => {
+      first.send_to(player)
+      Stop.signal(:int).repeat_at(player)
+    })
+  }
+
   expected = saved_gecko()
+  for first in every_stop {
+    for again in every_stop {
+      Console.print("{first}, and then {again} every millisecond")
+      stop_again_and_again(first, again, expected)
+    }
+  }
+
   for again in [Stop.ctrl_c, :signal(:hup), :signal(:term)] {
     Console.print("Ctrl-C, and then {again} every millisecond")
     for _ in 0..20 { stop_again_and_again(:ctrl_c, again, expected) }
   }
 
-  (long, furry) = (centipede(1), urchin())
   var rng = random.new(1)
   for stop in signals_and_closing {
     typed = List.filled_by(400, _ => copy changes[rng.below(changes.size)]).join("")
