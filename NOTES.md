@@ -132,4 +132,7 @@
   new folder, `unsaved-1` and so on, inside the puppet's. It can be opened like any other.
 - A signal or a closed terminal lets the key that's under way finish, and drops those that are waiting.
   So what's kept is the puppet after a whole number of keys, including all that the screen had shown.
-  Ctrl-C waits its turn behind the keys before it. Stopping has no time limit.
+  Ctrl-C waits its turn behind the keys before it. Stopping has no time limit, and no further Ctrl-C,
+  closing or signal cuts it short. With nothing unsaved, it writes nothing.
+- If the terminal has stopped taking output, the changes are written once it goes on or is closed. After
+  Ctrl-Z, SIGINT takes effect at `fg`, and not at `bg`.

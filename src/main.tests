@@ -343,6 +343,18 @@ test "changes that are cut off are kept apart from the saved puppet" with scenar
   })
 }
 
+test "with nothing unsaved, no way of stopping writes anything" with scenarios {
+  (keys, signal) = (each("", "\x03\x03"), each(stop_signals))
+  scenarios.run(main, autostart: false, () => {
+    before = on_disk()
+    running = start("newt")
+    press(running, "au5", "The sheet is empty")
+    running.type_text(keys)
+    running.signal(signal)
+    expect running.wait_for_exit(5s) is not none and on_disk() == before
+  })
+}
+
 test "whatever fails during a save, the folder has the old puppet or the new one" with scenarios {
   scenarios.run(main, autostart: false, () => {
     write_file("newt/puppet.json", storage.encode(Puppet.blank()))
