@@ -343,6 +343,26 @@ test "changes that are cut off are kept apart from the saved puppet" with scenar
   })
 }
 
+test "changes that are cut off pass over a file and a link to nothing" with scenarios {
+  scenarios.run(main, autostart: false, () => {
+    write_file("newt/unsaved-1", "shopping list")
+    scenarios.main_host().edit_disk(disk => with Fs, Disk, FileInfo, FileControl = edit disk {
+      file_details.make_symlink("nowhere", at: "newt/unsaved-2") catch e { panic("{e}") }
+    })
+
+    running = start("newt")
+    press(running, "Ka", "Added pose 1")
+    running.type_text("\x03")
+    expect running.wait_for_exit(5s) == 130
+    expect (running.terminal_output() + running.stderr()).contains("changes are in newt/unsaved-3")
+    expect saved_in("newt/unsaved-3").sheet.size == 1
+    expect read_file("newt/unsaved-1") == "shopping list"
+    scenarios.main_host().edit_disk(disk => with Fs, Disk, FileInfo, FileControl = edit disk {
+      expect (file_details.link_target("newt/unsaved-2") catch _ { [] }) == "nowhere".bytes
+    })
+  })
+}
+
 test "with nothing unsaved, no way of stopping writes anything" with scenarios {
   (keys, signal) = (each("", "\x03\x03"), each(stop_signals))
   scenarios.run(main, autostart: false, () => {
