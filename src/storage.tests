@@ -1,3 +1,5 @@
+import file_details
+import system { FakeDisk }
 import ./brush { Dab }
 import ./geometry { point }
 import ./helpers { sleeve }
@@ -57,4 +59,55 @@ test "a file that breaks a rule is refused" {
   text = encode(worked_on())
   expect text.contains(good)
   expect decode(text.replace(good, bad)) fails Damaged { .. }
+}
+
+// What may already have the name of a folder for rescued work.
+type Squatter =
+  | file
+  | pipe
+  | link_to_nothing
+  | link_in_circle
+  | link_to_file
+  | link_to_folder
+  | link_out_of_folder
+  | rescued_work
+  | locked_folder
+
+fn put(squatter: Squatter, at: Path) {
+  match squatter {
+    :file => io.save(at, "notes")
+    :pipe => file_details.make_pipe(at, 0o644)
+    :link_to_nothing => file_details.make_symlink("nowhere", at)
+    :link_in_circle => file_details.make_symlink("circle", at)
+    :link_to_file => file_details.make_symlink("puppet.json", at)
+    :link_to_folder => file_details.make_symlink("pictures", at)
+    :link_out_of_folder => file_details.make_symlink("../class", at)
+    :rescued_work => {
+      io.make_folders(at)
+      io.save("{at}/puppet.json", "earlier")
+    }
+    :locked_folder => file_details.make_folder(at, each(0o555, 0))
+  }
+}
+
+test "rescued work goes to the first free name, and all else is left alone"
+    with Fs, Disk, FileInfo, FileControl = FakeDisk.new() {
+  for folder in ["newt/pictures", "class"] { io.make_folders(system.any_path(folder)) }
+  io.save("newt/puppet.json", "saved")
+  file_details.make_symlink("circle", at: "newt/circle")
+  taken = each(0..=2)
+  for number in 1..=taken { put(each(Squatter.all), at: "newt/unsaved-{number}") }
+  var expected = copy Fs.files
+  expected["newt/unsaved-{taken + 1}/puppet.json"] = encode(Puppet.blank()).into_bytes()
+
+  expect rescue("newt", Puppet.blank()).display() == "newt/unsaved-{taken + 1}"
+  expect Fs.files == expected
+}
+
+test "an empty folder is used, and a full disk ends the search"
+    with Fs, Disk, FileInfo, FileControl = FakeDisk.new() {
+  io.make_folders("newt/unsaved-1")
+  expect rescue("newt", Puppet.blank()).display() == "newt/unsaved-1"
+  Fs.free_bytes = 0
+  expect rescue("newt", Puppet.blank()) fails io.Error { reason: :full, .. }
 }
