@@ -129,7 +129,9 @@
   before it.
 - Saving from the Quit dialog asks the same questions. `y` then saves, and doesn't quit.
 - After Ctrl-C, a closed terminal, or SIGHUP, SIGINT, SIGQUIT or SIGTERM, unsaved changes go into a
-  new folder, `unsaved-1` and so on, inside the puppet's. It can be opened like any other.
+  new folder, `unsaved-1` and so on, inside the puppet's. It can be opened like any other. A name
+  that a file or a link has is passed over for the next number, and so is a folder that has a puppet or
+  can't be written. What's there is left alone.
 - A signal or a closed terminal lets the key that's under way finish, and drops those that are waiting.
   So what's kept is the puppet after a whole number of keys, including all that the screen had shown.
   Ctrl-C waits its turn behind the keys before it. Stopping has no time limit, and no further Ctrl-C,

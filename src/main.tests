@@ -363,6 +363,17 @@ test "changes that are cut off pass over a file and a link to nothing" with scen
   })
 }
 
+test "two windows that are closed at once each keep their own changes" with scenarios {
+  scenarios.run(main, autostart: false, () => {
+    (first, second) = (start("newt"), start("newt"))
+    press(first, "a", "Added pose 1")
+    press(second, "aa", "Added pose 2")
+    for running in [first, second] { running.signal(:hup) }
+    for running in [first, second] { _ = running.wait_for_exit(5s) }
+    expect [1, 2].map(number => saved_in("newt/unsaved-{number}").sheet.size).sorted() == [1, 2]
+  })
+}
+
 test "with nothing unsaved, no way of stopping writes anything" with scenarios {
   (keys, signal) = (each("", "\x03\x03"), each(stop_signals))
   scenarios.run(main, autostart: false, () => {

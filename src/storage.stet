@@ -116,14 +116,21 @@ pub fn save_sheet(folder: Path, puppet: Puppet) {
 }
 
 // Saves work that nobody could be asked about in a new folder inside `folder`, and returns that.
+// It passes over a name that a file or a link has, and a folder that has a puppet or won't take
+// one.
 pub fn rescue(folder: Path, puppet: Puppet) -> Path {
   var number = 0
   loop {
     number += 1
     spare: Path = "{folder}/unsaved-{number}"
-    io.make_folders(spare)
-    io.save_new("{spare}/puppet.json", encode(puppet)) catch io.Error { reason: :exists, .. } {
-      continue
+    found = io.stat_no_follow(spare)
+    if found is some(stat) and stat.kind is not :folder { continue }
+    {
+      io.make_folders(spare)
+      io.save_new("{spare}/puppet.json", encode(puppet))
+    } catch e {
+      if found is not none or e.reason is :exists { continue }
+      fail e
     }
 
     return spare
