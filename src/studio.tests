@@ -875,8 +875,47 @@ test "m stops a bone at its limit, and u still gives the pose back" {
   expect after(past_the_twins_limit, gecko()).bent_bones() == [("right finger", 70 * degree)]
   studio = after(past_the_twins_limit + "m", gecko())
   expect studio.bent_bones() == [("left finger", -60 * degree)]
-  expect studio.message == "Mirrored the pose, with 8 pairs of twins."
+  expect studio.message == "Mirrored the pose, but a bone stopped at its limit: left finger."
   expect gecko_after(past_the_twins_limit + "mu") == gecko_after(past_the_twins_limit)
+}
+
+// Lets the left finger go only to -20°, and turns the right one by so many steps of 5°.
+fn Studio.set_fingers(edit self, step_count: Size) {
+  @tab_to("left finger")
+  @type_keys("]".repeat(8))
+  @tab_to("right finger")
+  @type_keys(".".repeat(step_count))
+}
+
+test "m names a bone that stops short, but not one whose mirrored angle is just its limit" {
+  (step_count, message) = each(
+    (10, "Mirrored the pose, but a bone stopped at its limit: left finger."),
+    (4, "Mirrored the pose, with 8 pairs of twins."),
+  )
+  var studio = Studio.new(gecko())
+  studio.set_fingers(step_count)
+  studio.type_keys("m")
+  expect studio.bent_bones() == [("left finger", -20 * degree)] and studio.message == message
+  studio.type_keys("m")
+  expect studio.bent_bones() == [("right finger", 20 * degree)]
+  expect studio.message == "Mirrored the pose, with 8 pairs of twins."
+}
+
+test "m names a bone with no twin that stops short, and counts several" {
+  var studio = Studio.new(gecko())
+  studio.tab_to("tail 4")
+  studio.type_keys("]".repeat(13) + "......m")
+  expect studio.bent_bones().is_empty()
+  expect studio.message == "Mirrored the pose, but a bone stopped at its limit: tail 4."
+  studio.type_keys("u")
+  studio.set_fingers(10)
+  studio.type_keys("m")
+  expect studio.message == "Mirrored the pose, but 2 bones stopped at their limits."
+}
+
+test "m says that a bone stopped short in a puppet that has no twins" {
+  expect after("]".repeat(15) + ".m").message
+    == "Mirrored the pose, but a bone stopped at its limit: lower."
 }
 
 test "the two halves of README.md's walk are each other's reflections" {
