@@ -55,6 +55,15 @@ pub spec fn Pose.mirrors(self, before: Pose, skeleton: Skeleton) -> Bool {
     }
 }
 
+// No bone has stopped short of the opposite of its twin's angle, or with no twin, of its own.
+pub spec fn Pose.mirrors_exactly(self, before: Pose, skeleton: Skeleton) -> Bool {
+  every bone in 0..skeleton.bones.size {
+    every source in 0..skeleton.bones.size {
+      if takes_angle_from(skeleton, bone, source) { @angles[bone] == -before.angles[source] }
+    }
+  }
+}
+
 // `source` is the bone's twin, or the bone itself if it has none.
 spec fn takes_angle_from(skeleton: Skeleton, bone: Int, source: Int) -> Bool {
   are_twins(skeleton, bone, source)

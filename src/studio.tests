@@ -918,6 +918,36 @@ test "m says that a bone stopped short in a puppet that has no twins" {
     == "Mirrored the pose, but a bone stopped at its limit: lower."
 }
 
+// These are few, so that an angle is often just at its twin's limit, or a tenth of a degree past
+// it.
+type Leeway = Int where 0 <= it <= 2
+type Slant = Int where -2 <= it <= 2
+
+test "what m says is true of the pose that it gives" (
+  bones: [(Leeway, Leeway, Slant); 3],
+  has_twins: Bool,
+) {
+  names: List<Text> = ["left arm", if has_twins { "right arm" } else { "wing" }, "tail"]
+  var puppet = Puppet.blank()
+  for bone, (below, above, angle) in bones {
+    puppet.add_bone(names[bone], :root, spot(30, 30 * bone), Limits { least: -below, most: above })
+    puppet.turn(bone, angle)
+  }
+
+  studio = after("m", puppet)
+  sources = if has_twins { [1, 0, 2] } else { [0, 1, 2] }
+  cut = [0, 1, 2].filter(bone => {
+    studio.puppet().pose.angles[bone] != -puppet.pose.angles[sources[bone]]
+  })
+
+  expect studio.message == match cut {
+    [] if has_twins => "Mirrored the pose, with 1 pair of twins."
+    [] => `Mirrored the pose. Name bones like "left arm" and "right arm" to swap them.`
+    [bone] => "Mirrored the pose, but a bone stopped at its limit: {names[bone]}."
+    else => "Mirrored the pose, but {cut.size} bones stopped at their limits."
+  }
+}
+
 test "the two halves of README.md's walk are each other's reflections" {
   var studio = after("L", gecko())
   studio.tab_to("left toe")

@@ -55,6 +55,10 @@ fn Studio.turn(edit self, sense: Sense) {
 }
 
 fn Studio.mirror(edit self) {
+  // She's warned just when the pose that she gets isn't a true mirror.
+  claim @message.starts_with("Mirrored the pose, but ")
+    == not @puppet().pose.mirrors_exactly((old self).puppet().pose, @puppet().skeleton)
+
   if @puppet().bone_count() == 0 { return @say("There are no bones yet.") }
   @change_pose(puppet => puppet.mirror())
   pairs = pair_count(@puppet().skeleton)
