@@ -1,10 +1,6 @@
 # Notes
 
 ## Open questions
-- What should `m` do when a bone's limits don't allow the opposite of its twin's angle, or of its own?
-  The ticket doesn't say, and rule 2 outranks it. For now that bone stops at its limit, the others are
-  mirrored, and the message is the usual one. A second `m` then doesn't give the first pose back, but
-  `u` does.
 - Should saving also ask after undoing an `N` whose creature has been saved? `N`, drawing, `sy`, `u` back
   to the earlier puppet and `s` replaces the new creature with the earlier one. The ticket asks only about
   an `N` since the last save, so for now nothing asks. `U` brings the creature back until I change
@@ -36,6 +32,7 @@
 17. A new creature never replaces a saved puppet unless I agreed to it.
 18. Ctrl-C, a closed terminal, SIGHUP, SIGINT, SIGQUIT and SIGTERM never lose work that I saw, if its
     folder can be written.
+19. `m` reports a plain mirroring only if every bone got exactly its mirrored angle.
 
 ## Other rules
 - The page is 2,000 units square, and a dotted line shows its edge. A pose may reach beyond it, but
@@ -78,6 +75,9 @@
 - `m` says "Mirrored the pose, with 8 pairs of twins." or "1 pair", even if nothing changed. With no
   twins it says `Mirrored the pose. Name bones like "left arm" and "right arm" to swap them.`, and with
   no bones, "There are no bones yet."
+- If a bone stops short, `m` says "Mirrored the pose, but a bone stopped at its limit: left finger."
+  instead, or for several, "Mirrored the pose, but 2 bones stopped at their limits." That's with or
+  without twins. A bone whose mirrored angle is exactly its limit hasn't stopped short.
 - An `m` that changes the pose is one step to undo, and an unsaved change. One that doesn't is neither.
 - A point is tied to the nearest bones that it can see from inside the body, or to the nearest of all
   if it can see none. Unpainted points are tied again whenever the outline or the skeleton changes.

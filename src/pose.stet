@@ -35,9 +35,32 @@ pub fn Pose.mirrored(self, skeleton: Skeleton) -> Pose {
   require @angles.size == skeleton.bones.size
   claim result.fits(skeleton) and result.mirrors(self, skeleton)
 
+  Pose { angles: @mirrored_angles(skeleton), shift: @shift }.restrained(skeleton)
+}
+
+// The bones that would stop short at a limit, if this pose were mirrored.
+pub fn Pose.bones_cut_by_mirroring(self, skeleton: Skeleton) -> List<Size> {
+  require @angles.size == skeleton.bones.size
+  claim every after: Pose {
+    if after.mirrors(self, skeleton) { result.is_empty() == after.mirrors_exactly(self, skeleton) }
+  }
+
+  wanted = @mirrored_angles(skeleton)
+  var cut = List<Size>()
+  for bone, angle in wanted {
+    invariant cut.is_empty()
+      == every i in 0..bone { skeleton.bones[i].limits.restrain(wanted[i]) == wanted[i] }
+
+    if skeleton.bones[bone].limits.restrain(angle) != angle { cut.push(bone) }
+  }
+
+  cut
+}
+
+// These may be beyond the limits.
+fn Pose.mirrored_angles(self, skeleton: Skeleton) -> List<Angle> {
   twins = find_twins(skeleton)
-  angles = List.filled_by(@angles.size, bone => Angle(-@angles[twins[bone] else bone]))
-  Pose { angles, shift: @shift }.restrained(skeleton)
+  List.filled_by(@angles.size, bone => Angle(-@angles[twins[bone] else bone]))
 }
 
 pub spec fn Pose.mirrors(self, before: Pose, skeleton: Skeleton) -> Bool {

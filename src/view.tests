@@ -323,6 +323,8 @@ test "the panel lists m, which is an unsaved change unless nothing changed" {
 test "the whole of what m says fits on the screen" {
   expect screen_after("N2 L L 3m")
     .contains(`Mirrored the pose. Name bones like "left arm" and "right arm" to swap them.`)
+  expect screen_after("]".repeat(12) + "\x1b[Z".repeat(8) + ".m")
+    .contains("Mirrored the pose, but a bone stopped at its limit: right finger.")
 }
 
 test "m does nothing in the other tools" {

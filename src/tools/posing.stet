@@ -60,13 +60,28 @@ fn Studio.mirror(edit self) {
     == not @puppet().pose.mirrors_exactly((old self).puppet().pose, @puppet().skeleton)
 
   if @puppet().bone_count() == 0 { return @say("There are no bones yet.") }
+  cut = @puppet().pose.bones_cut_by_mirroring(@puppet().skeleton)
   @change_pose(puppet => puppet.mirror())
+  prove @puppet().skeleton == (old self).puppet().skeleton
+  prove @puppet().pose.mirrors((old self).puppet().pose, (old self).puppet().skeleton)
+  prove cut.is_empty()
+    == @puppet().pose.mirrors_exactly((old self).puppet().pose, @puppet().skeleton)
+  if cut is [bone] {
+    name = @puppet().skeleton.bones[bone].name
+    return @say("Mirrored the pose, but a bone stopped at its limit: {name}.")
+  }
+
+  if cut.size > 1 {
+    return @say("Mirrored the pose, but {cut.size} bones stopped at their limits.")
+  }
+
   pairs = pair_count(@puppet().skeleton)
   if pairs == 0 {
     return @say(`Mirrored the pose. Name bones like "left arm" and "right arm" to swap them.`)
   }
 
   @say("Mirrored the pose, with {pairs.with_noun("pair")} of twins.")
+  prove not @message.starts_with("Mirrored the pose, but ")
 }
 
 fn Studio.toggle_pin(edit self) {
