@@ -70,6 +70,18 @@ pub fn App.save(edit self, folder: Path, has_agreed: Bool = false) -> Bool {
 
   claim @studio.puppet() == (old @studio).puppet()
 
+  // Unless she has agreed, a new creature is written only if the folder turns out to have no
+  // puppet.
+  claim before storage.save_puppet(_, _, expected) {
+    if (old @studio).has_new_creature() and not has_agreed {
+      storage.read_puppet(folder) returned none and expected is none
+    }
+  }
+
+  claim if @studio.has_new_creature() != (old @studio).has_new_creature() {
+    storage.save_puppet(folder, (old @studio).puppet(), _) returned _
+  }
+
   @question = none
   if @studio.has_new_creature() and not has_agreed {
     found = storage.read_puppet(folder) catch e {

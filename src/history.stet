@@ -14,6 +14,7 @@ pub type History {
 }
   // A step that's under way can be undone, and has ended redo.
   claim if @is_mid_step { not @past.is_empty() and @future.is_empty() }
+  claim if @new_creature_from is some(at) { at <= @past.size }
 
 // The puppets that undo and redo pass through, from the oldest to the newest.
 pub spec fn History.versions(self) -> [Frozen<Puppet>] { @past + [@present] + @future.reversed() }

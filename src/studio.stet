@@ -266,6 +266,15 @@ pub fn Studio.act(edit self, action: Action) {
       drag_begun_by(action)
     }
 
+  // A blank page is a new creature, whatever she then does, until she undoes as far as before it.
+  claim if action is :clear_page { @has_new_creature() }
+  claim match (old @history).new_creature_from {
+    some(at) if action is :undo and @history.position() < at => not @has_new_creature()
+    some(at) => @history.new_creature_from == at
+    none => not @has_new_creature()
+      or (action is :clear_page | :redo and @history.new_creature_from == @history.position())
+  }
+
   if @is_stray(action) { return }
   if action is not :release { @message.clear() }
   if not continues(@drag_under_way, action) {
