@@ -111,3 +111,9 @@ README.md or NOTES.md allows each of these, so they aren't counted as bugs.
   SIGTERM or SIGHUP twice, and SIGTERM and then SIGHUP. Each kept the work.
 - Long names with wide, right-to-left and XML's own characters, and terminals with 256, 16 or no colors.
   With none, the Paint tool's numbers are all that shows an influence.
+
+## Since then
+Bugs 1, 2 and 4 are fixed, and `centipede` is now in test/creatures.stet. Bug 3 was the note's mistake:
+the quarter of a second is for the Pose tool's keys alone. `m` now says when a bone stops short, and `s`
+asks before a new creature replaces a saved one. The owner has settled the other questions above as the
+program behaves today.
