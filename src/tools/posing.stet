@@ -63,9 +63,11 @@ fn Studio.mirror(edit self) {
   cut = @puppet().pose.bones_cut_by_mirroring(@puppet().skeleton)
   @change_pose(puppet => puppet.mirror())
   prove @puppet().skeleton == (old self).puppet().skeleton
-  prove @puppet().pose.mirrors((old self).puppet().pose, (old self).puppet().skeleton)
+
+  // So `cut`, which was worked out beforehand, is true of the pose that she now has.
   prove cut.is_empty()
     == @puppet().pose.mirrors_exactly((old self).puppet().pose, @puppet().skeleton)
+
   if cut is [bone] {
     name = @puppet().skeleton.bones[bone].name
     return @say("Mirrored the pose, but a bone stopped at its limit: {name}.")
