@@ -28,14 +28,15 @@ fn check(is_true: Bool, rule: Str) {
 }
 
 // Types keys that change the puppet, saves it, and returns the file.
-fn save_after(edit player: Player, keys: Str) -> Text {
+fn save_after(edit player: Player, keys: Str, is_asked: Bool = false) -> Text {
   // A frame arrives in pieces, so the last save's message may still be under the new title.
   player.press_until(
     keys,
     "a change",
     screen => screen.contains("(unsaved)") and not screen.contains("Saved"),
   )
-  player.press("s", "Saved puppet.json and sheet.svg")
+  if is_asked { player.press("s", "This new creature will replace") }
+  player.press(if is_asked { "y" } else { "s" }, "Saved puppet.json and sheet.svg")
   io.read_text("puppet/puppet.json")
 }
 
@@ -106,7 +107,9 @@ fn main() {
   player.press("u".repeat(1200), "There's nothing to undo.")
   check(json.decode<Saved>(save_after(edit player, "")).corners.size == 110, "the gecko is back")
   player.press("U".repeat(1200), "There's nothing to redo.")
-  check(save_after(edit player, "u") == worked_on, "redo passes through every step")
+
+  // That has redone the N, so the centipede is a new creature again, and the gecko is what's saved.
+  check(save_after(edit player, "u", is_asked: true) == worked_on, "redo passes through every step")
   player.quit()
 
   var again = Player.start()
