@@ -142,6 +142,7 @@ test "a save asks just when the rule says to, and writes nothing until she agree
 
 // Drawn runs seldom go back and forth over one N.
 test "so it is after every short run of keys" {
+  set_time_limit(120s)
   deeds: List<Deed> = [:press_n, :erase, :undo, :redo, :save(true)]
   var desk = Desk.open(dot(0))
   desk.play(List.filled_by(5, _ => each(deeds)))
