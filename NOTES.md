@@ -1,11 +1,5 @@
 # Notes
 
-## Open questions
-- Should saving also ask after undoing an `N` whose creature has been saved? `N`, drawing, `sy`, `u` back
-  to the earlier puppet and `s` replaces the new creature with the earlier one. The ticket asks only about
-  an `N` since the last save, so for now nothing asks. `U` brings the creature back until I change
-  something else or quit.
-
 ## Rules that must always hold
 1. No pose makes a bone longer or shorter, or pulls it off its joint. This is a rule about posing:
    the Bones tool may move a joint, which changes the skeleton itself, and so its lengths.
@@ -125,6 +119,8 @@
   opening or the last save, and hasn't been undone. Its words are "This new creature will replace the
   saved puppet and its sheet." If something else has changed the file too, only that is asked about. If
   it does so while this question is up, `y` leads to that one.
+- Once a new creature has been saved, undoing past its `N` and saving again doesn't ask. The earlier
+  puppet then replaces it.
 - An `N` on a page that's blank already is no step of its own. It's undone and redone with the step
   before it.
 - Saving from the Quit dialog asks the same questions. `y` then saves, and doesn't quit.
