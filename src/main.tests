@@ -7,6 +7,7 @@ import server/scenarios {
 import sockets { FakeSignals }
 import system { FakeDisk, FakeEnv, FakeLog, FakeStdin, FakeStdout }
 import unix { FakeTerminal }
+import ./geometry { spot }
 import ./puppet { Puppet }
 import ./sample { gecko }
 
@@ -41,6 +42,35 @@ test "a puppet is saved with its sheet, and opened again" with scenarios {
     second = start("puppet")
     press(second, "", " 10°")
     press(second, "5", "▶ pose 1")
+  })
+}
+
+fn shows_count(running: HostProcess, name: Str, count: Int) -> Bool {
+  screen(running).lines().any(line => line.contains(name) and line.ends_with(" {count}"))
+}
+
+test "a box goes from a blank page to a saved sheet" with scenarios {
+  scenarios.run(main, autostart: false, () => {
+    running = start("box")
+    press(running, "N LLLL J HHHH ", "Skin points")
+    expect shows_count(running, "Corners", 4) and shows_count(running, "Skin points", 50)
+    press(running, "2kkll LL Ll ", "bone 2")
+    press(running, "3" + ".".repeat(15), "Pinched points")
+    expect shows_count(running, "Pinched points", 2)
+    press(running, "a4p" + "b".repeat(7), "The mouse paints blend")
+    expect shows_count(running, "Pinched points", 2)
+    running.type_text("b")
+    expect becomes_true(5s, () => shows_count(running, "Pinched points", 0))
+    press(running, "s", "Saved puppet.json and sheet.svg")
+
+    box = saved_in("box")
+    expect box.corners == [spot(0, 0), spot(240, 0), spot(240, 60), spot(0, 60)]
+    expect box.skeleton.joints().map(joint => box.skeleton.spot_of(joint))
+      == [spot(24, 36), spot(144, 36), spot(216, 36)]
+    expect box.pose.angles == [0, 750]
+    expect read_file("box/sheet.svg") is some(picture)
+      and picture.contains(">rest<")
+      and picture.contains(">pose 1<")
   })
 }
 
@@ -151,6 +181,41 @@ test "saving asks unless N has been undone, even from the Quit dialog" with scen
     write_file("newt/puppet.json", storage.encode(gecko()))
     press(start("newt"), keys, answer)
     expect saved_in("newt").corners == gecko().corners
+  })
+}
+
+test "undoing past an N that has been saved doesn't ask, but redoing it does" with scenarios {
+  scenarios.run(main, autostart: false, () => {
+    write_file("newt/puppet.json", storage.encode(gecko()))
+    running = start("newt")
+    press(running, "N LL JJ sy", "Saved")
+    expect saved_in("newt").corners.size == 3
+    press(running, "uuuu", "(unsaved)")
+    press(running, "s", "Saved")
+    expect saved_in("newt") == gecko()
+    press(running, "UUUUs", replacing_question)
+  })
+}
+
+test "agreeing to a save from the Quit dialog saves, and doesn't quit" with scenarios {
+  scenarios.run(main, autostart: false, () => {
+    write_file("newt/puppet.json", storage.encode(gecko()))
+    running = start("newt")
+    press(running, "Nqsy", "Saved")
+    expect saved_in("newt") == Puppet.blank() and running.wait_for_exit(1s) is none
+    running.type_text("q")
+    expect running.wait_for_exit(1s) == 0
+  })
+}
+
+test "a new creature is saved without a question if the saved puppet has gone" with scenarios {
+  scenarios.run(main, autostart: false, () => {
+    write_file("newt/puppet.json", storage.encode(gecko()))
+    running = start("newt")
+    press(running, "N", "Saving it replaces the saved puppet.")
+    scenarios.remove_file("newt/puppet.json")
+    press(running, "s", "Saved")
+    expect saved_in("newt") == Puppet.blank()
   })
 }
 
@@ -360,6 +425,27 @@ test "changes that are cut off pass over a file and a link to nothing" with scen
     scenarios.main_host().edit_disk(disk => with Fs, Disk, FileInfo, FileControl = edit disk {
       expect (file_details.link_target("newt/unsaved-2") catch _ { [] }) == "nowhere".bytes
     })
+  })
+}
+
+test "every way of stopping keeps the puppet, without a name that's half typed" with scenarios {
+  (signal, exit_code) =
+    each((none, 130), (some(SignalKind.hup), 129), (:int, 130), (:quit, 131), (:term, 143))
+  scenarios.run(main, autostart: false, () => {
+    scenarios.main_host().edit_disk(disk => with Fs, Disk, FileInfo, FileControl = edit disk {
+      Fs.folders["newt/pics"] = true
+      file_details.make_symlink("pics", at: "newt/unsaved-1") catch e { panic("{e}") }
+      expect Fs.is_folder("newt/pics")
+    })
+
+    running = start("newt")
+    press(running, "Kanab", "keep the old name")
+    if signal is some(kind) { running.signal(kind) } else { running.type_text("\x03") }
+    expect running.wait_for_exit(5s) == exit_code
+    expect on_disk().0.keys().filter(path => path.contains("newt/"))
+      == ["newt/unsaved-2/puppet.json"]
+    kept = saved_in("newt/unsaved-2")
+    expect kept.sheet.size == 1 and kept.skeleton == gecko().skeleton
   })
 }
 

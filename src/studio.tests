@@ -790,6 +790,40 @@ fn Studio.bent_bones(self) -> List<(Text, Int)> {
   bent
 }
 
+test "a finger that's pulled out of reach bends the arm and the chest, and nothing else" {
+  studio = after("KLL", gecko())
+  expect studio.message == "Out of reach, by 14."
+  expect studio.bent_bones() == [
+    ("chest", -25),
+    ("right shoulder", -100),
+    ("right upper arm", -550),
+    ("right forearm", 530),
+    ("right finger", -141),
+  ]
+}
+
+test "the hips swing round when the root is carried farther than the planted feet allow" {
+  var studio = gecko_pinned_at(["right finger", "left toe", "left finger", "right toe"])
+  studio.tab_to()
+  studio.type_keys("LLJ")
+  expect studio.message == "Out of reach, by 95. A pin holds it back."
+  expect studio.puppet().pose.shift == spot(49, 15)
+  expect ["hips", "left shin", "right shin", "chest"].map(name => studio.angle_of(name))
+    == [118, 607, -569, 0]
+}
+
+test "a limit stops at the rest pose" {
+  studio = after("]".repeat(12), gecko())
+  expect studio.puppet().skeleton.bones.last()?.limits.least == 0 and studio.message == ""
+  expect after("]".repeat(13), gecko()).message
+    == "A limit lies between the rest pose and half a turn from it."
+}
+
+test "a key that works on a bone asks for one while the root is selected" {
+  expect after("\t" + each(".", "p", "[", "2x"), gecko()).message
+    == "Select a bone first, with Tab."
+}
+
 test "m gives a bone the opposite of its twin's angle, and another m gives the pose back" {
   studio = after("..m", gecko())
   expect studio.bent_bones() == [("left finger", -10 * degree)]
