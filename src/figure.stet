@@ -94,6 +94,7 @@ pub fn Figure.pinches(self, puppet: Puppet) -> List<Size> {
 fn Figure.facing(self, skin_point: SkinPoint) -> Point {
   var total = point(0.0, 0.0)
   for bone, percent in skin_point.weights.percents {
+    if percent == 0 { continue }
     total += point(F64(@bones[bone].rotation.cos), F64(@bones[bone].rotation.sin)) * F64(percent)
   }
 

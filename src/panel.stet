@@ -2,6 +2,7 @@
 import extra/term_ui as ui
 import extra/tui { Style }
 import ./keys
+import ./placement { joint_point, place }
 import ./shading
 import ./skeleton { degree }
 import ./studio { Studio }
@@ -65,12 +66,13 @@ fn outline_details(studio: Studio) {
 fn bone_details(studio: Studio) {
   if studio.puppet().bone_count() == 0 { return ui.text("There are no bones yet.") }
   index = studio.bone() else return ui.label("the root", style: heading)
-  (bone, figure) = (studio.puppet().skeleton.bones[index], studio.figure())
-  angle = studio.shown_pose().angles[index]
+  (skeleton, pose) = (studio.puppet().skeleton, studio.shown_pose())
+  (bone, angle) = (skeleton.bones[index], pose.angles[index])
   is_at_limit = angle == bone.limits.least or angle == bone.limits.most
 
   // This is measured in the pose, so that a student can watch it stay the same.
-  length = (figure.joint(:tip(index)) - figure.joint(bone.start)).length()
+  placed = place(skeleton, pose)
+  length = (joint_point(placed, :tip(index)) - joint_point(placed, bone.start)).length()
 
   ui.label(bone.name, style: heading)
   detail("Length", length.to_fixed(1))
