@@ -115,8 +115,11 @@ pub fn limb_starts(skeleton: Skeleton, bones: [Size]) -> List<Size> {
 // way.
 fn Chain.solve(self, turns: [F64]) -> Attempt {
   var best = @gentlest(turns), rng = random.new(1)
+  least_miss = @least_miss(turns)
   for start in 0..starts_at_limits + random_starts {
-    if best.miss < near_enough { break }
+    // A try has to miss by less than this to be a clear gain.
+    to_beat = best.miss - near_enough / 2.0
+    if best.miss < near_enough or to_beat < least_miss { break }
     var bent = copy turns
     for index in @first_free..@links.size {
       link = @links[index]
@@ -125,10 +128,17 @@ fn Chain.solve(self, turns: [F64]) -> Attempt {
     }
 
     attempt = @descend(bent)
-    if attempt.miss < best.miss - near_enough / 2.0 { best = attempt }
+    if attempt.miss < to_beat { best = attempt }
   }
 
   best
+}
+
+// The end can't get nearer than this, even with the free links stretched straight at the target.
+// It errs on the low side, by far more than floats are rounded.
+fn Chain.least_miss(self, turns: [F64]) -> F64 {
+  length = @links[@first_free..].sum(link => link.offset.length())
+  (@target - @joints(turns)[@first_free]).length() - length - 1e-6
 }
 
 // A nearly straight tail that's pushed would kink at its tip. So the descent is also begun from a
