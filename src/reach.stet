@@ -1,6 +1,8 @@
 // Pulling a joint toward a target: inverse kinematics, by cyclic coordinate descent and then damped
 // least squares. The search only proposes angles, and `Pose.restrained` has the last word on the
 // limits.
+part sweeping
+
 import random
 import ./geometry { Point, Spot, point, turned }
 import ./placement { joint_point, place }
@@ -14,10 +16,9 @@ pub const near_enough = 0.5
 // The search stops when it's this near, which leaves room for rounding the angles.
 const on_target = 0.02
 
-const max_sweeps = 300
 const max_refinements = 40
-const starts_at_limits = 8
-const random_starts = 16
+const other_bends = 24  // a multiple of `lane_count`
+const bends_at_limits = 8
 const slight_curl = 0.25  // in radians, at each joint
 
 // Pulling the root carries the whole puppet. Pulling any other joint turns the bones that lead
@@ -110,28 +111,35 @@ pub fn limb_starts(skeleton: Skeleton, bones: [Size]) -> List<Size> {
 }
 
 // A descent can get stuck, against a limit or when a straight limb is pushed along its length. So
-// it's tried again from other bends, but the limb jumps to one only for a clear gain. The best
-// pose is often hard against the limits, so the first tries put each three links there in every
-// way.
+// it's tried again from other bends, but the limb jumps to one only for a clear gain.
 fn Chain.solve(self, turns: [F64]) -> Attempt {
   var best = @gentlest(turns), rng = random.new(1)
   least_miss = @least_miss(turns)
-  for start in 0..starts_at_limits + random_starts {
-    // A try has to miss by less than this to be a clear gain.
-    to_beat = best.miss - near_enough / 2.0
-    if best.miss < near_enough or to_beat < least_miss { break }
-    var bent = copy turns
-    for index in @first_free..@links.size {
-      link = @links[index]
-      part = if start < starts_at_limits { F64((start >> (index % 3)) & 1) } else { rng.float() }
-      bent[index] = link.least + (link.most - link.least) * part
+  for first in 0..other_bends by lane_count {
+    if best.miss < near_enough or best.miss_to_beat() < least_miss { break }
+    starts = List.filled_by(lane_count, lane => @bent(turns, first + lane, edit rng))
+    for attempt in take @descents(starts) {
+      if best.miss >= near_enough and attempt.miss < best.miss_to_beat() { best = attempt }
     }
-
-    attempt = @descend(bent)
-    if attempt.miss < to_beat { best = attempt }
   }
 
   best
+}
+
+// Another attempt is a clear gain if it misses by less than this.
+fn Attempt.miss_to_beat(self) -> F64 { @miss - near_enough / 2.0 }
+
+// The best pose is often hard against the limits, so the first bends put each three links there in
+// every way. The rest are random.
+fn Chain.bent(self, turns: [F64], number: Size, edit rng: random.Rng) -> List<F64> {
+  var bent = copy turns
+  for index in @first_free..@links.size {
+    link = @links[index]
+    part = if number < bends_at_limits { F64((number >> (index % 3)) & 1) } else { rng.float() }
+    bent[index] = link.least + (link.most - link.least) * part
+  }
+
+  bent
 }
 
 // The end can't get nearer than this, even with the free links stretched straight at the target.
@@ -144,7 +152,7 @@ fn Chain.least_miss(self, turns: [F64]) -> F64 {
 // A nearly straight tail that's pushed would kink at its tip. So the descent is also begun from a
 // slight curl each way, and of those that reach, the one that changes the pose least is taken.
 fn Chain.gentlest(self, turns: [F64]) -> Attempt {
-  var attempts = [0.0, -slight_curl, slight_curl][..].map(curl => @descend(@curled(turns, curl)))
+  var attempts = @descents([0.0, -slight_curl, slight_curl][..].map(curl => @curled(turns, curl)))
   gentlest = attempts.find_min_by(attempt => {
     if attempt.miss < near_enough { change_between(turns, attempt.turns) } else { F64.infinity() }
   })
@@ -165,30 +173,9 @@ fn change_between(before: [F64], after: [F64]) -> F64 {
   List.filled_by(before.size, index => (after[index] - before[index]).powi(2)).sum()
 }
 
-// Turns each bone toward the target, from the last to the first, over and over. At first a bone
-// takes only part of its turn, and less the nearer it is to the end. That spreads the bend along
-// the limb, where whole turns would curl up its tip.
-fn Chain.descend(self, take start: List<F64>) -> Attempt {
-  var turns = start, eagerness = 0.5, miss = F64.infinity()
-  for _ in 0..max_sweeps {
-    joints = @joints(turns)
-    var end = joints[@links.size]
-    longest_lever = max((end - joints[@first_free]).length(), 1.0)
-    for index in reverse @first_free..@links.size {
-      (lever, wanted) = (end - joints[index], @target - joints[index])
-      part = min(eagerness * (lever.length() / longest_lever).powi(2), 1.0)
-      turn = turns[index] + part * lever.cross(wanted).atan2(lever.dot(wanted))
-      allowed = turn.clamp(@links[index].least, @links[index].most)
-      end = joints[index] + turned(lever, allowed - turns[index])
-      turns[index] = allowed
-    }
-
-    previous = replace(edit miss, (end - @target).length())
-    if miss < on_target or previous - miss < 1e-5 { break }
-    eagerness *= 1.03
-  }
-
-  @refine(Attempt { turns, miss })
+// Descends from each of these starts.
+fn Chain.descents(self, starts: [List<F64>]) -> List<Attempt> {
+  @swept(starts).map(attempt => @refine(attempt))
 }
 
 // Turning one bone at a time crawls when a long limb is nearly straight, so this finishes by
