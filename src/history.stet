@@ -9,12 +9,9 @@ pub type History {
   is_mid_step: Bool = false,
   // The positions at which she asked for a blank page, even if it was blank already.
   blank_pages: Set<Size> = Set(),
-  // The first of those that she has asked for or redone since the last save, and hasn't undone.
-  pub readonly new_creature_from: Size? = none,
 }
   // A step that's under way can be undone, and has ended redo.
   claim if @is_mid_step { not @past.is_empty() and @future.is_empty() }
-  claim if @new_creature_from is some(at) { at <= @past.size }
 
 // The puppets that undo and redo pass through, from the oldest to the newest.
 pub spec fn History.versions(self) -> [Frozen<Puppet>] { @past + [@present] + @future.reversed() }
@@ -70,14 +67,12 @@ pub fn History.change(edit self, apply: fn(edit Puppet)) {
 pub fn History.clear_page(edit self) {
   @change(puppet => puppet = Puppet.blank())
   @blank_pages.add(@past.size)
-  @begin_new_creature()
 }
 
-fn History.begin_new_creature(edit self) {
-  if @new_creature_from is none { @new_creature_from = @past.size }
-}
+// Whether she asked for a blank page at the present version.
+pub fn History.is_at_blank_page(self) -> Bool { @blank_pages.has(@past.size) }
 
-pub fn History.mark_saved(edit self) { @new_creature_from = none }
+pub fn History.undo_count(self) -> Size { @past.size }
 
 pub fn History.end_step(edit self) {
   claim @is_same_as(old self) and not @is_in_step()
@@ -93,7 +88,6 @@ pub fn History.undo(edit self) -> Bool {
 
   earlier = @past.pop() else return false
   @future.push(replace(edit @present, earlier))
-  if @new_creature_from is some(at) and at > @past.size { @new_creature_from = none }
   @is_mid_step = false
   true
 }
@@ -106,7 +100,6 @@ pub fn History.redo(edit self) -> Bool {
 
   later = @future.pop() else return false
   @past.push(replace(edit @present, later))
-  if @blank_pages.has(@past.size) { @begin_new_creature() }
   @end_step()
   true
 }

@@ -1,6 +1,7 @@
 // The editor's state, and what each action does to it. It knows nothing of keys or the screen.
-// What's particular to one tool is in that tool's part.
-part tools/outlining, tools/boning, tools/posing, tools/painting, tools/sheet, tools/naming
+// What's particular to one tool or command is in its own part.
+part tools/outlining, tools/boning, tools/posing, tools/painting, tools/sheet
+part tools/naming, tools/new_creature, tools/undoing
 part proofs/undo
 
 import unicode
@@ -96,6 +97,8 @@ const handle_radius = 1.5
 
 pub type Studio {
   history: History,
+  // Where the new creature begins in the history, if there is one. See tools/new_creature.
+  new_creature_from: Size? = none,
   // The drag that the last action was part of, if any.
   drag_under_way: Drag? = none,
   // Whether the mouse's button went down on the stage, and is still down.
@@ -121,6 +124,7 @@ pub type Studio {
   // What the last action has to say, if anything.
   pub readonly message: Text = "",
 }
+  claim if @new_creature_from is some(at) { at <= @history.position() }
   // Nothing that she does takes away a step that she could have undone.
   claim every pub method { @history.keeps_past_of(old @history) }
   // A root waits only while it's the last thing that she did, so nothing in the history is newer.
@@ -153,11 +157,6 @@ pub fn Studio.new(take puppet: Puppet) -> Studio {
 }
 
 pub fn Studio.puppet(self) -> read Puppet { @history.present.value }
-
-// Whether she has cleared the page since the last save, or redone that, and hasn't undone it.
-pub fn Studio.has_new_creature(self) -> Bool { @history.new_creature_from is not none }
-
-pub fn Studio.mark_saved(edit self) { @history.mark_saved() }
 
 pub fn Studio.shown_pose(self) -> Pose {
   if @tool.is_for_building { @puppet().rest_pose() } else { @puppet().pose }
@@ -268,11 +267,11 @@ pub fn Studio.act(edit self, action: Action) {
 
   // A blank page is a new creature, whatever she then does, until she undoes as far as before it.
   claim if action is :clear_page { @has_new_creature() }
-  claim match (old @history).new_creature_from {
+  claim match old @new_creature_from {
     some(at) if action is :undo and @history.position() < at => not @has_new_creature()
-    some(at) => @history.new_creature_from == at
+    some(at) => @new_creature_from == at
     none => not @has_new_creature()
-      or (action is :clear_page | :redo and @history.new_creature_from == @history.position())
+      or (action is :clear_page | :redo and @new_creature_from == @history.position())
   }
 
   if @is_stray(action) { return }
@@ -293,8 +292,8 @@ pub fn Studio.act(edit self, action: Action) {
     :clear_page => @clear_page()
     // A waiting root is the last thing that was done. It goes alone, and the page doesn't scroll.
     :undo if @new_root is not none => return @take_back_root()
-    :undo => @travel("undo", history => history.undo())
-    :redo => @travel("redo", history => history.redo())
+    :undo => @undo()
+    :redo => @redo()
     :next => @cycle(1)
     :previous => @cycle(-1)
     :grab => if @is_holding { @is_holding = false } else { @grab() }
@@ -326,22 +325,6 @@ fn Studio.use(edit self, tool: Tool) {
   @tool = tool
   @is_holding = tool == :pose
   @settle()
-}
-
-// The selection goes back or forward along with the corners, so that drawing carries on from the
-// same place.
-fn Studio.travel(edit self, verb: Str, step: fn(edit History) -> Bool) {
-  had = @puppet().corners.size
-  if not step(edit @history) { return @say("There's nothing to {verb}.") }
-  @corner = max(@corner + @puppet().corners.size - had, 0)
-  @settle()
-}
-
-fn Studio.clear_page(edit self) {
-  @history.clear_page()
-  (@camera, @cursor) = (Camera {}, point(0.0, 0.0))
-  @use(:outline)
-  @say("Here's a blank page. Press u to get the puppet back.")
 }
 
 // Brings the selection and the cursor into line with a puppet that has changed under them.
