@@ -6,12 +6,23 @@ import ./sample { gecko }
 import ./storage { ChangedElsewhere, Contents }
 import ./studio { Action, Studio }
 
-pub type Question = name | overwrite | replace_with_new | quit
+// What a save would destroy, and so has to ask about.
+pub type Loss =
+  // The puppet that she opened or saved, when she has begun a new creature since.
+  | own_puppet
+  // Whatever another window or program has put in the folder.
+  | outside_change
+
+pub type Question = name | replace(Loss) | quit
+
+// The save would replace her own puppet with a new creature, and she hasn't agreed to that.
+data NotAgreed {}
 
 pub data App {
   studio: Studio,
-  // The puppet as it was last opened or saved, and what its file held then.
+  // The puppet as it was last opened or saved.
   saved: Frozen<Puppet>,
+  // What puppet.json is known to hold. Finding anything else there means an outside change.
   on_disk: Contents,
   // The folder couldn't be written at the start, and no save has succeeded since.
   cannot_save: Bool = false,
@@ -59,8 +70,8 @@ pub fn App.ask_for_name(edit self) {
 }
 
 // Returns whether both files were saved. If they weren't, it says why or asks what to do.
-// `has_agreed` says that she has just agreed to replace the saved puppet.
-pub fn App.save(edit self, folder: Path, has_agreed: Bool = false) -> Bool {
+// `agreed` is the loss that she has just agreed to, if any.
+pub fn App.save(edit self, folder: Path, agreed: Loss? = none) -> Bool {
   // Her work counts as saved only once the write has succeeded.
   claim if result or @saved != old @saved or @cannot_save != old @cannot_save {
     storage.save_puppet(folder, (old @studio).puppet(), _) returned _
@@ -73,7 +84,7 @@ pub fn App.save(edit self, folder: Path, has_agreed: Bool = false) -> Bool {
   // Unless she has agreed, a new creature is written only if the folder turns out to have no
   // puppet.
   claim before storage.save_puppet(_, _, expected) {
-    if (old @studio).has_new_creature() and not has_agreed {
+    if (old @studio).has_new_creature() and agreed is none {
       storage.read_puppet(folder) returned none and expected is none
     }
   }
@@ -83,31 +94,16 @@ pub fn App.save(edit self, folder: Path, has_agreed: Bool = false) -> Bool {
   }
 
   @question = none
-  if @studio.has_new_creature() and not has_agreed {
-    found = storage.read_puppet(folder) catch e {
-      @studio.say("Not saved: {explained(e)}")
-      return false
-    }
-
-    if found is not none {
-      @question = if found == @on_disk { :replace_with_new } else { :overwrite }
-      return false
-    }
-
-    @on_disk = none
-  }
-
-  @on_disk = storage.save_puppet(folder, @studio.puppet(), @on_disk) catch e {
+  @save_puppet(folder, agreed) catch e {
     match e {
-      ChangedElsewhere(_) => @question = :overwrite
+      NotAgreed(_) => @question = :replace(:own_puppet)
+      ChangedElsewhere(_) => @question = :replace(:outside_change)
       io.Error(error) => @studio.say("Not saved: {explained(error)}")
     }
 
     return false
   }
 
-  (@saved, @cannot_save) = (Frozen.of(@studio.puppet()), false)
-  @studio.mark_saved()
   storage.save_sheet(folder, @saved.value) catch e {
     @studio.say("The puppet is saved, but its picture isn't: {explained(e)}")
     return false
@@ -117,11 +113,29 @@ pub fn App.save(edit self, folder: Path, has_agreed: Bool = false) -> Bool {
   true
 }
 
-// Saves over whatever somebody else has put in the folder.
-pub fn App.overwrite(edit self, folder: Path) {
-  @question = none
-  @on_disk = storage.read_puppet(folder) catch e { return @studio.say("Not saved: {explained(e)}") }
-  _ = @save(folder, has_agreed: true)
+// Writes puppet.json, unless that would destroy something that she hasn't agreed to lose.
+fn App.save_puppet(edit self, folder: Path, agreed: Loss?) {
+  match agreed {
+    none => if @studio.has_new_creature() { @check_folder_has_no_puppet(folder) }
+    // She agreed to lose only the puppet that she knows of, so an outside change still stops it.
+    some(:own_puppet) => {}
+    some(:outside_change) => @on_disk = storage.read_puppet(folder)
+  }
+
+  @on_disk = storage.save_puppet(folder, @studio.puppet(), expected: @on_disk)
+  (@saved, @cannot_save) = (Frozen.of(@studio.puppet()), false)
+  @studio.mark_saved()
+}
+
+fn App.check_folder_has_no_puppet(edit self, folder: Path) {
+  if storage.read_puppet(folder) is some(found) {
+    storage.check_unchanged(found.value, expected: @on_disk)
+    fail NotAgreed {}
+  }
+
+  // The puppet that she knew of has gone. If it comes back before the write, it's an outside change
+  // like any other, and so isn't replaced unasked.
+  @on_disk = none
 }
 
 // The reason comes first, since the screen cuts off a long path.

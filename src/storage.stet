@@ -91,6 +91,11 @@ fn try_writing(folder: Path) {
   io.remove(trial)
 }
 
+// `found` is what puppet.json holds now.
+pub fn check_unchanged(found: [u8], expected: Contents) {
+  if not (expected is some(known) and found == known.value) { fail ChangedElsewhere {} }
+}
+
 // Saves the puppet, unless the file holds something other than `expected`, and returns what it
 // holds now.
 pub fn save_puppet(folder: Path, puppet: Puppet, expected: Contents) -> Contents {
@@ -99,12 +104,7 @@ pub fn save_puppet(folder: Path, puppet: Puppet, expected: Contents) -> Contents
   bytes = encode(puppet).into_bytes()
   io.make_folders(folder)
   io.update("{folder}/puppet.json", had => {
-    if had is some(found)
-        and found != bytes
-        and not (expected is some(known) and found == known.value) {
-      fail ChangedElsewhere {}
-    }
-
+    if had is some(found) and found != bytes { check_unchanged(found, expected) }
     copy bytes
   })
 

@@ -1,7 +1,7 @@
 // What the screen shows, and where each key goes.
 import extra/term_ui as ui
 import extra/tui { Style }
-import ./app { App }
+import ./app { App, Loss }
 import ./canvas { Canvas, size_in_dots }
 import ./keys
 import ./panel
@@ -21,8 +21,7 @@ pub fn show(edit app: App, folder: Path) {
 
   match app.question else return {
     :name => ask_for_name(edit app)
-    :overwrite => ask_to_overwrite(edit app, folder)
-    :replace_with_new => ask_to_replace_with_new(edit app, folder)
+    :replace(loss) => ask_to_replace(edit app, folder, loss)
     :quit => ask_before_quitting(edit app, folder)
   }
 }
@@ -37,21 +36,14 @@ fn ask_before_quitting(edit app: App, folder: Path) {
   })
 }
 
-fn ask_to_overwrite(edit app: App, folder: Path) {
-  reason = "Something else has saved a puppet in {folder.display()}."
-  ask_to_replace(edit app, reason, agreed => agreed.overwrite(folder))
-}
+fn ask_to_replace(edit app: App, folder: Path, loss: Loss) {
+  ui.dialog("replace", "Replace it?", gap: 1, () => {
+    ui.text(match loss {
+      :own_puppet => "This new creature will replace the saved puppet and its sheet."
+      :outside_change => "Something else has saved a puppet in {folder.display()}."
+    })
 
-// She agrees to lose only the puppet that she knows of, so another's changes are still asked about.
-fn ask_to_replace_with_new(edit app: App, folder: Path) {
-  reason = "This new creature will replace the saved puppet and its sheet."
-  ask_to_replace(edit app, reason, agreed => _ = agreed.save(folder, has_agreed: true))
-}
-
-fn ask_to_replace(edit app: App, reason: Str, on_yes: fn(edit App)) {
-  ui.dialog("overwrite", "Replace it?", gap: 1, () => {
-    ui.text(reason)
-    if ui.is_pressed(:char('y'), help: "replace it") { on_yes(edit app) }
+    if ui.is_pressed(:char('y'), help: "replace it") { _ = app.save(folder, agreed: loss) }
     if ui.is_pressed(:escape, help: "don't save") { app.question = none }
     ui.key_help()
   })
