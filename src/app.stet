@@ -4,7 +4,7 @@ import io
 import ./puppet { Puppet }
 import ./sample { gecko }
 import ./storage { ChangedElsewhere, Contents }
-import ./studio { Action, Studio }
+import ./studio { Studio }
 
 // What a save would destroy, and so has to ask about.
 pub type Loss =
@@ -55,13 +55,16 @@ fn App.load(folder: Path) -> App {
 
 pub fn App.has_changes(self) -> Bool { @studio.puppet() != @saved.value }
 
-pub fn App.act(edit self, action: Action, folder: Path) {
-  proved require action.suits(@studio.tool)
-
-  @studio.act(action)
-  if action is :clear_page and storage.may_have_puppet(folder) {
-    @studio.say("Here's a blank page. Saving it replaces the saved puppet. Press u to go back.")
+// The studio can't say what a blank page means for the saved puppet, since it doesn't see the disk.
+pub fn App.clear_page(edit self, folder: Path) {
+  @studio.act(:clear_page)
+  advice = if storage.may_have_puppet(folder) {
+    "Saving it replaces the saved puppet. Press u to go back."
+  } else {
+    "Press u to get the puppet back."
   }
+
+  @studio.say("Here's a blank page. {advice}")
 }
 
 pub fn App.ask_for_name(edit self) {

@@ -77,8 +77,10 @@ fn show_studio(edit app: App, folder: Path) {
   ui.label(keys.common_legend, style: Style { dim: true })
   ui.on_event(event => {
     match event {
-      :key(key, mods) =>
-        app.act(keys.action_for(app.studio.tool, key, mods) else return false, folder)
+      :key(key, mods) => match keys.action_for(app.studio.tool, key, mods) else return false {
+        :clear_page => app.clear_page(folder)
+        action => app.studio.act(action)
+      }
       // The stage may be gone by the time that its drag is let go.
       :mouse(mouse) if keys.ends_drag(mouse.act) => app.studio.act(:release)
       else => return false

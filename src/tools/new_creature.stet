@@ -7,12 +7,12 @@ pub fn Studio.has_new_creature(self) -> Bool { @new_creature_from is not none }
 
 pub fn Studio.mark_saved(edit self) { @new_creature_from = none }
 
+// `App.clear_page` says what has happened.
 fn Studio.clear_page(edit self) {
   @history.clear_page()
   @begin_new_creature()
   (@camera, @cursor) = (Camera {}, point(0.0, 0.0))
   @use(:outline)
-  @say("Here's a blank page. Press u to get the puppet back.")
 }
 
 // After several blank pages, she has to undo them all to get back to the puppet that she had.
