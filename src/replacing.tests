@@ -2,12 +2,10 @@
 // a new creature never replaces a saved puppet unless she has agreed to it.
 import io
 import system { FakeDisk }
-import extra/term_ui as ui
-import ./app { App }
 import ./geometry { spot }
 import ./puppet { Puppet }
 import ./storage
-import ./view
+import ./tester { Tester }
 
 with Fs, Disk, FileInfo, FileControl = FakeDisk.new()
 
@@ -18,15 +16,14 @@ const changed_elsewhere_question = "Something else has saved a puppet"
 data Step { has_n: Bool = false, is_recent: Bool = false }
 
 type Desk {
-  app: App,
-  session: ui.Session = ui.Session.new((80, 7)),
+  tester: Tester,
   // The first stands for the puppet that was opened.
   steps: List<Step> = [Step {}],
   position: Size = 0,
   is_changed_elsewhere: Bool = false,
 }
 
-fn puppet_file() -> List<u8>? { Fs.files.get("newt/puppet.json") }
+fn puppet_file() -> List<u8>? { Fs.files.get("puppet/puppet.json") }
 
 // Removing its one corner leaves a blank page that isn't a new creature.
 fn dot(x: Int) -> Puppet {
@@ -35,18 +32,11 @@ fn dot(x: Int) -> Puppet {
   puppet
 }
 
-fn Desk.type_keys(edit self, typed: Str) -> Text {
-  @session.send_keys(typed)
-  @session
-    .render((edit provider) => with ui.View = edit provider { view.show(edit @app, "newt") })
-    .text()
-}
-
 // The keys are a step if they change the puppet.
 fn Desk.work(edit self, typed: Str) -> Text {
-  before = copy @app.studio.puppet()
-  screen = @type_keys(typed)
-  if @app.studio.puppet() != before {
+  before = copy @tester.app.studio.puppet()
+  screen = @tester.type_keys(typed)
+  if @tester.app.studio.puppet() != before {
     @position += 1
     @steps.truncate(@position)
     @steps.push(Step {})
@@ -68,12 +58,12 @@ fn Desk.press_n(edit self) {
 }
 
 fn Desk.undo(edit self) {
-  _ = @type_keys("u")
+  _ = @tester.type_keys("u")
   if @position > 0 { @position -= 1 }
 }
 
 fn Desk.redo(edit self) {
-  _ = @type_keys("U")
+  _ = @tester.type_keys("U")
   if @position + 1 == @steps.size { return }
   @position += 1
   @steps[@position].is_recent = @steps[@position].has_n
@@ -87,10 +77,10 @@ fn Desk.question_due(self) -> Text? {
 
 fn Desk.save(edit self, agrees: Bool) {
   (files, due) = (copy Fs.files, @question_due())
-  var screen = @type_keys("s")
+  var screen = @tester.type_keys("s")
   if due is some(question) {
     expect screen.contains(question) and Fs.files == files
-    screen = @type_keys(if agrees { "y" } else { "\x1b" })
+    screen = @tester.type_keys(if agrees { "y" } else { "\x1b" })
   }
 
   expect not screen.contains("Replace it?")
@@ -99,7 +89,7 @@ fn Desk.save(edit self, agrees: Bool) {
     return
   }
 
-  expect puppet_file() == storage.encode(@app.studio.puppet()).into_bytes()
+  expect puppet_file() == storage.encode(@tester.app.studio.puppet()).into_bytes()
   for edit step in @steps { step.is_recent = false }
   @is_changed_elsewhere = false
 }
@@ -116,17 +106,17 @@ fn Desk.play(edit self, deeds: [Deed]) {
       :redo => @redo()
       :save(agrees) => @save(agrees)
       :change_file => {
-        Fs.write_file("newt/puppet.json", storage.encode(dot(number + 1)))
+        Fs.write_file("puppet/puppet.json", storage.encode(dot(number + 1)))
         @is_changed_elsewhere = true
       }
-      :remove_file => io.remove("newt/puppet.json")
+      :remove_file => io.remove("puppet/puppet.json")
     }
   }
 }
 
 fn Desk.open(puppet: Puppet) -> Desk {
-  Fs.write_file("newt/puppet.json", storage.encode(puppet))
-  Desk { app: App.open("newt") }
+  Fs.write_file("puppet/puppet.json", storage.encode(puppet))
+  Desk { tester: Tester.open((80, 7)) }
 }
 
 type Deeds = List<Deed> where it.size <= 30

@@ -1,24 +1,14 @@
 // These tests type keys at a studio, with no screen.
 import random
-import extra/tui { Key }
 import ./geometry { spot }
 import ./helpers { paint_point, percents_at, sleeve }
 import ./keys
 import ./plain_figure
 import ./sample { gecko }
 import ./weights { Weights }
+import /test/typing { key_of, type_keys }
 
-table key_of(char: Char) -> Key {
-  '\t' => :tab
-  '\r' => :enter
-  else => :char(char)
-}
-
-fn Studio.type_keys(edit self, typed: Str) {
-  for char in typed.chars {
-    if keys.action_for(@tool, key_of(char), :plain) is some(action) { @act(action) }
-  }
-}
+fn Studio.type_keys(edit self, typed: Str) { type_keys(edit self, typed) }
 
 fn after(typed: Str, take puppet: Puppet = sleeve()) -> Studio {
   var studio = Studio.new(puppet)

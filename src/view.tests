@@ -1,28 +1,13 @@
-// A Session runs the view with no terminal.
 import system { FakeDisk }
 import ./geometry { Point, point }
 import ./helpers { sleeve }
 import ./plain_figure
-import ./puppet { Puppet }
 import ./sample { gecko }
 import ./skeleton { Angle }
 import ./skin
+import ./tester { Tester }
 
 with Fs, Disk, FileInfo, FileControl = FakeDisk.new()
-
-type Tester { app: App, session: ui.Session }
-
-fn Tester.new(size: (Int, Int) = (80, 24), take puppet: Puppet = gecko()) -> Tester {
-  Tester { app: App.new(puppet), session: ui.Session.new(size) }
-}
-
-// Returns the text on the screen after these keys are typed.
-fn Tester.type_keys(edit self, typed: Str) -> Text {
-  @session.send_keys(typed)
-  @session
-    .render((edit provider) => with ui.View = edit provider { show(edit @app, "puppet") })
-    .text()
-}
 
 fn screen_after(typed: Str) -> Text {
   var tester = Tester.new()

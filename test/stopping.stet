@@ -3,10 +3,9 @@ import io
 import random
 import tasks
 import unix { SignalKind }
-import extra/tui { Key }
 import ./creatures { centipede, urchin }
 import ./player { Player }
-import /src/keys
+import ./typing { type_keys }
 import /src/puppet { Puppet }
 import /src/storage
 import /src/studio { Studio }
@@ -36,17 +35,12 @@ fn Stop.send_to(self, player: Player) {
 fn check_is_reached(kept: Puppet, take studio: Studio, typed: Str) {
   for char in typed.chars {
     if studio.puppet() == kept { return }
-    press(edit studio, char)
+    type_keys(edit studio, "{char}")
   }
 
   if studio.puppet() != kept {
     panic("what's kept isn't the puppet after any number of keys")
   }
-}
-
-fn press(edit studio: Studio, char: Char) {
-  key: Key = if char == '\r' { :enter } else { :char(char) }
-  if keys.action_for(studio.tool, key, :plain) is some(action) { studio.act(action) }
 }
 
 // Adds a pose and picks up a joint, and then types far faster than the skin can be tied. `stop` has
@@ -59,7 +53,7 @@ fn fall_behind(puppet: Puppet, typed: Str, delay: Duration, stop: fn(Player)) {
   player.press("", "q quit")
   player.press("a2", "lay a bone")
   player.press("\r", "╋")
-  for char in "a2\r".chars { press(edit shown, char) }
+  type_keys(edit shown, "a2\r")
 
   player.send(typed)
   _ = tasks.sleep(delay)
