@@ -1,5 +1,5 @@
 // Skeletons and puppets that several modules' tests share.
-import ./geometry { Spot, spot }
+import ./geometry { Point, Spot, spot }
 import ./puppet { Puppet }
 import ./skeleton { Bone, Joint, Limits, Skeleton, usual_limits }
 import ./weights { Percent, Weights }
@@ -13,6 +13,17 @@ pub fn arm(limits: Limits = usual_limits) -> Skeleton {
   var skeleton = Skeleton.new()
   skeleton.add(bone(:root, spot(30, 0), limits))
   skeleton.add(bone(:tip(0), spot(60, 0), limits))
+  skeleton
+}
+
+// A straight chain of bones, which points right from (0, 0). `length` is that of the whole.
+pub fn snake(bone_count: Size, length: Int) -> Skeleton {
+  var skeleton = Skeleton.new()
+  for index in 0..bone_count {
+    start: Joint = if index == 0 { :root } else { :tip(index - 1) }
+    skeleton.add(bone(start, spot(length * (index + 1) / bone_count, 0)))
+  }
+
   skeleton
 }
 
@@ -43,4 +54,9 @@ pub fn paint_point(edit puppet: Puppet, index: Size, take weights: Weights) {
 pub fn percents_at(puppet: Puppet, at: Spot) -> List<Percent> {
   (puppet.skin.first_where(point => point.at == at)
     else panic("it's on the outline")).weights.percents
+}
+
+// Each pinned joint's name, and where its pin is.
+pub fn pins_by_name(puppet: Puppet) -> Map<Text, Point> {
+  Map.of_pairs(puppet.pins.map((bone, pin) => (copy puppet.skeleton.bones[bone].name, pin.point())))
 }

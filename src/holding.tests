@@ -1,5 +1,5 @@
 import ./geometry { point, spot, turned }
-import ./helpers { arm, bone, fork }
+import ./helpers { arm, bone, fork, snake }
 import ./placement { joint_point }
 import ./rotation { radians }
 import ./sample { gecko }
@@ -23,20 +23,9 @@ fn Rig.pull(edit self, joint: Joint, target: Point) -> F64 {
   (@at(joint) - target).length()
 }
 
-// It points right from (0, 0).
-fn snake(count: Size, bone_length: Int) -> Skeleton {
-  var skeleton = Skeleton.new()
-  for index in 0..count {
-    start: Joint = if index == 0 { :root } else { :tip(index - 1) }
-    skeleton.add(bone(start, spot(bone_length * (index + 1), 0)))
-  }
-
-  skeleton
-}
-
 test "a straight limb that's pinned at its end buckles when it's pushed, and won't stretch" {
   count = each(2, 5, 40)
-  var rig = Rig.new(snake(count, 600 / count), [count - 1])
+  var rig = Rig.new(snake(count, 600), [count - 1])
   expect rig.pull(:root, point(-50.0, 0.0)) >= 49.0
   expect rig.pull(:root, point(50.0, 0.0)) == 0.0
 }
@@ -55,7 +44,7 @@ test "a pull is held back only if the pins cost it a unit" {
 }
 
 test "the root stops at the end of its range, and still follows along the other axis" {
-  var rig = Rig.new(snake(3, 100), [2], Pose { angles: [0, 0, 0], shift: spot(980, 0) })
+  var rig = Rig.new(snake(3, 300), [2], Pose { angles: [0, 0, 0], shift: spot(980, 0) })
   _ = rig.pull(:root, point(1500.0, 40.0))
   expect rig.pose.shift == spot(1000, 40)
   _ = rig.pull(:root, point(1500.0, 400.0))
@@ -77,7 +66,7 @@ test "bones that are too long for the nearest angles to keep a pin still keep it
 // bone is tried, and the other two are worked out from their triangle. Returns how much farther a
 // pull leaves the first joint from the target.
 fn loss_on_pinned_snake(angles: [Angle; 3], x: i8, y: i8) -> F64 {
-  skeleton = snake(3, 40)
+  skeleton = snake(3, 120)
   var rig =
     Rig.new(skeleton, [2], Pose { angles: copy angles[..], shift: spot(0, 0) }.restrained(skeleton))
   (pin, target, limit) = (rig.at(:tip(2)), point(F64(x), F64(y)), radians(750))
@@ -158,7 +147,7 @@ test "a root that has been carried can be carried back" (moves: List<(i8, i8)>) 
 }
 
 test "a turn is kept whole, or refused" {
-  rig = Rig.new(snake(4, 50), [3], Pose { angles: [300, -600, 0, 600], shift: spot(0, 0) })
+  rig = Rig.new(snake(4, 200), [3], Pose { angles: [300, -600, 0, 600], shift: spot(0, 0) })
   index = each(0..4)
   var wanted = copy rig.pose
   wanted.angles[index] += 50
@@ -166,7 +155,7 @@ test "a turn is kept whole, or refused" {
   expect pose.angles[index] == wanted.angles[index] and pose.shift == spot(0, 0)
   expect are_held(rig.pins, rig.skeleton, pose)
 
-  straight = Rig.new(snake(4, 50), [3])
+  straight = Rig.new(snake(4, 200), [3])
   wanted = copy straight.pose
   wanted.angles[index] = 300
   expect hold(straight.skeleton, straight.pins, straight.pose, :tip(index), wanted) is none

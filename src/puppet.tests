@@ -1,5 +1,5 @@
 import ./geometry { point, spot }
-import ./helpers { fork, paint_point, percents_at, sleeve }
+import ./helpers { fork, paint_point, percents_at, pins_by_name, sleeve }
 import ./plain_figure
 import ./sample { gecko }
 import ./skeleton { Angle }
@@ -267,20 +267,16 @@ test "a pin that's a little off its joint stays there while the joint doesn't mo
   expect changed(puppet, each(2, 3, 5)).pins == puppet.pins
 }
 
-fn Puppet.pins_by_name(self) -> Map<Text, Point> {
-  Map.of_pairs(@pins.map((bone, pin) => (copy @skeleton.bones[bone].name, pin.point())))
-}
-
 test "removing a branch removes its pins, and the others stay on their own joints" {
   var puppet = forked()
   for bone in 0..5 {
     if each(false, true) { puppet.toggle_pin(bone) }
   }
 
-  had = puppet.pins_by_name()
+  had = pins_by_name(puppet)
   puppet.remove_branch(each(0..5))
   expect puppet.holds_pins()
-  expect puppet.pins_by_name()
+  expect pins_by_name(puppet)
     == had.filter((name, _) => puppet.skeleton.bones.any(bone => bone.name == name))
 }
 

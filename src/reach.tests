@@ -1,5 +1,5 @@
 import ./geometry { spot }
-import ./helpers { arm, bone, fork }
+import ./helpers { arm, bone, fork, snake }
 import ./sample { gecko }
 import ./skeleton { Angle, Limits }
 
@@ -56,15 +56,11 @@ type SnakeLength = Int where 200 <= it <= 1000
 
 // How far a straight snake's head ends up from where some pose would put it.
 fn snake_miss(count: SnakeBones, length: SnakeLength, seed: u8) -> F64 {
-  var snake = Skeleton.new(), known = Pose.rest(count), rng = random.new(seed)
-  for index in 0..count {
-    start: Joint = if index == 0 { :root } else { :tip(index - 1) }
-    snake.add(bone(start, spot(length * (index + 1) / count, 0)))
-    known.angles[index] = rng.below(60 * degree) - 30 * degree
-  }
-
+  var known = Pose.rest(count), rng = random.new(seed)
+  for edit angle in known.angles { angle = rng.below(60 * degree) - 30 * degree }
+  skeleton = snake(count, length)
   head: Joint = :tip(count - 1)
-  miss_from_rest(snake, head, joint_point(place(snake, known), head))
+  miss_from_rest(skeleton, head, joint_point(place(skeleton, known), head))
 }
 
 // The studio says that a target is out of reach if the joint is a whole unit from it.

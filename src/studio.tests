@@ -1,7 +1,7 @@
 // These tests type keys at a studio, with no screen.
 import random
 import ./geometry { spot }
-import ./helpers { paint_point, percents_at, sleeve }
+import ./helpers { paint_point, percents_at, pins_by_name, sleeve }
 import ./keys
 import ./plain_figure
 import ./sample { gecko }
@@ -548,11 +548,7 @@ fn gecko_pinned_at(names: [Text]) -> Studio {
   studio
 }
 
-// Each pinned joint's name, and where its pin is.
-fn Studio.pins(self) -> Map<Text, Point> {
-  bones = @puppet().skeleton.bones
-  Map.of_pairs(@puppet().pins.map((bone, pin) => (copy bones[bone].name, pin.point())))
-}
+fn Studio.pins(self) -> Map<Text, Point> { pins_by_name(@puppet()) }
 
 test "p pins the selected joint or frees it, and P frees them all" {
   expect after("p").pins() == Map.of_pairs([("lower", point(240.0, 0.0))])

@@ -4,10 +4,33 @@ import /src/geometry { Spot, point, spot }
 import /src/puppet { Puppet }
 import /src/skeleton { Joint }
 
+// It has 1,000 corners and 4,000 points. Its bristles are so close together that the brush covers
+// hundreds of points.
+fn bristly_outline() -> List<Spot> {
+  var corners = List<Spot>()
+  for i in 0..501 { corners.push(spot(3 * i - 750, -20 - 40 * (i % 2))) }
+  for i in 0..499 { corners.push(spot(747 - 3 * i, 20 + 40 * (i % 2))) }
+  corners
+}
+
+// It has 4,000 points, and a spine of 100 bones.
+pub fn caterpillar() -> Puppet {
+  var puppet = Puppet.blank()
+  puppet.move_joint(:root, spot(-700, 0))
+  for bone in 0..100 {
+    start = puppet.skeleton.joints().last() else :root
+    puppet.add_bone("bone {bone + 1}", start, spot(14 * bone - 686, 0))
+  }
+
+  puppet.set_corners(bristly_outline())
+  if puppet.skin.size != 4000 { panic("it has {puppet.skin.size} points") }
+  puppet
+}
+
 // It has 4,000 points, and 100 bones in a spine and ten legs, whose feet are pinned. The end of the
 // spine is its last bone, so that's the one that is held at the start.
 pub fn centipede(leg_size: Int) -> Puppet {
-  var puppet = Puppet.blank(), corners = List<Spot>(), end: Joint = :root
+  var puppet = Puppet.blank(), end: Joint = :root
   spine_size = 100 - 10 * leg_size
   puppet.move_joint(:root, spot(-700, 0))
   for bone in 0..spine_size {
@@ -25,9 +48,7 @@ pub fn centipede(leg_size: Int) -> Puppet {
     puppet.toggle_pin(puppet.bone_count() - 1)
   }
 
-  for i in 0..501 { corners.push(spot(3 * i - 750, -20 - 40 * (i % 2))) }
-  for i in 0..499 { corners.push(spot(747 - 3 * i, 20 + 40 * (i % 2))) }
-  puppet.set_corners(corners)
+  puppet.set_corners(bristly_outline())
   if (puppet.skin.size, puppet.bone_count(), puppet.pins.size) != (4000, 100, 10) {
     panic("it's the wrong size")
   }

@@ -3,8 +3,8 @@
 import io
 import settings
 import tasks
+import ./creatures { caterpillar }
 import ./player { Player }
-import /src/geometry { Spot, spot }
 import /src/puppet { Puppet }
 import /src/sample { gecko }
 import /src/storage
@@ -23,23 +23,6 @@ const every_kind: List<Work> = [
   Work { name: "changes to the sheet", first: "5", keys: ["a", "x"] },
   Work { name: "dabs", first: "4\t", keys: [" ", "x"], step_count: 500 },
 ]
-
-// It has 1,000 corners, 4,000 points and 100 bones. Its bristles are so close together that the
-// brush covers hundreds of points.
-fn caterpillar() -> Puppet {
-  var puppet = Puppet.blank(), corners = List<Spot>()
-  puppet.move_joint(:root, spot(-700, 0))
-  for bone in 0..100 {
-    start = puppet.skeleton.joints().last() else :root
-    puppet.add_bone("bone {bone + 1}", start, spot(14 * bone - 686, 0))
-  }
-
-  for i in 0..501 { corners.push(spot(3 * i - 750, -20 - 40 * (i % 2))) }
-  for i in 0..499 { corners.push(spot(747 - 3 * i, 20 + 40 * (i % 2))) }
-  puppet.set_corners(corners)
-  if puppet.skin.size != 4000 { panic("it has {puppet.skin.size} points") }
-  puppet
-}
 
 // Types the keys, saves the puppet, and returns the file.
 fn save_after(edit player: Player, folder: Path, keys: Str) -> Text {
