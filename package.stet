@@ -3,5 +3,5 @@ stet 55 sha384:26ddffcae810c9e652173bd82c143449b901fbec22662ef3d37be99e9c436ea6b
 // All that this program may access. If its code needs more, stet check says what to add.
 limits src/main.stet
   may edit $1, puppet
-  only src/storage, test/memory, test/pinned, test/stopping may use files except files.read
-  only src/storage, test/run, test/large, test/memory, test/pinned, test/stopping, test/player may use files.read
+  only src/storage, test/memory, test/pinned, test/stopping, test/player may use files except files.read
+  only src/storage, test/run, test/memory, test/pinned, test/stopping, test/player may use files.read

@@ -1,6 +1,5 @@
 // Draws a centipede of 1,000 corners and 100 bones in the built program, works on it, and checks
 // the rules on what's saved. It reads the file with types of its own, which refuse nothing.
-import io
 import json { Json }
 import ./player { Player }
 
@@ -27,19 +26,6 @@ fn check(is_true: Bool, rule: Str) {
   if not is_true { panic("it isn't so that {rule}") }
 }
 
-// Types keys that change the puppet, saves it, and returns the file.
-fn save_after(edit player: Player, keys: Str, is_asked: Bool = false) -> Text {
-  // A frame arrives in pieces, so the last save's message may still be under the new title.
-  player.press_until(
-    keys,
-    "a change",
-    screen => screen.contains("(unsaved)") and not screen.contains("Saved"),
-  )
-  if is_asked { player.press("s", "This new creature will replace") }
-  player.press(if is_asked { "y" } else { "s" }, "Saved puppet.json and sheet.svg")
-  io.read_text("puppet/puppet.json")
-}
-
 fn checked(file: Str, bone_count: Int) -> Saved {
   saved = json.decode<Saved>(file)
   bones = saved.skeleton.bones
@@ -64,9 +50,9 @@ fn checked(file: Str, bone_count: Int) -> Saved {
 
 // It has 125 legs on each side, and a spine of 100 bones. At this zoom a step is 3 units.
 fn draw_centipede(edit player: Player) -> Text {
-  _ = save_after(edit player, "N++++++" + "H".repeat(50) + "K" + " KK ll JJ ll".repeat(125))
-  _ = save_after(edit player, "hhJJ" + " JJ hh KK hh".repeat(125))
-  save_after(edit player, "2llK " + "L ".repeat(100))
+  _ = player.save_after("N++++++" + "H".repeat(50) + "K" + " KK ll JJ ll".repeat(125))
+  _ = player.save_after("hhJJ" + " JJ hh KK hh".repeat(125))
+  player.save_after("2llK " + "L ".repeat(100))
 }
 
 fn main() {
@@ -77,16 +63,16 @@ fn main() {
 
   // The tail is pulled out of reach, and then curled back.
   player.press("3" + "L".repeat(5), "Out of reach")
-  curled = checked(save_after(edit player, "K".repeat(10) + "H".repeat(20)), 100)
+  curled = checked(player.save_after("K".repeat(10) + "H".repeat(20)), 100)
   check(curled.pose.angles.count(angle => angle != 0) > 10, "a pull bends the spine")
-  mirrored = checked(save_after(edit player, "m"), 100)
+  mirrored = checked(player.save_after("m"), 100)
   check(mirrored.pose.angles == curled.pose.angles.map(angle => -angle), "m curls it the other way")
   check(Saved { ..mirrored, pose: curled.pose } == curled, "m changes only the pose")
-  check(checked(save_after(edit player, "u"), 100) == curled, "undo takes m back")
-  check(save_after(edit player, "r") == drawn, "the rest pose restores the drawing")
+  check(checked(player.save_after("u"), 100) == curled, "undo takes m back")
+  check(player.save_after("r") == drawn, "the rest pose restores the drawing")
 
   // The pose is brought back and kept, the tail is painted, and the first corner is moved.
-  worked_on = save_after(edit player, "ua4]]]]xx1\t\rkk\r")
+  worked_on = player.save_after("ua4]]]]xx1\t\rkk\r")
   whole = checked(worked_on, 100)
   check(whole.sheet.map(kept => kept.pose) == [curled.pose], "the pose is in the sheet")
   check(whole.corners != curled.corners, "a corner can be moved")
@@ -94,7 +80,7 @@ fn main() {
   check(not painted.is_empty(), "the tail takes paint")
 
   // Tab goes round to the root, and on to the 51st bone.
-  halved = checked(save_after(edit player, "2" + "\t".repeat(52) + "x"), 50)
+  halved = checked(player.save_after("2" + "\t".repeat(52) + "x"), 50)
   check(halved.pose.angles == curled.pose.angles[..50], "the other bones keep their angles")
   for point in halved.skin {
     check(point.is_painted == painted.has(point.at), "paint stays where it was")
@@ -103,18 +89,18 @@ fn main() {
     }
   }
 
-  check(save_after(edit player, "u") == worked_on, "undo brings the bones back")
+  check(player.save_after("u") == worked_on, "undo brings the bones back")
   player.press("u".repeat(1200), "There's nothing to undo.")
-  check(json.decode<Saved>(save_after(edit player, "")).corners.size == 110, "the gecko is back")
+  check(json.decode<Saved>(player.save_after("")).corners.size == 110, "the gecko is back")
   player.press("U".repeat(1200), "There's nothing to redo.")
 
   // That has redone the N, so the centipede is a new creature again, and the gecko is what's saved.
-  check(save_after(edit player, "u", is_asked: true) == worked_on, "redo passes through every step")
+  check(player.save_after("u", is_asked: true) == worked_on, "redo passes through every step")
   player.quit()
 
   var again = Player.start()
   again.press("", "bone 100")
-  check(save_after(edit again, "a") != worked_on, "a puppet that's opened can be changed")
-  check(save_after(edit again, "u") == worked_on, "what's saved is what's opened")
+  check(again.save_after("a") != worked_on, "a puppet that's opened can be changed")
+  check(again.save_after("u") == worked_on, "what's saved is what's opened")
   again.quit()
 }

@@ -24,37 +24,27 @@ const every_kind: List<Work> = [
   Work { name: "dabs", first: "4\t", keys: [" ", "x"], step_count: 500 },
 ]
 
-// Types the keys, saves the puppet, and returns the file.
-fn save_after(edit player: Player, folder: Path, keys: Str) -> Text {
-  player.press_until(keys, "a change", screen => not screen.contains("Saved"))
-  player.press("s", "Saved puppet.json and sheet.svg")
-  io.read_text("{folder}/puppet.json")
-}
-
 fn measure(puppet: Puppet, work: Work, max_bytes_per_step: Int) {
-  folder: Path = "./{work.name}"
-  io.make_folders(folder)
-  io.save("{folder}/puppet.json", storage.encode(puppet))
-  var player = Player.start(folder)
-  before = save_after(edit player, folder, work.first)
+  var player = Player.start_on(puppet, "./{work.name}")
+  before = player.save_after(work.first, may_be_unchanged: true)
   peak_before = player.peak_memory()
   step_count = work.step_count
   steps = List.filled_by(step_count, step => work.keys[step % work.keys.size])
-  after = save_after(edit player, folder, steps.join(""))
+  after = player.save_after(steps.join(""), may_be_unchanged: true)
   added = player.peak_memory() - peak_before
   report = "with {puppet.skin.size} points, {step_count} {work.name} added {added / 1_000_000} MB"
   Console.print(report)
   if added >= step_count * max_bytes_per_step { panic("{report}") }
 
-  if save_after(edit player, folder, "u".repeat(step_count - 1)) == before {
+  if player.save_after("u".repeat(step_count - 1), may_be_unchanged: true) == before {
     panic("a step is missing")
   }
 
-  if save_after(edit player, folder, "u") != before {
+  if player.save_after("u", may_be_unchanged: true) != before {
     panic("undo didn't give the puppet from before")
   }
 
-  if save_after(edit player, folder, "U".repeat(step_count)) != after {
+  if player.save_after("U".repeat(step_count), may_be_unchanged: true) != after {
     panic("redo gave another puppet")
   }
 

@@ -26,9 +26,7 @@ fn play(edit player: Player, keys: Str) -> Duration {
 fn measure(leg_size: Int) {
   puppet = centipede(leg_size)
   folder: Path = "./legs-{leg_size}"
-  io.make_folders(folder)
-  io.save("{folder}/puppet.json", storage.encode(puppet))
-  var player = Player.start(folder)
+  var player = Player.start_on(puppet, folder)
   player.press("aL", "Out of reach")
 
   // The tail is pulled, then the root is carried, and then the first bone is turned. Last,

@@ -6,13 +6,15 @@ import settings
 import tasks
 import unix { SignalKind }
 import extra/tui
+import /src/puppet { Puppet }
+import /src/storage
 
 // The program is stuck if it draws nothing for this long. It handles all the keys that have arrived
 // before it draws, and a script may send hundreds at once.
 const patience = 120s
 
 // `screen` is a terminal emulator, on which the program's output is played.
-pub type Player { child: exec.Child, screen: tui.Pane }
+pub type Player { child: exec.Child, screen: tui.Pane, folder: Path }
 
 pub fn Player.start(folder: Path? = none) -> Player {
   program = settings.program("PROGRAM") else panic("PROGRAM isn't set")
@@ -31,7 +33,14 @@ pub fn Player.start(folder: Path? = none) -> Player {
   }
 
   :started(child) = exec.start(command, options) else panic("it didn't start")
-  Player { child, screen: tui.Pane.new(80, 24, 0) }
+  Player { child, screen: tui.Pane.new(80, 24, 0), folder: folder else "puppet" }
+}
+
+// Saves the puppet in the folder, and starts the program on it.
+pub fn Player.start_on(puppet: Puppet, folder: Path) -> Player {
+  io.make_folders(folder)
+  io.save("{folder}/puppet.json", storage.encode(puppet))
+  Player.start(folder)
 }
 
 fn Player.terminal(self) -> net.ConnId {
@@ -50,6 +59,24 @@ pub fn Player.press_until(edit self, keys: Str, expected: Str, is_done: fn(Str) 
     output = tasks.limit_waits(patience, () => terminal.next()) catch _ { none }
     _ = @screen.push(output else panic("it didn't show {expected}, but {@screen.frame(0).text()}"))
   }
+}
+
+// Types the keys, saves the puppet, and returns the file. The keys have to leave unsaved changes
+// unless `may_be_unchanged`, and `is_asked` says that saving has to ask about a new creature.
+pub fn Player.save_after(
+  edit self,
+  keys: Str,
+  may_be_unchanged: Bool = false,
+  is_asked: Bool = false,
+) -> Text {
+  // A frame arrives in pieces, so the last save's message may still be under the new title.
+  @press_until(keys, "a change", screen => {
+    (may_be_unchanged or screen.contains("(unsaved)")) and not screen.contains("Saved")
+  })
+
+  if is_asked { @press("s", "This new creature will replace") }
+  @press(if is_asked { "y" } else { "s" }, "Saved puppet.json and sheet.svg")
+  io.read_text("{@folder}/puppet.json")
 }
 
 // Types the keys, and doesn't wait.

@@ -47,9 +47,7 @@ fn check_is_reached(kept: Puppet, take studio: Studio, typed: Str) {
 // to end the program.
 fn fall_behind(puppet: Puppet, typed: Str, delay: Duration, stop: fn(Player)) {
   io.remove_tree("puppet")
-  io.make_folders("puppet")
-  io.save("puppet/puppet.json", storage.encode(puppet))
-  var player = Player.start(), shown = Studio.new(puppet)
+  var player = Player.start_on(puppet, "puppet"), shown = Studio.new(puppet)
   player.press("", "q quit")
   player.press("a2", "lay a bone")
   player.press("\r", "╋")
