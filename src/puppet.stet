@@ -4,6 +4,7 @@ part removal, proofs/removal
 import json { Json }
 import ./geometry { Point, Polygon, Spot }
 import ./holding
+import ./mirror { MirrorReport, mirrored, mirrors, mirrors_exactly }
 import ./pins { Pins, are_held, holds, taken_along }
 import ./placement { Placement, end_of, ends_stay, place }
 import ./pose { Pose }
@@ -292,11 +293,14 @@ pub fn Puppet.return_to_rest(edit self) {
   @set_pose(@rest_pose())
 }
 
-pub fn Puppet.mirror(edit self) {
+pub fn Puppet.mirror(edit self) -> ignorable MirrorReport {
   claim identical(self, Puppet { ..old self, pose: @pose, pins: @pins })
-  claim @pose.mirrors(old @pose, @skeleton) and @takes_pins_along(old self)
+  claim mirrors(@pose, old @pose, @skeleton) and @takes_pins_along(old self)
+  claim result.stopped_short.is_empty() == mirrors_exactly(@pose, old @pose, @skeleton)
 
-  @set_pose(@pose.mirrored(@skeleton))
+  (pose, report) = mirrored(@pose, @skeleton)
+  @set_pose(pose)
+  report
 }
 
 pub fn Puppet.keep_pose(edit self, name: Str) {

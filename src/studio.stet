@@ -1,7 +1,7 @@
 // The editor's state, and what each action does to it. It knows nothing of keys or the screen.
 // What's particular to one tool or command is in its own part.
 part tools/outlining, tools/boning, tools/posing, tools/painting, tools/sheet
-part tools/naming, tools/new_creature, tools/undoing
+part tools/mirroring, tools/naming, tools/new_creature, tools/undoing
 part proofs/undo
 
 import unicode
@@ -10,11 +10,11 @@ import ./camera { Camera }
 import ./figure { Figure }
 import ./geometry { Point, Spot, point }
 import ./history { History }
+import ./mirror { MirrorReport, mirrors_exactly }
 import ./pose { Pose }
 import ./puppet { Puppet }
 import ./reach { miss }
-import ./skeleton { Joint, Limits, degree }
-import ./twins { pair_count }
+import ./skeleton { Joint, Limits, Skeleton, degree }
 
 // A tool that builds the puppet shows it at rest, and the others show it in its pose.
 pub table Tool | title: Str | is_for_building: Bool {

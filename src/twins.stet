@@ -78,6 +78,5 @@ fn only_bone_named(names: [SidedName?], name: SidedName) -> Size? {
   if names.find_last(name) == first { first } else { none }
 }
 
-pub fn pair_count(skeleton: Skeleton) -> Size {
-  find_twins(skeleton).count(twin => twin is not none) / 2
-}
+// `twins` is what `find_twins` gave.
+pub fn pair_count(twins: [Size?]) -> Size { twins.count(twin => twin is not none) / 2 }

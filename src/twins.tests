@@ -14,9 +14,8 @@ fn named(names: [Text]) -> Skeleton {
 }
 
 test "each bone of the gecko's legs has a twin" {
-  skeleton = gecko().skeleton
-  twins = find_twins(skeleton)
-  expect pair_count(skeleton) == 8 and twins[..8].all(twin => twin is none)
+  twins = find_twins(gecko().skeleton)
+  expect pair_count(twins) == 8 and twins[..8].all(twin => twin is none)
   for left in 8..16 { expect twins[left] == left + 8 and twins[left + 8] == left }
 }
 
@@ -44,8 +43,8 @@ test "names that differ in any other way aren't twins'" {
 
 test "if more than one bone fits either name, none of them has a twin" {
   another = each("left arm", "Left arm", "RIGHT arm")
-  skeleton = named(["left arm", "right arm", "left leg", another, "right leg"])
-  expect find_twins(skeleton) == [none, none, 4, none, 2] and pair_count(skeleton) == 1
+  twins = find_twins(named(["left arm", "right arm", "left leg", another, "right leg"]))
+  expect twins == [none, none, 4, none, 2] and pair_count(twins) == 1
 }
 
 // The ticket's rule, word for word.

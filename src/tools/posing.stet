@@ -1,4 +1,4 @@
-// The Pose tool: pulling joints, turning bones, setting their limits, pinning them and mirroring.
+// The Pose tool: pulling joints, turning bones, setting their limits and pinning them.
 part of studio
 
 // A sense of turning, as it looks on the screen.
@@ -52,38 +52,6 @@ fn Studio.turn(edit self, sense: Sense) {
   @change_pose(puppet => is_held_back = puppet.turn(bone, sense.sign * turn_step))
   if is_held_back { return @say(held_back) }
   if @puppet().pose.angles[bone] == before { @say("The joint is at its limit.") }
-}
-
-fn Studio.mirror(edit self) {
-  // She's warned just when the pose that she gets isn't a true mirror.
-  claim @message.starts_with("Mirrored the pose, but ")
-    == not @puppet().pose.mirrors_exactly((old self).puppet().pose, @puppet().skeleton)
-
-  if @puppet().bone_count() == 0 { return @say("There are no bones yet.") }
-  cut = @puppet().pose.bones_cut_by_mirroring(@puppet().skeleton)
-  @change_pose(puppet => puppet.mirror())
-  prove @puppet().skeleton == (old self).puppet().skeleton
-
-  // So `cut`, which was worked out beforehand, is true of the pose that she now has.
-  prove cut.is_empty()
-    == @puppet().pose.mirrors_exactly((old self).puppet().pose, @puppet().skeleton)
-
-  if cut is [bone] {
-    name = @puppet().skeleton.bones[bone].name
-    return @say("Mirrored the pose, but a bone stopped at its limit: {name}.")
-  }
-
-  if cut.size > 1 {
-    return @say("Mirrored the pose, but {cut.size} bones stopped at their limits.")
-  }
-
-  pairs = pair_count(@puppet().skeleton)
-  if pairs == 0 {
-    return @say(`Mirrored the pose. Name bones like "left arm" and "right arm" to swap them.`)
-  }
-
-  @say("Mirrored the pose, with {pairs.with_noun("pair")} of twins.")
-  prove not @message.starts_with("Mirrored the pose, but ")
 }
 
 fn Studio.toggle_pin(edit self) {
