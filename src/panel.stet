@@ -17,7 +17,7 @@ pub fn show(studio: Studio) {
       :outline => outline_details(studio)
       :bones => {
         bone_details(studio)
-        count("Bones outside", studio.puppet().stray_bones().size)
+        count("Bones outside", studio.puppet().bones_outside().size)
         advice("A new bone starts at the yellow joint. To branch, press Space on another.")
       }
       :pose => {

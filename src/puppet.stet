@@ -89,7 +89,7 @@ pub fn Puppet.bone_count(self) -> Size { @skeleton.bones.size }
 pub fn Puppet.rest_pose(self) -> Pose { Pose.rest(@bone_count()) }
 
 // The bones that aren't wholly inside the outline.
-pub fn Puppet.stray_bones(self) -> List<Size> {
+pub fn Puppet.bones_outside(self) -> List<Size> {
   body = Polygon.new(@corners.map(corner => corner.point()))
   List
     .filled_by(@bone_count(), bone => Size(bone))

@@ -133,10 +133,10 @@ fn Stage.corners(edit self, studio: Studio) {
 }
 
 fn Stage.bones(edit self, studio: Studio, figure: Figure) {
-  strays: List<Size> = if studio.tool is :bones { studio.puppet().stray_bones() } else { [] }
+  outside: List<Size> = if studio.tool is :bones { studio.puppet().bones_outside() } else { [] }
   for index, bone in figure.bones {
     usual_ink = if studio.bone() == index { selected_ink } else { bone_ink }
-    ink = if strays.has(index) { trouble_ink } else { usual_ink }
+    ink = if outside.has(index) { trouble_ink } else { usual_ink }
     @line(bone.start.point(), bone.tip.point(), ink)
   }
 

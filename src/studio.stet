@@ -169,6 +169,13 @@ pub fn Studio.bone(self) -> Size? {
   if @joint is :tip(bone) { bone } else { none }
 }
 
+// Says so if no bone is selected.
+fn Studio.bone_to_work_on(edit self) -> Size? {
+  bone = @bone()
+  if bone is none { @say("Select a bone first, with Tab.") }
+  bone
+}
+
 // The bone whose influence colors the skin.
 pub fn Studio.coloring_bone(self) -> Size? {
   match @tool {
@@ -179,7 +186,7 @@ pub fn Studio.coloring_bone(self) -> Size? {
 }
 
 // Whether this is part of a drag that began outside the stage.
-fn Studio.is_stray(self, action: Action) -> Bool {
+fn Studio.is_from_off_stage(self, action: Action) -> Bool {
   action is :drag(_) | :release and not @is_pressed
 }
 
@@ -247,7 +254,7 @@ pub fn Studio.act(edit self, action: Action) {
 
   // A drag's step is under way from its first change.
   claim if action is :step(_) | :leap(_) | :press(_) | :drag(_)
-      and not (old self).is_stray(action) {
+      and not (old self).is_from_off_stage(action) {
     @history.is_in_step()
       == ((continues(old @drag_under_way, action) and (old @history).is_in_step())
         or @history.present != (old @history).present)
@@ -259,7 +266,7 @@ pub fn Studio.act(edit self, action: Action) {
   }
 
   claim @drag_under_way
-    == if continues(old @drag_under_way, action) or (old self).is_stray(action) {
+    == if continues(old @drag_under_way, action) or (old self).is_from_off_stage(action) {
       old @drag_under_way
     } else {
       drag_begun_by(action)
@@ -274,7 +281,7 @@ pub fn Studio.act(edit self, action: Action) {
       or (action is :clear_page | :redo and @new_creature_from == @history.position())
   }
 
-  if @is_stray(action) { return }
+  if @is_from_off_stage(action) { return }
   if action is not :release { @message.clear() }
   if not continues(@drag_under_way, action) {
     @history.end_step()

@@ -130,14 +130,14 @@ test "no bone is left without length" {
 }
 
 test "a bone that leaves the outline is allowed, and pointed out" {
-  expect after("2JJ ").puppet().stray_bones() == [2]
-  expect gecko().stray_bones().is_empty()
+  expect after("2JJ ").puppet().bones_outside() == [2]
+  expect gecko().bones_outside().is_empty()
 }
 
 test "a bone that leaves by a corner is pointed out too" {
   diamond = "NHH KKLL JJLL JJHH 2KK "
-  expect after(diamond + "LLL ").puppet().stray_bones() == [0]
-  expect after(diamond + "LL ").puppet().stray_bones().is_empty()
+  expect after(diamond + "LLL ").puppet().bones_outside() == [0]
+  expect after(diamond + "LL ").puppet().bones_outside().is_empty()
 }
 
 test "keys paint the selected bone, and Tab changes it without moving the brush" {

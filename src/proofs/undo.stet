@@ -11,7 +11,8 @@ pub fn undoes_a_drag_by_keys(
   rest: [Action],
 ) -> Bool {
   proved require studio.is_sound() and command.suits(studio.tool)
-  require command is not :step(_) | :leap(_) | :press(_) | :drag(_) and not studio.is_stray(command)
+  require command is not :step(_) | :leap(_) | :press(_) | :drag(_)
+    and not studio.is_from_off_stage(command)
   require first is :step(_) | :leap(_)
   require every move in rest { move is :step(_) | :leap(_) }
   claim result

@@ -39,7 +39,7 @@ fn Studio.take_back_root(edit self) {
 
 fn Studio.remove_bone(edit self) {
   if @new_root.take() is not none { return }
-  bone = @bone() else return @say("Select a bone first, with Tab.")
+  bone = @bone_to_work_on() else return
   before = @puppet().bone_count()
   @joint = @puppet().skeleton.bones[bone].start
   @history.change(puppet => puppet.remove_branch(bone))

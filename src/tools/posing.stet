@@ -46,7 +46,7 @@ fn Studio.pull(edit self) {
 }
 
 fn Studio.turn(edit self, sense: Sense) {
-  bone = @bone() else return @say("Select a bone first, with Tab.")
+  bone = @bone_to_work_on() else return
   before = @puppet().pose.angles[bone]
   var is_held_back = false
   @change_pose(puppet => is_held_back = puppet.turn(bone, sense.sign * turn_step))
@@ -55,12 +55,12 @@ fn Studio.turn(edit self, sense: Sense) {
 }
 
 fn Studio.toggle_pin(edit self) {
-  bone = @bone() else return @say("Select a bone first, with Tab.")
+  bone = @bone_to_work_on() else return
   @history.change(puppet => puppet.toggle_pin(bone))
 }
 
 fn Studio.move_limit(edit self, side: Sense, sense: Sense) {
-  bone = @bone() else return @say("Select a bone first, with Tab.")
+  bone = @bone_to_work_on() else return
   (had, change) = (@puppet().skeleton.bones[bone].limits, sense.sign * turn_step)
   limits = match side {
     :counterclockwise => Limits { ..had, least: (had.least + change).clamp(-180 * degree, 0) }
