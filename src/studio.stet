@@ -1,7 +1,7 @@
 // The editor's state, and what each action does to it. It knows nothing of keys or the screen.
 // What's particular to one tool or command is in its own part.
 part tools/outlining, tools/boning, tools/posing, tools/painting, tools/sheet
-part tools/mirroring, tools/naming, tools/new_creature, tools/undoing
+part tools/mirroring, tools/naming, tools/new_creature, tools/pinning, tools/undoing
 part proofs/undo
 
 import unicode

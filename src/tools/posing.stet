@@ -1,4 +1,4 @@
-// The Pose tool: pulling joints, turning bones, setting their limits and pinning them.
+// The Pose tool: pulling joints, turning bones and setting their limits.
 part of studio
 
 // A sense of turning, as it looks on the screen.
@@ -26,7 +26,7 @@ fn Studio.act_on_pose(edit self, action: PoseAction) {
     :rest => @change_pose(puppet => puppet.return_to_rest())
     :mirror => @mirror()
     :toggle_pin => @toggle_pin()
-    :free_pins => @history.change(puppet => puppet.free_pins())
+    :free_pins => @free_pins()
   }
 }
 
@@ -52,11 +52,6 @@ fn Studio.turn(edit self, sense: Sense) {
   @change_pose(puppet => is_held_back = puppet.turn(bone, sense.sign * turn_step))
   if is_held_back { return @say(held_back) }
   if @puppet().pose.angles[bone] == before { @say("The joint is at its limit.") }
-}
-
-fn Studio.toggle_pin(edit self) {
-  bone = @bone_to_work_on() else return
-  @history.change(puppet => puppet.toggle_pin(bone))
 }
 
 fn Studio.move_limit(edit self, side: Sense, sense: Sense) {
