@@ -234,10 +234,27 @@ test "a joint is pinned just where it is, even off the page, and freed again" {
   expect puppet == free
 }
 
+// The changes to `forked()` that pins don't hold back.
+type Change = rest | take_pose | lock_right_arm | move_right_hand | move_root | add_finger | mirror
+
+fn changed(take puppet: Puppet, change: Change) -> Puppet {
+  match change {
+    :rest => puppet.return_to_rest()
+    :take_pose => puppet.take_pose(0)
+    :lock_right_arm => puppet.set_limits(2, Limits { least: 0, most: 0 })
+    :move_right_hand => puppet.move_joint(:tip(4), spot(90, 90))
+    :move_root => puppet.move_joint(:root, spot(-200, 0))
+    :add_finger => puppet.add_bone("finger", :tip(4), spot(60, -30))
+    :mirror => puppet.mirror()
+  }
+
+  puppet
+}
+
 test "a pin goes along with a joint that anything but posing moves, and holds nothing back" {
   var free = forked(), pinned = forked()
   for bone in [1, 4] { pinned.toggle_pin(bone) }
-  change = each(0..7)
+  change = each(Change.all)
   (free, pinned) = (changed(free, change), changed(pinned, change))
   expect pinned.pins.keys() == [1, 4]
     and pinned.pins.all((bone, pin) => pin.point() == free.joint_at(bone))
@@ -245,26 +262,13 @@ test "a pin goes along with a joint that anything but posing moves, and holds no
   expect pinned == free
 }
 
-fn changed(take puppet: Puppet, change: Int) -> Puppet {
-  match change {
-    0 => puppet.return_to_rest()
-    1 => puppet.take_pose(0)
-    2 => puppet.set_limits(2, Limits { least: 0, most: 0 })
-    3 => puppet.move_joint(:tip(4), spot(90, 90))
-    4 => puppet.move_joint(:root, spot(-200, 0))
-    5 => puppet.add_bone("finger", :tip(4), spot(60, -30))
-    else => puppet.mirror()
-  }
-
-  puppet
-}
-
 test "a pin that's a little off its joint stays there while the joint doesn't move" {
   var puppet = forked()
   puppet.toggle_pin(3)
   puppet.turn(3, 20)
   expect puppet.pins[3].point() != puppet.joint_at(3)
-  expect changed(puppet, each(2, 3, 5)).pins == puppet.pins
+  expect changed(puppet, each(Change.lock_right_arm, :move_right_hand, :add_finger)).pins
+    == puppet.pins
 }
 
 test "removing a branch removes its pins, and the others stay on their own joints" {

@@ -131,7 +131,7 @@ test "a save asks just when the rule says to, and writes nothing until she agree
 }
 
 // Drawn runs seldom go back and forth over one N.
-test "so it is after every short run of keys" {
+test "after every short run of keys, a save asks just when the rule says to" {
   set_time_limit(120s)
   deeds: List<Deed> = [:press_n, :erase, :undo, :redo, :save(true)]
   var desk = Desk.open(dot(0))

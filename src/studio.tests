@@ -19,13 +19,14 @@ fn Studio.bone_ends(self) -> List<(Spot, Spot)> {
 
 fn gecko_after(typed: Str) -> Puppet { after(typed, gecko()).puppet() }
 
-// Presses Tab until the joint at the end of this bone is selected, or with no name, the root.
-fn Studio.tab_to(edit self, name: Str = "") {
-  bone = @puppet().skeleton.bones.find_where(each => each.name == name)
-  expect (bone is none) == name.is_empty()
+// Presses Tab until this joint is selected.
+fn Studio.tab_to_joint(edit self, joint: Joint) {
   @type_keys("\t")
-  while @bone() != bone { @type_keys("\t") }
+  while @joint != joint { @type_keys("\t") }
 }
+
+// A joint is named for the bone that ends at it.
+fn Studio.tab_to(edit self, name: Str) { @tab_to_joint(:tip(@bone_named(name))) }
 
 fn Studio.pins(self) -> Map<Text, Point> { pins_by_name(@puppet()) }
 
@@ -35,10 +36,13 @@ fn Studio.bone_named(self, name: Str) -> Size {
 
 fn Studio.angle_of(self, name: Str) -> Int { @puppet().pose.angles[@bone_named(name)] }
 
-// How far a joint is from a place, by the plain model. With no name, it's the root.
+// How far the joint at the end of this bone is from a place, by the plain model.
 fn Studio.distance(self, name: Str, from: Point) -> F64 {
-  joints = plain_figure.joints(@puppet(), @puppet().pose)
-  (joints[if name.is_empty() { 0 } else { @bone_named(name) + 1 }] - from).length()
+  (plain_figure.joints(@puppet(), @puppet().pose)[@bone_named(name) + 1] - from).length()
+}
+
+fn Studio.root_distance(self, from: Point) -> F64 {
+  (plain_figure.joints(@puppet(), @puppet().pose)[0] - from).length()
 }
 
 // The pins are just where they were, and each joint is within a unit of its own.

@@ -47,7 +47,8 @@ test "if more than one bone fits either name, none of them has a twin" {
   expect twins == [none, none, 4, none, 2] and pair_count(twins) == 1
 }
 
-// The ticket's rule, word for word.
+// Two bones are twins if their names are the same, except that one begins with "left " and the
+// other with "right ", in any capitals. If more than one bone fits either name, none has a twin.
 fn plain_twin(names: [Text], bone: Size) -> Size? {
   for (word, other_word) in [("left ", "right "), ("right ", "left ")] {
     if not names[bone].lower_ascii().starts_with(word) { continue }

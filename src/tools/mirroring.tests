@@ -31,13 +31,15 @@ test "m leaves the cursor if no joint is held" {
 
 test "m reverses a bone that has no twin, and leaves the root where it is" {
   var studio = Studio.new(gecko())
-  for (name, typed) in [("chest", ".."), ("tail 4", ",,,"), ("", "jjm")] {
+  for (name, typed) in [("chest", ".."), ("tail 4", ",,,")] {
     studio.tab_to(name)
     studio.type_keys(typed)
   }
 
+  studio.tab_to_joint(:root)
+  studio.type_keys("jjm")
   expect studio.bent_bones() == [("chest", -10 * degree), ("tail 4", 15 * degree)]
-  expect studio.distance("", point(30.0, 26.0)) == 0.0
+  expect studio.root_distance(point(30.0, 26.0)) == 0.0
   expect studio.distance("head", point(291.0, -20.0)) < 1.0
 }
 

@@ -53,7 +53,7 @@ fn Studio.held_back_by(self) -> Int {
 
 test "the legs keep the feet planted by themselves while the root is carried" {
   var studio = gecko_pinned_at(feet)
-  studio.tab_to()
+  studio.tab_to_joint(:root)
   studio.type_keys("lll")
   expect studio.puppet().pose.shift == spot(39, 0) and studio.keeps(planted_feet())
   expect studio.message == "" and studio.puppet().pose.angles[..8].all(angle => angle == 0)
@@ -65,7 +65,7 @@ test "the legs keep the feet planted by themselves while the root is carried" {
 
 test "the root stops where the hind legs run out, and the feet never creep" {
   var studio = gecko_pinned_at(feet), rng = random.new(1)
-  studio.tab_to()
+  studio.tab_to_joint(:root)
   studio.type_keys("LLL")
   expect 49 <= studio.puppet().pose.shift.x <= 53 and 142 <= studio.held_back_by() <= 146
   expect studio.keeps(planted_feet()) and studio.angle_of("chest") == 0
@@ -77,7 +77,7 @@ test "the root stops where the hind legs run out, and the feet never creep" {
 
 test "the hips swing round when the root is carried farther than the planted feet allow" {
   var studio = gecko_pinned_at(["right finger", "left toe", "left finger", "right toe"])
-  studio.tab_to()
+  studio.tab_to_joint(:root)
   studio.type_keys("LLJ")
   expect studio.message == "Out of reach, by 95. A pin holds it back."
   expect studio.puppet().pose.shift == spot(49, 15)
@@ -109,7 +109,7 @@ test "a pin goes along with a pull on its own joint, with r, and with a pose fro
   var studio = after("pK", gecko())
   stepped = studio.pins()
   expect (stepped["right finger"] - point(204.0, 161.0)).length() < 1.0 and studio.keeps(stepped)
-  studio.tab_to()
+  studio.tab_to_joint(:root)
   studio.type_keys("ll")
   expect studio.keeps(stepped) and studio.puppet().pose.shift == spot(26, 0)
   added = copy studio.puppet().pose
@@ -151,9 +151,9 @@ test "a pinned chest can't be turned, but the root swings round it" {
   var studio = gecko_pinned_at(["chest"])
   studio.type_keys(".")
   expect studio.message == "A pin holds it back." and studio.puppet().pose.is_rest()
-  studio.tab_to()
+  studio.tab_to_joint(:root)
   studio.type_keys("J")
-  expect studio.distance("", point(39.0, 42.0)) <= 3.0 and studio.angle_of("chest") < -23 * degree
+  expect studio.root_distance(point(39.0, 42.0)) <= 3.0 and studio.angle_of("chest") < -23 * degree
   expect studio.keeps(Map.of_pairs([("chest", point(130.0, 0.0))]))
   studio.type_keys("u")
   expect studio.puppet().pose.is_rest() and studio.pins().size == 1
@@ -185,7 +185,7 @@ test "posing keeps the pins, and bends only the bones that it has to" (
   (skeleton, keys) = (copy gecko().skeleton, "hjklHJKL,.")
   var studio = gecko_pinned_at(pinned.map(bone => copy skeleton.bones[bone].name))
   for (moved, key) in posings {
-    studio.tab_to(if moved is some(bone) { skeleton.bones[bone].name } else { "" })
+    studio.tab_to_joint(if moved is some(bone) { :tip(bone) } else { :root })
     (before, is_turn) = (copy studio.puppet(), key >= 8)
     var pins = studio.pins()
     studio.type_keys(keys[key..key + 1])
