@@ -1,9 +1,9 @@
-// Posing while pins hold. The search only proposes poses, and `are_held` has the last word, so a
-// search that misses stops short and never lets a pin slip.
+// Posing while pins hold. The search only proposes poses, and `passes_pin_check` has the last word,
+// so a search that misses stops short and never lets a pin slip.
 import random
 import ./geometry { Point }
 import ./linkage { Linkage, Pull, Stance, link_to }
-import ./pins { Pins, are_held, holds }
+import ./pins { Pins, passes_pin_check, obeys_pin_rule }
 import ./placement { place }
 import ./pose { Pose }
 import ./reach { limb_starts, miss, near_enough, reach }
@@ -13,7 +13,7 @@ import ./skeleton { Joint, Skeleton, degree }
 const max_failures = 24
 const max_tries = 48
 const max_roundings = 16
-const slight_curl = 3 * degree
+const nudge = 3 * degree
 
 // Pins are so firm that a joint this far from its own is holding a pull back.
 const strained_gap = 0.002
@@ -31,12 +31,12 @@ pub data Pulled { pose: Pose, is_held_back: Bool }
 pub fn pull(skeleton: Skeleton, pins: Pins, from: Pose, joint: Joint, target: Point) -> Pulled {
   require from.fits(skeleton), joint.is_among(skeleton.bones.size)
   claim result.pose.fits(skeleton)
-  claim if holds(pins, skeleton, from) { holds(pins, skeleton, result.pose) }
+  claim if obeys_pin_rule(pins, skeleton, from) { obeys_pin_rule(pins, skeleton, result.pose) }
 
   is_hurried = not pins.is_empty() and skeleton.chain_to(joint).size > long_chain
   free = reach(skeleton, from, joint, target, is_hurried)
   if moves_no_pin(skeleton, pins, from, free) { return Pulled { pose: free, is_held_back: false } }
-  if joint is :root and hold(skeleton, pins, from, joint, free) is some(pose) {
+  if joint is :root and search_to_keep_pins(skeleton, pins, from, joint, free) is some(pose) {
     return Pulled { pose, is_held_back: false }
   }
 
@@ -48,7 +48,7 @@ pub fn pull(skeleton: Skeleton, pins: Pins, from: Pose, joint: Joint, target: Po
 
   // Finding how far the root can go may have bent more of the body than it takes to stand there.
   if joint is :root
-      and hold(skeleton, pins, from, joint, Pose { ..copy from, shift: pose.shift })
+      and search_to_keep_pins(skeleton, pins, from, joint, Pose { ..copy from, shift: pose.shift })
         is some(gentler) {
     pose = gentler
   }
@@ -58,20 +58,27 @@ pub fn pull(skeleton: Skeleton, pins: Pins, from: Pose, joint: Joint, target: Po
 
 // `wanted` is `from` with the root carried, or with a turn of the bone that ends at `moved`. Bends
 // the other bones to keep the pins, and returns none if they can't.
-pub fn hold(skeleton: Skeleton, pins: Pins, from: Pose, moved: Joint, wanted: Pose) -> Pose? {
+pub fn search_to_keep_pins(
+  skeleton: Skeleton,
+  pins: Pins,
+  from: Pose,
+  moved: Joint,
+  wanted: Pose,
+) -> Pose? {
   require from.fits(skeleton), wanted.fits(skeleton)
   claim if result is some(pose) {
-    pose.fits(skeleton) and if holds(pins, skeleton, from) { holds(pins, skeleton, pose) }
+    pose.fits(skeleton)
+      and if obeys_pin_rule(pins, skeleton, from) { obeys_pin_rule(pins, skeleton, pose) }
   }
 
   if moves_no_pin(skeleton, pins, from, wanted) { return wanted }
   var search = Search.new(skeleton, pins, from, moved)
   if moved is :tip(bone) { search.linkage.lock(link_to(moved), wanted.angles[bone]) }
-  search.run(wanted) else if are_held(pins, skeleton, wanted) { wanted } else { none }
+  search.run(wanted) else if passes_pin_check(pins, skeleton, wanted) { wanted } else { none }
 }
 
 fn moves_no_pin(skeleton: Skeleton, pins: Pins, from: Pose, to: Pose) -> Bool {
-  claim if result and holds(pins, skeleton, from) { holds(pins, skeleton, to) }
+  claim if result and obeys_pin_rule(pins, skeleton, from) { obeys_pin_rule(pins, skeleton, to) }
 
   (before, after) = (place(skeleton, from), place(skeleton, to))
   pins.all((bone, _) => before[bone].tip == after[bone].tip)
@@ -92,7 +99,7 @@ fn Search.new(skeleton: Skeleton, pins: Pins, from: Pose, moved: Joint) -> Searc
 }
 
 spec fn Search.allows(self, pose: Pose) -> Bool {
-  pose.fits(@skeleton) and holds(@pins, @skeleton, pose)
+  pose.fits(@skeleton) and obeys_pin_rule(@pins, @skeleton, pose)
 }
 
 // Returns the first pose that keeps the pins and misses by less than `enough`, or else the nearest.
@@ -169,8 +176,8 @@ fn Search.bent(edit self, stance: Stance, attempt: Int) -> Stance {
       link = @linkage.links[index]
       if link.pin is not none and index != link_to(joint) { break }
       values[index] = match attempt {
-        1 => values[index] + F64(slight_curl)
-        2 => values[index] - F64(slight_curl)
+        1 => values[index] + F64(nudge)
+        2 => values[index] - F64(nudge)
         _ if attempt % 2 == 0 => if @rng.chance(0.5) { link.least } else { link.most }
         else => link.least + (link.most - link.least) * @rng.float()
       }
@@ -210,7 +217,7 @@ fn Search.rounded(edit self, stance: Stance) -> Pose? {
     })
 
     pose = @calmed(whole.pose(@skeleton))
-    if are_held(@pins, @skeleton, pose) { return pose }
+    if passes_pin_check(@pins, @skeleton, pose) { return pose }
   }
 
   none

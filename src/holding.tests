@@ -151,14 +151,16 @@ test "a turn is kept whole, or refused" {
   index = each(0..4)
   var wanted = copy rig.pose
   wanted.angles[index] += 50
-  pose = hold(rig.skeleton, rig.pins, rig.pose, :tip(index), wanted) else panic("it can turn")
+  pose = search_to_keep_pins(rig.skeleton, rig.pins, rig.pose, :tip(index), wanted)
+    else panic("it can turn")
   expect pose.angles[index] == wanted.angles[index] and pose.shift == spot(0, 0)
-  expect are_held(rig.pins, rig.skeleton, pose)
+  expect passes_pin_check(rig.pins, rig.skeleton, pose)
 
   straight = Rig.new(snake(4, 200), [3])
   wanted = copy straight.pose
   wanted.angles[index] = 300
-  expect hold(straight.skeleton, straight.pins, straight.pose, :tip(index), wanted) is none
+  expect search_to_keep_pins(straight.skeleton, straight.pins, straight.pose, :tip(index), wanted)
+    is none
 }
 
 test "each end of the gecko's body bends only if its own legs can't keep their feet" {

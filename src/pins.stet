@@ -7,8 +7,8 @@ import ./skeleton { Skeleton }
 // Where each pin is, by the number of the bone that ends at its joint.
 pub type Pins = Map<Size, Fine>
 
-// Every pinned joint is within 1 unit of its pin.
-pub spec fn holds(pins: Pins, skeleton: Skeleton, pose: Pose) -> Bool {
+// The pin rule: every pinned joint is within 1 unit of its pin. Only claims use this.
+pub spec fn obeys_pin_rule(pins: Pins, skeleton: Skeleton, pose: Pose) -> Bool {
   every bone, pin in pins { is_within_a_unit(end_of(skeleton, pose, bone), pin) }
 }
 
@@ -16,8 +16,9 @@ spec fn is_within_a_unit(joint: End, pin: Fine) -> Bool {
   (pin.x - joint.x) * (pin.x - joint.x) + (pin.y - joint.y) * (pin.y - joint.y) <= unit * unit
 }
 
-pub fn are_held(pins: Pins, skeleton: Skeleton, pose: Pose) -> Bool {
-  claim result == holds(pins, skeleton, pose)
+// Checks the pin rule as the program runs.
+pub fn passes_pin_check(pins: Pins, skeleton: Skeleton, pose: Pose) -> Bool {
+  claim result == obeys_pin_rule(pins, skeleton, pose)
 
   placed = place(skeleton, pose)
   pins.all((bone, pin) => is_near(placed[bone].tip, pin))

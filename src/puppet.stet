@@ -5,7 +5,7 @@ import json { Json }
 import ./geometry { Point, Polygon, Spot }
 import ./holding
 import ./mirror { MirrorReport, mirrored, mirrors, mirrors_exactly }
-import ./pins { Pins, are_held, holds, taken_along }
+import ./pins { Pins, passes_pin_check, obeys_pin_rule, taken_along }
 import ./placement { Placement, end_of, ends_stay, place }
 import ./pose { Pose }
 import ./skeleton { Bone, Joint, Limits, Skeleton, all_but, usual_limits }
@@ -35,7 +35,7 @@ pub type Puppet {
   }
   // So it is with the pins: nothing ever leaves a pinned joint more than 1 unit from its own.
   claim every pub method {
-    if (old self).is_on_pins() { @is_on_pins() }
+    if (old self).obeys_pin_rule() { @obeys_pin_rule() }
   }
 
 pub Puppet is Json { is_saved = true }
@@ -48,12 +48,12 @@ pub fn Puppet.follows_corners(self) -> Bool {
   @skin.map(point => point.at) == trace_outline(@corners)
 }
 
-pub spec fn Puppet.is_on_pins(self) -> Bool { holds(@pins, @skeleton, @pose) }
+pub spec fn Puppet.obeys_pin_rule(self) -> Bool { obeys_pin_rule(@pins, @skeleton, @pose) }
 
-pub fn Puppet.holds_pins(self) -> Bool {
-  claim result == @is_on_pins()
+pub fn Puppet.passes_pin_check(self) -> Bool {
+  claim result == @obeys_pin_rule()
 
-  are_held(@pins, @skeleton, @pose)
+  passes_pin_check(@pins, @skeleton, @pose)
 }
 
 // The bone's pin is where it was, unless the joint has moved, and then it's exactly there.
@@ -282,7 +282,7 @@ pub fn Puppet.turn(edit self, bone: Size, change: Int) -> ignorable Bool {
 
   var wanted = copy @pose
   wanted.angles[bone] = @skeleton.bones[bone].limits.restrain(@pose.angles[bone] + change)
-  @pose = holding.hold(@skeleton, @pins, @pose, :tip(bone), wanted) else return true
+  @pose = holding.search_to_keep_pins(@skeleton, @pins, @pose, :tip(bone), wanted) else return true
   false
 }
 

@@ -279,7 +279,7 @@ test "removing a branch removes its pins, and the others stay on their own joint
 
   had = pins_by_name(puppet)
   puppet.remove_branch(each(0..5))
-  expect puppet.holds_pins()
+  expect puppet.passes_pin_check()
   expect pins_by_name(puppet)
     == had.filter((name, _) => puppet.skeleton.bones.any(bone => bone.name == name))
 }

@@ -48,19 +48,19 @@ pub fn miss(skeleton: Skeleton, pose: Pose, joint: Joint, target: Point) -> F64 
 }
 
 // A bone as it lies at rest, with its limits in radians.
-data Link { offset: Point, least: F64, most: F64 }
+data Rod { offset: Point, least: F64, most: F64 }
 
-// The bones from the root to the joint. `target` is measured from the root, and the links before
+// The bones from the root to the joint. `target` is measured from the root, and the rods before
 // `first_free` are held still.
-data Chain { links: List<Link>, target: Point, first_free: Size }
+data Chain { rods: List<Rod>, target: Point, first_free: Size }
 
 data Attempt { turns: List<F64>, miss: F64 }
 
 fn propose(skeleton: Skeleton, from: Pose, joint: Joint, target: Point, is_hurried: Bool) -> Pose {
   bones = skeleton.chain_to(joint).reversed()
-  links = bones.map(index => {
+  rods = bones.map(index => {
     (bone, segment) = (skeleton.bones[index], skeleton.segment(index))
-    Link {
+    Rod {
       offset: segment.to - segment.from,
       least: radians(bone.limits.least),
       most: radians(bone.limits.most),
@@ -68,7 +68,7 @@ fn propose(skeleton: Skeleton, from: Pose, joint: Joint, target: Point, is_hurri
   })
 
   root = skeleton.root.point() + from.shift.point()
-  var chain = Chain { links, target: target - root, first_free: 0 }
+  var chain = Chain { rods, target: target - root, first_free: 0 }
   var turns = bones.map(bone => radians(from.angles[bone]))
   for stage, first_free in limb_starts(skeleton, bones) {
     chain.first_free = first_free
@@ -84,8 +84,8 @@ fn propose(skeleton: Skeleton, from: Pose, joint: Joint, target: Point, is_hurri
 
   // A bone turns all that it carries, so the next one makes up for what's rounded off its angle.
   var proposed = copy from, rounded_off = 0.0
-  for link, bone in bones {
-    exact = turns[link].to_degrees() * F64(degree) + rounded_off
+  for index, bone in bones {
+    exact = turns[index].to_degrees() * F64(degree) + rounded_off
     whole = exact.round().to_int() else panic("the search keeps within the limits")
     proposed.angles[bone] = skeleton.bones[bone].limits.restrain(whole)
     rounded_off = exact - F64(proposed.angles[bone])
@@ -98,11 +98,11 @@ fn propose(skeleton: Skeleton, from: Pose, joint: Joint, target: Point, is_hurri
 // begins: at the last fork, at earlier forks that at least double the limb, and then at the root.
 pub fn limb_starts(skeleton: Skeleton, bones: [Size]) -> List<Size> {
   var starts = List<Size>(), limb_size = 0
-  for link in reverse 1..bones.size {
-    is_fork = skeleton.branch_count(skeleton.bones[bones[link]].start) > 1
-    if is_fork and bones.size - link >= 2 * limb_size {
-      starts.push(link)
-      limb_size = bones.size - link
+  for index in reverse 1..bones.size {
+    is_fork = skeleton.branch_count(skeleton.bones[bones[index]].start) > 1
+    if is_fork and bones.size - index >= 2 * limb_size {
+      starts.push(index)
+      limb_size = bones.size - index
     }
   }
 
@@ -129,23 +129,23 @@ fn Chain.solve(self, turns: [F64]) -> Attempt {
 // Another attempt is a clear gain if it misses by less than this.
 fn Attempt.miss_to_beat(self) -> F64 { @miss - near_enough / 2.0 }
 
-// The best pose is often hard against the limits, so the first bends put each three links there in
+// The best pose is often hard against the limits, so the first bends put each three rods there in
 // every way. The rest are random.
 fn Chain.bent(self, turns: [F64], number: Size, edit rng: random.Rng) -> List<F64> {
   var bent = copy turns
-  for index in @first_free..@links.size {
-    link = @links[index]
+  for index in @first_free..@rods.size {
+    rod = @rods[index]
     part = if number < bends_at_limits { F64((number >> (index % 3)) & 1) } else { rng.float() }
-    bent[index] = link.least + (link.most - link.least) * part
+    bent[index] = rod.least + (rod.most - rod.least) * part
   }
 
   bent
 }
 
-// The end can't get nearer than this, even with the free links stretched straight at the target.
+// The end can't get nearer than this, even with the free rods stretched straight at the target.
 // It errs on the low side, by far more than floats are rounded.
 fn Chain.least_miss(self, turns: [F64]) -> F64 {
-  length = @links[@first_free..].sum(link => link.offset.length())
+  length = @rods[@first_free..].sum(rod => rod.offset.length())
   (@target - @joints(turns)[@first_free]).length() - length - 1e-6
 }
 
@@ -162,8 +162,8 @@ fn Chain.gentlest(self, turns: [F64]) -> Attempt {
 
 fn Chain.curled(self, turns: [F64], curl: F64) -> List<F64> {
   var curled = copy turns
-  for index in @first_free + 1..@links.size {
-    curled[index] = (turns[index] + curl).clamp(@links[index].least, @links[index].most)
+  for index in @first_free + 1..@rods.size {
+    curled[index] = (turns[index] + curl).clamp(@rods[index].least, @rods[index].most)
   }
 
   curled
@@ -185,7 +185,7 @@ fn Chain.refine(self, take start: Attempt) -> Attempt {
   for _ in 0..max_refinements {
     if best.miss < on_target { break }
     turns = @stepped(best.turns, damping)
-    miss = (@joints(turns)[@links.size] - @target).length()
+    miss = (@joints(turns)[@rods.size] - @target).length()
     if miss < best.miss {
       best = Attempt { turns, miss }
       damping /= 2.0
@@ -200,13 +200,13 @@ fn Chain.refine(self, take start: Attempt) -> Attempt {
 // One step of damped least squares, which leaves out the bones that are pressed against a limit.
 fn Chain.stepped(self, turns: [F64], damping: F64) -> List<F64> {
   joints = @joints(turns)
-  end = joints[@links.size]
+  end = joints[@rods.size]
   gap = @target - end
 
   // Which way each bone moves the end, and how fast, as it turns.
-  sways = List.filled_by(@links.size, index => {
-    (link, lever) = (@links[index], end - joints[index])
-    limit = if lever.cross(gap) > 0.0 { link.most } else { link.least }
+  sways = List.filled_by(@rods.size, index => {
+    (rod, lever) = (@rods[index], end - joints[index])
+    limit = if lever.cross(gap) > 0.0 { rod.most } else { rod.least }
     is_free = index >= @first_free and turns[index] != limit
     if is_free { point(-lever.y, lever.x) } else { point(0.0, 0.0) }
   })
@@ -215,18 +215,18 @@ fn Chain.stepped(self, turns: [F64], damping: F64) -> List<F64> {
   yy = damping + sways.sum(sway => sway.y * sway.y)
   xy = sways.sum(sway => sway.x * sway.y)
   force = point(yy * gap.x - xy * gap.y, xx * gap.y - xy * gap.x) / (xx * yy - xy * xy)
-  List.filled_by(@links.size, index => {
-    (turns[index] + sways[index].dot(force)).clamp(@links[index].least, @links[index].most)
+  List.filled_by(@rods.size, index => {
+    (turns[index] + sways[index].dot(force)).clamp(@rods[index].least, @rods[index].most)
   })
 }
 
-// The root and then each link's tip.
+// The root and then each rod's tip.
 fn Chain.joints(self, turns: [F64]) -> List<Point> {
   var at = point(0.0, 0.0), heading = 0.0
   var joints: List<Point> = [at]
-  for index, link in @links {
+  for index, rod in @rods {
     heading += turns[index]
-    at += turned(link.offset, heading)
+    at += turned(rod.offset, heading)
     joints.push(at)
   }
 

@@ -18,25 +18,25 @@ pub proof fn reads_back(puppet: Puppet) { claim json.try_decode<Puppet>(encode(p
 
 // No puppet that the program can make is refused when it's opened again.
 pub proof fn opens_as_saved(puppet: Puppet) {
-  require puppet.follows_corners() and puppet.is_on_pins()
+  require puppet.follows_corners() and puppet.obeys_pin_rule()
   claim decode(encode(puppet)) == puppet
 
   prove json.try_decode<Puppet>(encode(puppet)) is some(opened)
     and opened == puppet
-    and opened.is_on_pins()
+    and opened.obeys_pin_rule()
 }
 
 // Reading tests the claims of Puppet and its parts, so no file can bring in a puppet that breaks
 // them.
 pub fn decode(bytes: [u8]) -> Puppet {
-  claim if succeeds { result.follows_corners() and result.is_on_pins() }
+  claim if succeeds { result.follows_corners() and result.obeys_pin_rule() }
 
   puppet = json.decode<Puppet>(bytes) catch e { fail Damaged { reason: "{e}" } }
   if not puppet.follows_corners() {
     fail Damaged { reason: "the skin's points don't follow the corners" }
   }
 
-  if not puppet.holds_pins() {
+  if not puppet.passes_pin_check() {
     fail Damaged { reason: "a pin is over 1 unit from its joint" }
   }
 

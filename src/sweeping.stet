@@ -23,7 +23,7 @@ fn Chain.swept(self, starts: [List<F64>]) -> List<Attempt> {
   require 1 <= starts.size <= lane_count
 
   // A spare lane repeats another's start.
-  var turns = List.filled(@links.size, [0.0; lane_count])
+  var turns = List.filled(@rods.size, [0.0; lane_count])
   for index, edit row in turns {
     for lane in 0..lane_count { row[lane] = starts[lane % starts.size][index] }
   }
@@ -52,19 +52,19 @@ fn Chain.swept(self, starts: [List<F64>]) -> List<Attempt> {
 // That spreads the bend along the limb, where whole turns would curl up its tip.
 simd fn Chain.sweep(self, edit turns: [Lanes], eagerness: F64) -> Lanes {
   joints = @joints_in_lanes(turns)
-  var end = copy joints[@links.size], longest_lever = [0.0; lane_count], misses = [0.0; lane_count]
+  var end = copy joints[@rods.size], longest_lever = [0.0; lane_count], misses = [0.0; lane_count]
   for lane in 0..lane_count {
     longest_lever[lane] = max((end.at(lane) - joints[@first_free].at(lane)).length(), 1.0)
   }
 
-  for index in reverse @first_free..@links.size {
-    (link, joint) = (@links[index], joints[index])
+  for index in reverse @first_free..@rods.size {
+    (rod, joint) = (@rods[index], joints[index])
     var row = turns[index]
     for lane in 0..lane_count {
       (lever, wanted) = (end.at(lane) - joint.at(lane), @target - joint.at(lane))
       part = min(eagerness * (lever.length() / longest_lever[lane]).powi(2), 1.0)
       turn = row[lane] + part * lever.cross(wanted).atan2(lever.dot(wanted))
-      allowed = min(max(turn, link.least), link.most)
+      allowed = min(max(turn, rod.least), rod.most)
       end.set(lane, joint.at(lane) + turned(lever, allowed - row[lane]))
       row[lane] = allowed
     }
@@ -80,12 +80,12 @@ simd fn Chain.sweep(self, edit turns: [Lanes], eagerness: F64) -> Lanes {
 simd fn Chain.joints_in_lanes(self, turns: [Lanes]) -> List<Points> {
   var at = Points {}, headings = [0.0; lane_count]
   var joints: List<Points> = [at]
-  joints.reserve(@links.size)
-  for index, link in @links {
+  joints.reserve(@rods.size)
+  for index, rod in @rods {
     row = turns[index]
     for lane in 0..lane_count {
       headings[lane] += row[lane]
-      at.set(lane, at.at(lane) + turned(link.offset, headings[lane]))
+      at.set(lane, at.at(lane) + turned(rod.offset, headings[lane]))
     }
 
     joints.push(at)

@@ -365,7 +365,7 @@ test "no keys or clicks break the studio, and undo takes them all back" (
   for (choice, column, row) in steps {
     _ = tester.type_keys(input_for(choice, column % 60, row % 16))
     puppet = tester.app.studio.puppet()
-    expect puppet.pose.fits(puppet.skeleton) and puppet.holds_pins()
+    expect puppet.pose.fits(puppet.skeleton) and puppet.passes_pin_check()
     expect puppet.skin.map(each => each.at) == skin.trace_outline(puppet.corners)
   }
 
