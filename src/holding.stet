@@ -8,11 +8,14 @@ import ./placement { place }
 import ./pose { Pose }
 import ./reach { limb_starts, miss, near_enough, reach }
 import ./skeleton { Joint, Skeleton, degree }
+import ./tactics { Bend, Limbs, Tactic, tactic_for }
 
 // The search gives up on the links that are free after so many tries in a row with no gain.
 const max_failures = 24
 const max_tries = 48
 const max_roundings = 16
+
+// How far a nudge turns each bone.
 const nudge = 3 * degree
 
 // Pins are so firm that a joint this far from its own is holding a pull back.
@@ -36,24 +39,41 @@ pub fn pull(skeleton: Skeleton, pins: Pins, from: Pose, joint: Joint, target: Po
   is_hurried = not pins.is_empty() and skeleton.chain_to(joint).size > long_chain
   free = reach(skeleton, from, joint, target, is_hurried)
   if moves_no_pin(skeleton, pins, from, free) { return Pulled { pose: free, is_held_back: false } }
-  if joint is :root and search_to_keep_pins(skeleton, pins, from, joint, free) is some(pose) {
-    return Pulled { pose, is_held_back: false }
+  free_miss = miss(skeleton, free, joint, target)
+  pose = if joint is :root {
+    carry_root(skeleton, pins, from, target, free)
+  } else {
+    search_for_nearest(skeleton, pins, from, joint, target, free_miss)
   }
 
-  free_miss = miss(skeleton, free, joint, target)
+  Pulled { is_held_back: miss(skeleton, pose, joint, target) >= free_miss + 1.0, pose }
+}
+
+// The root goes as far as it does in `free` if the bones can keep the pins there, and otherwise as
+// near to the target as they can.
+fn carry_root(skeleton: Skeleton, pins: Pins, from: Pose, target: Point, free: Pose) -> Pose {
+  if search_to_keep_pins(skeleton, pins, from, :root, free) is some(pose) { return pose }
+  free_miss = miss(skeleton, free, :root, target)
+  nearest = search_for_nearest(skeleton, pins, from, :root, target, free_miss)
+
+  // Finding how far the root can go may have bent more of the body than it takes to stand there.
+  carried = Pose { ..copy from, shift: nearest.shift }
+  search_to_keep_pins(skeleton, pins, from, :root, carried) else nearest
+}
+
+// It stops once it's about as near as `free_miss`, which is the miss with no pins.
+fn search_for_nearest(
+  skeleton: Skeleton,
+  pins: Pins,
+  from: Pose,
+  joint: Joint,
+  target: Point,
+  free_miss: F64,
+) -> Pose {
   var search = Search.new(skeleton, pins, from, joint)
   search.linkage.pull_on(Pull { link: link_to(joint), target })
   found = search.run(from, enough: max(near_enough, free_miss + near_enough / 2.0)) else from
-  var pose = if search.miss(found) < search.miss(from) { found } else { from }
-
-  // Finding how far the root can go may have bent more of the body than it takes to stand there.
-  if joint is :root
-      and search_to_keep_pins(skeleton, pins, from, joint, Pose { ..copy from, shift: pose.shift })
-        is some(gentler) {
-    pose = gentler
-  }
-
-  Pulled { is_held_back: search.miss(pose) >= free_miss + 1.0, pose }
+  if search.miss(found) < search.miss(from) { found } else { from }
 }
 
 // `wanted` is `from` with the root carried, or with a turn of the bone that ends at `moved`. Bends
@@ -102,37 +122,78 @@ spec fn Search.allows(self, pose: Pose) -> Bool {
   pose.fits(@skeleton) and obeys_pin_rule(@pins, @skeleton, pose)
 }
 
+// The search gives no pose, or the one that it started from, or one that keeps the rules.
+spec fn Search.may_give(self, found: Pose?) -> Bool {
+  if found is some(pose) and pose != @from and @from.fits(@skeleton) { @allows(pose) } else { true }
+}
+
+// Tries begin from `stance`, and `best` is the nearest pose so far that keeps the pins.
+data Progress { stance: Stance, best: Pose? }
+
+// A better stance, and the pose that it rounds to if that keeps the pins.
+data Gain { stance: Stance, pose: Pose? }
+
 // Returns the first pose that keeps the pins and misses by less than `enough`, or else the nearest.
 // The limbs try by themselves, and then those that are strained get more and more of the body.
 fn Search.run(edit self, start: Pose, enough: F64 = near_enough) -> Pose? {
-  claim if result is some(pose) and pose != @from and @from.fits(@skeleton) { @allows(pose) }
+  claim @may_give(result)
 
-  var stance = @linkage.stance_in(start)
-  var best: Pose? = if @linkage.pull is none { none } else { @from }
+  // A pull can always stay where it is.
+  best: Pose? = if @linkage.pull is none { none } else { @from }
+  var progress = Progress { stance: @linkage.stance_in(start), best }
   _ = @loosen(@goals())
   loop {
-    var failures = 0
-    for attempt in 0..max_tries {
-      if failures == max_failures { break }
-      failures += 1
-      begun = if attempt == 0 { stance } else { @bent(stance, attempt) }
-      settled = @linkage.settled(begun, begins_loose: attempt % 5 != 0)
-      if attempt > 0 and @linkage.energy(settled) > @linkage.energy(stance) - clear_gain {
-        continue
-      }
-
-      // Once a pose has kept the pins, one that doesn't is no gain, however near it comes.
-      rounded = @rounded(settled)
-      if rounded is none and best is not none { continue }
-      (stance, failures) = (settled, 0)
-      pose = rounded else continue
-      if @miss(pose) < enough { return pose }
-      if best is some(known) and @miss(known) < @miss(pose) + near_enough / 2.0 { continue }
-      best = pose
+    if @try_tactics(edit progress, enough) or not @loosen(@strained(progress.stance)) {
+      return progress.best
     }
-
-    if not @loosen(@strained(stance)) { return best }
   }
+}
+
+// Tries one tactic after another on the links that are free. Returns whether it found a pose that
+// misses by less than `enough`, which is then the best.
+fn Search.try_tactics(edit self, edit progress: Progress, enough: F64) -> Bool {
+  claim if @may_give(old progress.best) { @may_give(progress.best) }
+
+  var failures = 0
+  for attempt in 0..max_tries {
+    if @gain_by(tactic_for(attempt), progress) is some(gain) {
+      failures = 0
+      if @advance(edit progress, gain, enough) { return true }
+    } else {
+      failures += 1
+      if failures == max_failures { break }
+    }
+  }
+
+  false
+}
+
+fn Search.gain_by(edit self, tactic: Tactic, progress: Progress) -> Gain? {
+  claim if result is some(gain) { @may_give(gain.pose) }
+
+  stance = progress.stance
+  begun = if tactic.bend is some(bend) { @bent(stance, bend, tactic.limbs) } else { stance }
+  settled = @linkage.settled(begun, tactic.pins_begin_loose)
+  if tactic.bend is not none and @linkage.energy(settled) > @linkage.energy(stance) - clear_gain {
+    return none
+  }
+
+  // Once a pose has kept the pins, one that doesn't is no gain, however near it comes.
+  pose = @rounded(settled)
+  if pose is none and progress.best is not none { return none }
+  Gain { stance: settled, pose }
+}
+
+// Returns whether the gain's pose is near enough. If it isn't, it replaces the best only by being
+// clearly nearer.
+fn Search.advance(self, edit progress: Progress, gain: Gain, enough: F64) -> Bool {
+  progress.stance = gain.stance
+  pose = gain.pose else return false
+  distance = @miss(pose)
+  is_enough = distance < enough
+  keeps_best = progress.best is some(best) and @miss(best) < distance + near_enough / 2.0
+  if is_enough or not keeps_best { progress.best = pose }
+  is_enough
 }
 
 fn Search.miss(self, pose: Pose) -> F64 {
@@ -167,19 +228,18 @@ fn Search.loosen(edit self, joints: [Joint]) -> Bool {
   not stretches.is_empty()
 }
 
-// A descent can get stuck, against a limit or when a straight limb is pushed along its length. So
-// limbs are curled slightly each way, and then bent to their limits or at random.
-fn Search.bent(edit self, stance: Stance, attempt: Int) -> Stance {
+// A limb is bent from its joint back to the next pin.
+fn Search.bent(edit self, stance: Stance, bend: Bend, limbs: Limbs) -> Stance {
   var values = copy stance.values
-  for joint in @joints_to_bend(stance, attempt) {
+  for joint in @ends_of(limbs, stance) {
     for index in @free_links_to(joint) {
       link = @linkage.links[index]
       if link.pin is not none and index != link_to(joint) { break }
-      values[index] = match attempt {
-        1 => values[index] + F64(nudge)
-        2 => values[index] - F64(nudge)
-        _ if attempt % 2 == 0 => if @rng.chance(0.5) { link.least } else { link.most }
-        else => link.least + (link.most - link.least) * @rng.float()
+      values[index] = match bend {
+        :nudge_clockwise => values[index] + F64(nudge)
+        :nudge_counterclockwise => values[index] - F64(nudge)
+        :to_limits => if @rng.chance(0.5) { link.least } else { link.most }
+        :at_random => link.least + (link.most - link.least) * @rng.float()
       }
     }
   }
@@ -187,15 +247,18 @@ fn Search.bent(edit self, stance: Stance, attempt: Int) -> Stance {
   @linkage.stance(values)
 }
 
-// Most random tries bend just one limb, so that its gain isn't undone by another's loss. The rest
-// bend all that are strained, and all that the moved joint's bones would swing about.
-fn Search.joints_to_bend(edit self, stance: Stance, attempt: Int) -> List<Joint> {
+fn Search.ends_of(edit self, limbs: Limbs, stance: Stance) -> List<Joint> {
   strained = @strained(stance)
-  if attempt <= 2 { return strained }
-  if attempt % 3 != 0 { return @rng.sample(strained, min(strained.size, 1)) }
-  leading = @free_links_to(@moved)
-  @goals()
-    .filter(joint => strained.has(joint) or @free_links_to(joint).any(link => leading.has(link)))
+  match limbs {
+    :strained => strained
+    :one_strained => @rng.sample(strained, min(strained.size, 1))
+    :strained_and_swung => {
+      leading = @free_links_to(@moved)
+      @goals().filter(
+        joint => strained.has(joint) or @free_links_to(joint).any(link => leading.has(link))
+      )
+    }
+  }
 }
 
 // The one that's nearest to the joint comes first.
