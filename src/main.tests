@@ -6,10 +6,11 @@ import server/scenarios {
 }
 import sockets { FakeSignals }
 import system { FakeDisk, FakeEnv, FakeLog, FakeStdin, FakeStdout }
-import unix { FakeTerminal }
+import unix { FakeTerminal, SignalKind }
 import ./geometry { spot }
 import ./puppet { Puppet }
 import ./sample { gecko }
+import ./stopping { stop_signals }
 
 fn screen(running: HostProcess) -> Text {
   var pane = tui.Pane.new(80, 24, 0)
