@@ -50,7 +50,7 @@ fn shows_count(running: HostProcess, name: Str, count: Int) -> Bool {
   screen(running).lines().any(line => line.contains(name) and line.ends_with(" {count}"))
 }
 
-test "a box goes from a blank page to a saved sheet" with scenarios {
+test "README.md's box goes from a blank page to a saved sheet" with scenarios {
   scenarios.run(main, autostart: false, () => {
     running = start("box")
     press(running, "N LLLL J HHHH ", "Skin points")
